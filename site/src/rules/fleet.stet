@@ -83,6 +83,10 @@ pub fn can_drop(fleet: [Balloon], giver: Int) -> Bool {
   0 <= giver < fleet.size and outcome(fleet, giver) is :caught(_) | :lost
 }
 
+// How far all the bags have left to fall, in layers, if a balloon's bags are thought of as stacked
+// down from the top layer. Every move lessens it, which is why no flight goes on for ever.
+pub spec fn fall_left(fleet: [Balloon]) -> Int { fleet.sum(it => [0, 4, 7, 9, 10][it.bags]) }
+
 // The fleet after one move.
 pub fn after_drop(winds: Winds, fleet: [Balloon], giver: Int) -> Fleet {
   require can_drop(fleet, giver)
@@ -111,6 +115,8 @@ pub fn after_drop(winds: Winds, fleet: [Balloon], giver: Int) -> Fleet {
       fleet[i].square == fleet[giver].square and fleet[i].height() < fleet[giver].height()
     }
   }
+
+  claim 0 <= fall_left(result) < fall_left(fleet)
 
   var next: Fleet = fleet
   next[giver].bags -= 1
