@@ -1,0 +1,30 @@
+// A puzzle as the player is given it, and how a finished one is rated.
+import ./fleet { Fleet, Winds }
+
+pub type Light = dawn | noon | dusk
+
+pub data Puzzle {
+  title: Text,
+  note: Text,
+  light: Light,
+  winds: Winds,
+  start: Fleet,
+  par: Size,  // The fewest drops that bring the fleet home.
+}
+
+pub const max_stars = 3
+const spare_drops_for_two_stars = 2
+
+pub fn stars(drops: Size, par: Size) -> Int {
+  claim 1 <= result <= max_stars
+  claim (result == max_stars) == (drops <= par)
+
+  if drops <= par { 3 } else if drops <= par + spare_drops_for_two_stars { 2 } else { 1 }
+}
+
+test stars {
+  4, 4 => 3
+  5, 4 => 2
+  6, 4 => 2
+  7, 4 => 1
+}
