@@ -1,0 +1,43 @@
+// What there is to draw at one instant.
+import ../rules/fleet { Bags, Balloon }
+import ./projection { Point, Pose, pose_of }
+
+// A balloon as it's drawn. The nudges only keep balloons on one square from hiding each other.
+pub data Figure { key id: Int, pose: Pose, bags: Bags, map_nudge: Point, side_nudge: Int }
+
+pub data Scene { figures: List<Figure> }
+
+pub fn at_rest(fleet: [Balloon]) -> Scene {
+  claim result.figures.size == fleet.size
+  claim every i, figure in result.figures {
+    figure.id == i and figure.pose == pose_of(fleet[i]) and figure.bags == fleet[i].bags
+  }
+
+  Scene { figures: List.filled_by(fleet.size, id => resting_figure(fleet, id)) }
+}
+
+fn resting_figure(fleet: [Balloon], id: Int) -> Figure {
+  balloon = fleet[id]
+  on_square = fleet.count(it => it.square == balloon.square)
+  earlier_on_square = fleet[..id].count(it => it.square == balloon.square)
+  level = fleet.count(it => pose_of(it) == pose_of(balloon))
+  earlier_level = fleet[..id].count(it => pose_of(it) == pose_of(balloon))
+  Figure {
+    id,
+    pose: pose_of(balloon),
+    bags: balloon.bags,
+    map_nudge: huddle(on_square, earlier_on_square),
+    side_nudge: 10 * (2 * earlier_level + 1 - level),
+  }
+}
+
+table huddle(count: Int, place: Int) -> Point {
+  1 | _ => Point { x: 0, y: 0 }
+  2 | 0 => Point { x: -16, y: -14 }
+  2 | _ => Point { x: 16, y: 14 }
+  3 | 0 => Point { x: 0, y: -19 }
+  _ | 0 => Point { x: -20, y: -19 }
+  _ | 1 => Point { x: 20, y: 19 }
+  _ | 2 => Point { x: -20, y: 19 }
+  _ | _ => Point { x: 20, y: -19 }
+}
