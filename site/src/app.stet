@@ -1,8 +1,28 @@
-import ./rules/fleet
+// The page: a heading, the two pictures and the controls.
+import icons { Icon }
+import ./game
+import ./views/baskets { Baskets }
+import ./views/map { MapView }
 
 view Page() {
-  <main class="flow">
-    <h1>"Sandbags Between Balloons"</h1>
-    <p>"The sky has {fleet.layers} layers of wind."</p>
+  <main>
+    <header>
+      <hgroup>
+        <h2>{game.puzzle.title}</h2>
+        <p>{game.puzzle.note}</p>
+      </hgroup>
+      <dl class="score">
+        <div><dt>"Drops"</dt><dd id="drops">"{game.flight.drops()}"</dd></div>
+        <div><dt>"Par"</dt><dd id="par">"{game.puzzle.par}"</dd></div>
+      </dl>
+      <button disabled={game.flight.drops() == 0} on.click={game.undo()}>
+        <Icon name={icons.undo_2}/>"Undo"
+      </button>
+      <button disabled={game.flight.drops() == 0} on.click={game.restart()}>
+        <Icon name={icons.rotate_ccw}/>"Restart"
+      </button>
+    </header>
+    <div class="pictures"><MapView/></div>
+    <Baskets/>
   </main>
 }

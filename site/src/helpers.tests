@@ -1,0 +1,26 @@
+// Ways for page tests to play the game, and to read the pictures back. The numbers here were worked
+// out by hand from the drawings, so that they don't share the projection's mistakes.
+import test_tabs { BrowserTab, css, wait }
+
+// Presses the buttons of these balloons in turn, as in "ruby sol", and lets each move play out.
+pub fn fly(tab: BrowserTab, givers: Str) {
+  for giver in givers.words() {
+    tab.click(css(".basket.{giver}"))
+    wait(2s)
+  }
+}
+
+pub fn position(tab: BrowserTab, selector: Str) -> (Int, Int) {
+  transform = tab.attribute(css(selector), "transform") else panic("{selector} has no transform")
+  (x, y) = transform.replace("translate(", "").replace(")", "").cut(' ')
+  (x.to_int() else panic("x isn't whole"), y?.to_int() else panic("y isn't whole"))
+}
+
+fn square_name(column: Int, row: Int) -> Text { "{"ABCDEF"[column..column + 1]}{row + 1}" }
+
+// The square whose very center something is drawn at.
+pub fn square_on_map(tab: BrowserTab, selector: Str) -> Text {
+  (x, y) = position(tab, "#map {selector}")
+  if x % 100 != 90 or y % 100 != 90 { return "between squares" }
+  square_name(x / 100, 4 - y / 100)
+}

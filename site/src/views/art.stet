@@ -1,0 +1,23 @@
+// Small drawings that several views share. Each is centered on the origin.
+import ../crew { crew }
+import ../rules/valley { Wind }
+
+pub view Emblem(id: Int) {
+  <path class="emblem" d={crew(id).emblem}/>
+}
+
+// Degrees clockwise from north.
+pub table bearing(wind: Wind) -> Int {
+  :calm or :north => 0
+  :northeast      => 45
+  :east           => 90
+  :southeast      => 135
+  :south          => 180
+  :southwest      => 225
+  :west           => 270
+  :northwest      => 315
+}
+
+pub view Sandbag() {
+  <path class="sandbag" d="M-2-4C-7 0-6 7 0 7S7 0 2-4L3.5-7h-7ZM-2-4h4"/>
+}

@@ -1,0 +1,45 @@
+.baskets { display: flex; justify-content: center; gap: 12px }
+
+.basket {
+  flex: 0 1 290px;
+  display: grid;
+  grid-template: "seal name bags" auto "seal where where" auto "forecast forecast forecast" auto / auto 1fr auto;
+  align-items: center;
+  gap: 0 10px;
+  min-width: 0;
+  padding: 10px;
+  border: 1px solid var(--border);
+  border-radius: 14px;
+  background: var(--panel);
+  text-align: start;
+  opacity: 1;
+  touch-action: manipulation;
+  transition: translate 0.15s, border-color 0.15s;
+}
+.basket:hover:not([aria-disabled="true"]) { border-color: var(--tint) }
+.basket:active:not([aria-disabled="true"]) { translate: 0 2px }
+
+.seal {
+  grid-area: seal;
+  width: 38px;
+  height: 38px;
+  border: 4px solid var(--tint);
+  border-radius: 50%;
+  background: var(--cream);
+}
+.name { grid-area: name; font: 700 1.15rem/1.1 var(--font-heading) }
+.bags { grid-area: bags; width: 70px; height: 20px }
+.whereabouts { grid-area: where; color: var(--muted-foreground); font-size: 0.82rem }
+
+.forecast {
+  grid-area: forecast;
+  margin-top: 8px;
+  padding: 6px 4px;
+  border-radius: 8px;
+  background: color-mix(in srgb, var(--tint) 45%, var(--shade));
+  color: white;
+  font-weight: 600;
+  text-align: center;
+}
+.sol .forecast { background: var(--tint); color: var(--ink) }
+[aria-disabled="true"] .forecast { background: var(--muted); color: var(--muted-foreground) }

@@ -1,0 +1,34 @@
+// The game's controls: one button for each balloon, which says what its drop would do.
+import ../crew { crew }
+import ../game
+import ../rules/fleet { Balloon }
+import ../words
+import ./art { Emblem, Sandbag }
+
+pub view Baskets() {
+  <div class="baskets">
+    for id, balloon in game.flight.now() key id { <Basket id={id} balloon={balloon}/> }
+  </div>
+}
+
+// The button is never `disabled`, since that would throw the focus off it with its last bag.
+view Basket(id: Int, balloon: Balloon) {
+  <button
+    class="plain basket {crew(id).style}"
+    aria-disabled={not game.flight.can_drop(id)}
+    on.click={game.drop(id)}
+  >
+    <svg class="seal" viewBox="-16 -16 32 32" aria-hidden="true"><Emblem id={id}/></svg>
+    <span class="name">{crew(id).title}</span>
+    <svg
+      class="bags"
+      viewBox="-7 -8 56 16"
+      role="img"
+      aria-label={balloon.bags.with_noun("bag", "bags")}
+    >
+      for bag in 0..balloon.bags { <g transform="translate({42 - bag * 14} 0)"><Sandbag/></g> }
+    </svg>
+    <span class="whereabouts">{words.whereabouts(balloon)}</span>
+    <span class="forecast">{words.forecast(game.flight.now(), id)}</span>
+  </button>
+}

@@ -1,0 +1,80 @@
+// The valley from above.
+import ../crew { crew }
+import ../game
+import ../rules/fleet { Balloon, max_bags }
+import ../rules/valley { Square }
+import ../scene/projection { on_map, picture_height, picture_width, pose_over, whole }
+import ../scene/scene { Figure }
+import ./art { Emblem, bearing }
+import ./countryside { Countryside }
+
+pub view MapView() {
+  <svg
+    id="map"
+    class="picture"
+    viewBox="0 0 {picture_width} {picture_height}"
+    role="img"
+    aria-label="Map"
+  >
+    <Countryside title={game.puzzle.title}/>
+    for id, balloon in game.flight.now() key id { <Field id={id} balloon={balloon}/> }
+    for id in 0..game.flight.now().size {
+      <polyline class="track {crew(id).style}" points={points(game.flight.track(id), id)}/>
+    }
+
+    // The lowest is drawn first, so that the others pass over it.
+    for figure in game.scene.figures.sorted_by(it => it.pose.up) { <Canopy figure={figure}/> }
+  </svg>
+}
+
+// Each balloon's line is set off a little, so that two along one way can both be seen.
+fn points(squares: [Square], id: Int) -> Text {
+  shift = [-2, 3, -7, 8][id]
+  squares
+    .map(square => {
+      point = on_map(pose_over(square))
+      "{point.x + shift},{point.y - shift}"
+    })
+    .join(" ")
+}
+
+view Field(id: Int, balloon: Balloon) {
+  <g
+    class="field {crew(id).style}"
+    class.reached={balloon.is_over_field()}
+    transform={on_map(pose_over(balloon.field)).translation()}
+  >
+    <rect x="-45" y="-45" width="90" height="90" rx="7"/>
+    <circle r="29"/>
+    <g transform="scale(1.7)"><Emblem id={id}/></g>
+  </g>
+}
+
+// A higher balloon is nearer the eye, so it's larger, and its shadow falls further off.
+view Canopy(figure: Figure) {
+  live size = 0.85 + 0.08 * F64(figure.pose.up) / F64(whole)
+  live shadow_offset = 4 + 3 * figure.pose.up / whole
+  live wind = game.flight.winds[max_bags - figure.bags]
+
+  <g
+    class="balloon {crew(figure.id).style}"
+    transform={on_map(figure.pose).translation()}
+    on.click={game.drop(figure.id)}
+  >
+    <g transform="{figure.map_nudge.translation()} scale({@size.to_fixed(3)})">
+      <circle class="shadow" cx={@shadow_offset} cy={@shadow_offset} r="23"/>
+      if @wind != :calm {
+        <path
+          class="heading"
+          d="M-10-28 0-41 10-28Q0-31-10-28Z"
+          transform="rotate({bearing(@wind)})"
+        />
+      }
+      <circle class="silk" r="26"/>
+      <circle class="gores" r="13" pathLength="16"/>
+      <circle class="rim" r="26"/>
+      <circle class="crown" r="13"/>
+      <g transform="scale(0.95)"><Emblem id={figure.id}/></g>
+    </g>
+  </g>
+}
