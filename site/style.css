@@ -13,7 +13,7 @@
   --cream: #fff6e0;
 }
 
-body { background: var(--paper) }
+html, body { background: var(--paper) }
 h1, h2, h3 { font-family: var(--font-heading) }
 
 /* Whatever belongs to a balloon takes its colors from one of these. */
@@ -29,3 +29,7 @@ h1, h2, h3 { font-family: var(--font-heading) }
   box-shadow: 0 1px 2px #3b2a1633, 0 8px 24px -10px #3b2a1666;
   user-select: none;
 }
+
+.at-dawn { --sky-top: #a5c1f0; --sky-bottom: #ffdcb8 }
+.at-noon { --sky-top: #66aeea; --sky-bottom: #dcf1f5 }
+.at-dusk { --sky-top: #6b6bb3; --sky-bottom: #ffbd8f }

@@ -3,6 +3,7 @@ import icons { Icon }
 import ./game
 import ./views/baskets { Baskets }
 import ./views/map { MapView }
+import ./views/side { SideView }
 
 view Page() {
   <main>
@@ -22,7 +23,10 @@ view Page() {
         <Icon name={icons.rotate_ccw}/>"Restart"
       </button>
     </header>
-    <div class="pictures"><MapView/></div>
+    <div class="pictures at-{game.puzzle.light.name}">
+      <figure><MapView/><figcaption>"From above"</figcaption></figure>
+      <figure><SideView/><figcaption>"From the south"</figcaption></figure>
+    </div>
     <Baskets/>
   </main>
 }

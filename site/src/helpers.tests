@@ -24,3 +24,18 @@ pub fn square_on_map(tab: BrowserTab, selector: Str) -> Text {
   if x % 100 != 90 or y % 100 != 90 { return "between squares" }
   square_name(x / 100, 4 - y / 100)
 }
+
+// The square whose very center something is drawn at, on the side view's ground.
+pub fn square_on_ground(tab: BrowserTab, selector: Str) -> Text {
+  (x, y) = position(tab, "#side {selector}")
+  row = (544 - y) / 17
+  across = x - 176 - 15 * row
+  if (544 - y) % 17 != 0 or across % 78 != 0 { return "between squares" }
+  square_name(across / 78, row)
+}
+
+// The label of the layer that a balloon is drawn in, such as "2 bags".
+pub fn layer_of(tab: BrowserTab, balloon: Str) -> Text {
+  (_, y) = position(tab, "#side .balloon.{balloon}")
+  tab.texts(css(`.layer[transform="translate(0 ` + "{y}" + `)"] .load`)).join("")
+}

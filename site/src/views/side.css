@@ -1,0 +1,26 @@
+.field { --emblem: var(--cream) }
+.field > path { fill: var(--tint) }
+
+.plumb line { stroke: var(--shade); stroke-width: 2; stroke-dasharray: 2 6; stroke-linecap: round; opacity: 0.75 }
+.plumb ellipse { fill: var(--shade); stroke: var(--cream); stroke-width: 1.5 }
+
+.balloon { cursor: pointer }
+.silk, .stripe { fill: var(--tint) }
+.gores { fill: #ffffff66 }
+.rim, .ropes { fill: none; stroke: var(--shade); stroke-width: 1.6 }
+.crest { fill: var(--cream); stroke: var(--shade) }
+.wicker { fill: #a9713a; stroke: #5d4020; stroke-width: 1.2 }
+
+.swaying { transform-origin: 0 -16px; animation: sway 3s ease-in-out infinite alternate }
+.sol .swaying { animation-delay: -1.1s }
+.luna .swaying { animation-delay: -2.3s }
+.nova .swaying { animation-delay: -3.9s }
+
+@keyframes sway {
+  from { rotate: -2.5deg }
+  to { rotate: 2.5deg }
+}
+
+@media (prefers-reduced-motion: reduce) {
+  .swaying { animation: none }
+}

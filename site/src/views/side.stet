@@ -1,0 +1,71 @@
+// The valley from the south, where the balloons' heights can be seen.
+import ../crew { crew }
+import ../game
+import ../scene/projection { in_side_view, on_ground, picture_height, picture_width, pose_over }
+import ../scene/scene { Figure }
+import ./art { Emblem, Sandbag }
+import ./sky { Sky, plot_outline }
+
+pub view SideView() {
+  <svg
+    id="side"
+    class="picture"
+    viewBox="0 0 {picture_width} {picture_height}"
+    role="img"
+    aria-label="Side view"
+  >
+    <Sky winds={game.flight.winds}/>
+    for id, balloon in game.flight.now() key id {
+      <g
+        class="field {crew(id).style}"
+        transform={on_ground(pose_over(balloon.field)).translation()}
+      >
+        <path d={plot_outline}/>
+        <g transform="scale(1 0.7)"><Emblem id={id}/></g>
+      </g>
+    }
+    for figure in game.scene.figures { <PlumbLine figure={figure}/> }
+
+    // The furthest is drawn first, so that the others pass in front of it.
+    for figure in game.scene.figures.sorted_by(it => -it.pose.north) { <Aloft figure={figure}/> }
+  </svg>
+}
+
+// Ties a balloon to the square that it's over.
+view PlumbLine(figure: Figure) {
+  live foot = on_ground(figure.pose)
+
+  <g class="plumb {crew(figure.id).style}" transform={@foot.translation()}>
+    <line y2={in_side_view(figure.pose).y - @foot.y}/>
+    <ellipse rx="13" ry="5"/>
+  </g>
+}
+
+const envelope = "M-7 18C-12 8-28 0-28-16a28 26 0 0 1 56 0C28 0 12 8 7 18Z"
+
+// Where each bag hangs on the basket.
+const hooks = [-12, 12, -22, 22]
+
+view Aloft(figure: Figure) {
+  <g
+    class="balloon {crew(figure.id).style}"
+    transform={in_side_view(figure.pose).translation()}
+    on.click={game.drop(figure.id)}
+  >
+    <g transform="translate({figure.side_nudge} 0)">
+      <g class="swaying">
+        <path class="ropes" d="M-7 18l1 10M7 18l-1 10"/>
+        <path class="silk" d={envelope}/>
+        <path class="gores" d={envelope} transform="scale(0.68 1)"/>
+        <path class="stripe" d={envelope} transform="scale(0.3 1)"/>
+        <path class="rim" d={envelope}/>
+        <circle class="crest" cy="-15" r="12"/>
+        <g transform="translate(0 -15) scale(0.85)"><Emblem id={figure.id}/></g>
+        <rect class="wicker" x="-9" y="27" width="18" height="13" rx="3"/>
+        for bag in 0..figure.bags {
+          <g transform="translate({hooks[bag]} 35)"><Sandbag/></g>
+        }
+      </g>
+    </g>
+  </g>
+}

@@ -1,0 +1,33 @@
+import test_tabs { css, open_tab }
+import ../helpers { fly, layer_of, position, square_on_ground }
+
+with test_tabs
+
+test "each layer is labeled with its bags and its wind, from the ground up" {
+  tab = open_tab("/")
+  expect tab.texts(css(".load")) == ["4 bags", "3 bags", "2 bags", "1 bag", "0 bags"]
+  expect tab.texts(css(".wind")) == ["to south", "to west", "to south", "to east", "to north"]
+  expect tab.attribute(css(".height-1 .needle"), "transform") == "rotate(270)"
+  expect tab.attribute(css(".height-4 .needle"), "transform") == "rotate(0)"
+}
+
+test "a balloon hangs in the layer for its bags, straight above its square" {
+  tab = open_tab("/")
+  expect layer_of(tab, "ruby") == "2 bags" and layer_of(tab, "sol") == "3 bags"
+  fly(tab, "ruby")
+  expect layer_of(tab, "ruby") == "1 bag" and layer_of(tab, "sol") == "4 bags"
+  expect tab.count(css("#side .ruby .sandbag")) == 1 and tab.count(css("#side .sol .sandbag")) == 4
+  expect square_on_ground(tab, ".plumb.ruby") == "D3"
+    and square_on_ground(tab, ".plumb.sol") == "C2"
+  expect position(tab, "#side .balloon.ruby").0 == position(tab, ".plumb.ruby").0
+  expect square_on_ground(tab, ".field.ruby") == "D4"
+    and square_on_ground(tab, ".field.sol") == "C1"
+}
+
+test "pressing a balloon in either picture drops its bag" {
+  tab = open_tab("/")
+  tab.click(css("#side .balloon.sol"))
+  tab.click(css("#map .balloon.ruby"))
+  expect tab.count(css(".basket.ruby .sandbag")) == 1
+    and tab.count(css(".basket.sol .sandbag")) == 2
+}
