@@ -1,18 +1,76 @@
 // The game in progress, and everything that the player can do to it.
 import ./rules/flight { Flight }
 import ./rules/tour { tour }
+import ./scene/motion { Move, move_ms }
 import ./scene/scene { at_rest }
 
 pub var puzzle = tour[0]
 pub var flight = Flight(@puzzle.winds, @puzzle.start)
 
+// A move is made at once, and the pictures then catch up. So cutting one short loses nothing.
+data Playback { move: Move, ms: Int }
+var playback: Playback? = none
+
 // Both pictures are drawn from this one value.
-pub live scene = at_rest(@flight.now())
-
-pub fn drop(giver: Int) { _ = @flight.drop(giver) }
-
-pub fn undo() {
-  if @flight.drops() > 0 { @flight.rewind_to(@flight.drops() - 1) }
+pub live scene = match @playback {
+  some(playing) => playing.move.scene_at(playing.ms)
+  none => at_rest(@flight.now())
 }
 
-pub fn restart() { @flight.rewind_to(0) }
+// How many moves the pictures show, counting one that's still being played or taken back.
+pub live moves_shown = @playback?.move.number else @flight.drops()
+
+pub fn drop(giver: Int) {
+  if @flight.drop(giver) { play(latest_move(), :forward) }
+}
+
+pub fn undo() {
+  if @flight.drops() == 0 { return }
+  play(latest_move(), :backward)
+  @flight.rewind_to(@flight.drops() - 1)
+}
+
+pub fn restart() {
+  stop_playing()
+  @flight.rewind_to(0)
+}
+
+fn latest_move() -> Move {
+  number = @flight.drops()
+  Move {
+    number,
+    giver: @flight.givers[number - 1],
+    before: @flight.positions[number - 1],
+    after: @flight.now(),
+  }
+}
+
+table Direction | start_ms: Int | speed: F64 {
+  forward       | 0             | 1.0
+  backward      | move_ms       | -3.0
+}
+
+action play(move: Move, direction: Direction) {
+  restart if running
+
+  if Window.matches_media("(prefers-reduced-motion: reduce)") {
+    @playback = none
+    return
+  }
+
+  @playback = Playback { move, ms: direction.start_ms }
+  began = await Window.next_frame()
+  loop {
+    now = await Window.next_frame()
+    played = ((now - began) * direction.speed).to_int_clamped(-move_ms, move_ms)
+    if played.abs() == move_ms { break }
+    @playback = Playback { move, ms: direction.start_ms + played }
+  }
+
+  @playback = none
+}
+
+fn stop_playing() {
+  play.stop()
+  @playback = none
+}

@@ -5,7 +5,11 @@ import ./projection { Point, Pose, pose_of }
 // A balloon as it's drawn. The nudges only keep balloons on one square from hiding each other.
 pub data Figure { key id: Int, pose: Pose, bags: Bags, map_nudge: Point, side_nudge: Int }
 
-pub data Scene { figures: List<Figure> }
+// A bag on its way into another basket, or else to the ground. `fallen` runs from 0 to 1, and then
+// `dust` does, as the puff from its landing spreads.
+pub data FallingBag { from: Pose, into: Pose?, fallen: F64, dust: F64 }
+
+pub data Scene { figures: List<Figure>, bag: FallingBag? = none }
 
 pub fn at_rest(fleet: [Balloon]) -> Scene {
   claim result.figures.size == fleet.size

@@ -2,7 +2,6 @@
 import ../crew { crew }
 import ../game
 import ../rules/fleet { Balloon, max_bags }
-import ../rules/valley { Square }
 import ../scene/projection { on_map, picture_height, picture_width, pose_over, whole }
 import ../scene/scene { Figure }
 import ./art { Emblem, bearing }
@@ -19,7 +18,7 @@ pub view MapView() {
     <Countryside title={game.puzzle.title}/>
     for id, balloon in game.flight.now() key id { <Field id={id} balloon={balloon}/> }
     for id in 0..game.flight.now().size {
-      <polyline class="track {crew(id).style}" points={points(game.flight.track(id), id)}/>
+      <polyline class="track {crew(id).style}" points={track_points(id)}/>
     }
 
     // The lowest is drawn first, so that the others pass over it.
@@ -28,20 +27,21 @@ pub view MapView() {
 }
 
 // Each balloon's line is set off a little, so that two along one way can both be seen.
-fn points(squares: [Square], id: Int) -> Text {
-  shift = [-2, 3, -7, 8][id]
-  squares
-    .map(square => {
-      point = on_map(pose_over(square))
-      "{point.x + shift},{point.y - shift}"
-    })
-    .join(" ")
+const track_shifts = [-2, 3, -7, 8]
+
+// The line ends wherever the balloon has got to, which may be partway through a move.
+fn track_points(id: Int) -> Text {
+  passed = game.flight.track(id)[..game.moves_shown].map(square => pose_over(square))
+  points = (passed + [game.scene.figures[id].pose]).map(pose => on_map(pose))
+  points.map(it => "{it.x + track_shifts[id]},{it.y - track_shifts[id]}").join(" ")
 }
 
 view Field(id: Int, balloon: Balloon) {
+  live is_reached = on_map(game.scene.figures[id].pose) == on_map(pose_over(balloon.field))
+
   <g
     class="field {crew(id).style}"
-    class.reached={balloon.is_over_field()}
+    class.reached={@is_reached}
     transform={on_map(pose_over(balloon.field)).translation()}
   >
     <rect x="-45" y="-45" width="90" height="90" rx="7"/>
@@ -59,6 +59,7 @@ view Canopy(figure: Figure) {
   <g
     class="balloon {crew(figure.id).style}"
     transform={on_map(figure.pose).translation()}
+    role="presentation"
     on.click={game.drop(figure.id)}
   >
     <g transform="{figure.map_nudge.translation()} scale({@size.to_fixed(3)})">

@@ -11,6 +11,9 @@
 .crest { fill: var(--cream); stroke: var(--shade) }
 .wicker { fill: #a9713a; stroke: #5d4020; stroke-width: 1.2 }
 
+.falling { pointer-events: none }
+.dust { fill: none; stroke: var(--cream); stroke-width: 6; stroke-dasharray: 0 11; stroke-linecap: round }
+
 .swaying { transform-origin: 0 -16px; animation: sway 3s ease-in-out infinite alternate }
 .sol .swaying { animation-delay: -1.1s }
 .luna .swaying { animation-delay: -2.3s }

@@ -2,7 +2,7 @@
 import ../crew { crew }
 import ../game
 import ../scene/projection { in_side_view, on_ground, picture_height, picture_width, pose_over }
-import ../scene/scene { Figure }
+import ../scene/scene { FallingBag, Figure }
 import ./art { Emblem, Sandbag }
 import ./sky { Sky, plot_outline }
 
@@ -28,6 +28,7 @@ pub view SideView() {
 
     // The furthest is drawn first, so that the others pass in front of it.
     for figure in game.scene.figures.sorted_by(it => -it.pose.north) { <Aloft figure={figure}/> }
+    if game.scene.bag is some(bag) { <Falling bag={bag}/> }
   </svg>
 }
 
@@ -44,12 +45,14 @@ view PlumbLine(figure: Figure) {
 const envelope = "M-7 18C-12 8-28 0-28-16a28 26 0 0 1 56 0C28 0 12 8 7 18Z"
 
 // Where each bag hangs on the basket.
+const hook_y = 35
 const hooks = [-12, 12, -22, 22]
 
 view Aloft(figure: Figure) {
   <g
     class="balloon {crew(figure.id).style}"
     transform={in_side_view(figure.pose).translation()}
+    role="presentation"
     on.click={game.drop(figure.id)}
   >
     <g transform="translate({figure.side_nudge} 0)">
@@ -63,9 +66,31 @@ view Aloft(figure: Figure) {
         <g transform="translate(0 -15) scale(0.85)"><Emblem id={figure.id}/></g>
         <rect class="wicker" x="-9" y="27" width="18" height="13" rx="3"/>
         for bag in 0..figure.bags {
-          <g transform="translate({hooks[bag]} 35)"><Sandbag/></g>
+          <g transform="translate({hooks[bag]} {hook_y})"><Sandbag/></g>
         }
       </g>
     </g>
+  </g>
+}
+
+view Falling(bag: FallingBag) {
+  live start = in_side_view(bag.from)
+  live top = F64(@start.y + hook_y)
+  live bottom = F64(bag.into.map(pose => in_side_view(pose).y + hook_y) else on_ground(bag.from).y)
+
+  <g
+    class="falling"
+    transform="translate({@start.x} {(@top + (@bottom - @top) * bag.fallen).round()})"
+  >
+    if bag.fallen < 1.0 {
+      <g transform="rotate({bag.fallen * 40.0}) scale(1.5)"><Sandbag/></g>
+    } else {
+      <ellipse
+        class="dust"
+        rx={10.0 + bag.dust * 28.0}
+        ry={5.0 + bag.dust * 11.0}
+        opacity={1.0 - bag.dust}
+      />
+    }
   </g>
 }

@@ -1,0 +1,71 @@
+// How moves play out, and what happens when they're interrupted.
+import test_tabs { BrowserTab, css, open_tab, wait }
+import ./helpers { fly, layer_of, position, square_on_map }
+
+with test_tabs
+
+// Works out from the map where the side view should have each balloon, to within its rounding.
+fn pictures_agree(tab: BrowserTab) -> Bool {
+  ["ruby", "sol"].all(name => {
+    (map_x, map_y) = position(tab, "#map .balloon.{name}")
+    (east, north) = (map_x - 90, 490 - map_y)
+    (foot_x, foot_y) = position(tab, ".plumb.{name}")
+    position(tab, "#side .balloon.{name}").0 == foot_x
+      and (100 * (foot_x - 176) - 78 * east - 15 * north).abs() < 100
+      and (100 * (544 - foot_y) - 17 * north).abs() < 100
+  })
+}
+
+test "the map and the side view agree in every frame, even of moves that are cut short" {
+  tab = open_tab("/")
+  tab.set_frame_rate(20)
+  always(
+    () => pictures_agree(tab),
+    () => {
+      tab.click(css(".basket.ruby"))
+      wait(1s)
+      expect square_on_map(tab, ".balloon.ruby") == "between squares"
+      fly(tab, "sol")
+      tab.click("Undo")
+      wait(200ms)
+      tab.click("Undo")
+      wait(1s)
+    },
+  )
+  expect square_on_map(tab, ".balloon.ruby") == "C3"
+}
+
+test "the bag is seen to fall between the two baskets before anyone drifts" {
+  tab = open_tab("/")
+  tab.click(css(".basket.ruby"))
+  wait(300ms)
+  (x, y) = position(tab, ".falling")
+  expect x == 362 and 265 < y < 357
+  expect square_on_map(tab, ".balloon.ruby") == "C3" and layer_of(tab, "sol") == "3 bags"
+  wait(2s)
+  expect tab.count(css(".falling")) == 0
+}
+
+test "a drop made during another one counts, and both end up where they should" {
+  tab = open_tab("/")
+  tab.double_click(css(".basket.sol"))
+  wait(2s)
+  expect tab.texts(css("#drops")) == ["2"]
+  expect square_on_map(tab, ".balloon.ruby") == "C1" and square_on_map(tab, ".balloon.sol") == "D2"
+}
+
+test "Restart in the middle of a move puts everything back at once, and for good" {
+  tab = open_tab("/")
+  tab.click(css(".basket.ruby"))
+  wait(1s)
+  tab.click("Restart")
+  always(() => square_on_map(tab, ".balloon.ruby") == "C3", () => wait(1s))
+  expect layer_of(tab, "ruby") == "2 bags"
+}
+
+test "someone who asks for less motion sees the move's end straight away" {
+  tab = open_tab("/")
+  tab.set_reduced_motion(true)
+  tab.click(css(".basket.ruby"))
+  expect square_on_map(tab, ".balloon.ruby") == "D3"
+}
