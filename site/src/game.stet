@@ -1,4 +1,5 @@
 // The game in progress, and everything that the player can do to it.
+import ./rules/fleet { after_drop }
 import ./rules/flight { Flight }
 import ./rules/tour { tour }
 import ./scene/motion { Move, move_ms }
@@ -20,6 +21,23 @@ pub live scene = match @playback {
 // How many moves the pictures show, counting one that's still being played or taken back.
 pub live moves_shown = @playback?.move.number else @flight.drops()
 
+// The balloon that the pointer or the keyboard is on.
+var aimed: Int? = none
+
+// The move that the aimed balloon would make, for the pictures to sketch.
+pub live preview = if @aimed is some(giver) and @playback is none and @flight.can_drop(giver) {
+  some(next_move(giver))
+} else {
+  none
+}
+
+pub fn aim(giver: Int) { @aimed = giver }
+
+// Another balloon may have been aimed at since, as when the pointer and the focus are on two.
+pub fn stop_aiming(giver: Int) {
+  if @aimed == giver { @aimed = none }
+}
+
 pub fn drop(giver: Int) {
   if @flight.drop(giver) { play(latest_move(), :forward) }
 }
@@ -33,6 +51,11 @@ pub fn undo() {
 pub fn restart() {
   stop_playing()
   @flight.rewind_to(0)
+}
+
+fn next_move(giver: Int) -> Move {
+  after = after_drop(@flight.winds, @flight.now(), giver)
+  Move { number: @flight.drops() + 1, giver, before: @flight.now(), after }
 }
 
 fn latest_move() -> Move {

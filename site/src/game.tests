@@ -69,3 +69,29 @@ test "someone who asks for less motion sees the move's end straight away" {
   tab.click(css(".basket.ruby"))
   expect square_on_map(tab, ".balloon.ruby") == "D3"
 }
+
+test "pointing at a balloon sketches its drop in both pictures, without making it" {
+  tab = open_tab("/")
+  expect tab.count(css(".ghost-of")) == 0
+  tab.hover(css(".basket.ruby"))
+  expect square_on_map(tab, ".ghost-of.ruby") == "D3"
+    and square_on_map(tab, ".ghost-of.sol") == "C2"
+  expect position(tab, "#side .ghost-of.ruby") == (440, 138)
+  expect position(tab, "#side .ghost-of.sol") == (347, 414)
+  expect tab.attribute(css(".bag-path"), "y2") == "357"
+
+  tab.hover(css("#map .balloon.sol"))
+  expect square_on_map(tab, ".ghost-of.ruby") == "C2"
+  expect tab.attribute(css(".bag-path"), "y2") == "510"
+
+  tab.hover(css("#drops"))
+  expect tab.count(css(".ghost-of")) == 0 and tab.texts(css("#drops")) == ["0"]
+}
+
+test "the keyboard's focus sketches a drop too, unless it can't be made" {
+  tab = open_tab("/")
+  tab.focus(css(".basket.sol"))
+  expect tab.count(css("#map .ghost-of")) == 2
+  fly(tab, "sol sol sol")
+  expect tab.count(css(".ghost-of")) == 0
+}

@@ -17,6 +17,10 @@ view Basket(id: Int, balloon: Balloon) {
     class="plain basket {crew(id).style}"
     aria-disabled={not game.flight.can_drop(id)}
     on.click={game.drop(id)}
+    on.pointerenter={game.aim(id)}
+    on.pointerleave={game.stop_aiming(id)}
+    on.focus={game.aim(id)}
+    on.blur={game.stop_aiming(id)}
   >
     <svg class="seal" viewBox="-16 -16 32 32" aria-hidden="true"><Emblem id={id}/></svg>
     <span class="name">{crew(id).title}</span>

@@ -27,3 +27,7 @@
 .gores { fill: none; stroke: #ffffff59; stroke-width: 26; stroke-dasharray: 1 1 }
 .rim { fill: none; stroke: var(--shade); stroke-width: 2 }
 .crown { fill: var(--cream); stroke: var(--shade) }
+
+.ghost-of { --emblem: var(--tint); pointer-events: none }
+.ghost-of line { stroke: var(--tint); stroke-width: 6; opacity: 0.8 }
+.ghost-of circle { fill: var(--cream); stroke: var(--shade); stroke-width: 2.5; stroke-dasharray: 6 4 }

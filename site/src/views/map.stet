@@ -3,7 +3,7 @@ import ../crew { crew }
 import ../game
 import ../rules/fleet { Balloon, max_bags }
 import ../scene/projection { on_map, picture_height, picture_width, pose_over, whole }
-import ../scene/scene { Figure }
+import ../scene/scene { Figure, at_rest }
 import ./art { Emblem, bearing }
 import ./countryside { Countryside }
 
@@ -19,6 +19,9 @@ pub view MapView() {
     for id, balloon in game.flight.now() key id { <Field id={id} balloon={balloon}/> }
     for id in 0..game.flight.now().size {
       <polyline class="track {crew(id).style}" points={track_points(id)}/>
+    }
+    if game.preview is some(move) {
+      for to in at_rest(move.after).figures { <Ghost from={game.scene.figures[to.id]} to={to}/> }
     }
 
     // The lowest is drawn first, so that the others pass over it.
@@ -61,6 +64,8 @@ view Canopy(figure: Figure) {
     transform={on_map(figure.pose).translation()}
     role="presentation"
     on.click={game.drop(figure.id)}
+    on.pointerenter={game.aim(figure.id)}
+    on.pointerleave={game.stop_aiming(figure.id)}
   >
     <g transform="{figure.map_nudge.translation()} scale({@size.to_fixed(3)})">
       <circle class="shadow" cx={@shadow_offset} cy={@shadow_offset} r="23"/>
@@ -77,5 +82,21 @@ view Canopy(figure: Figure) {
       <circle class="crown" r="13"/>
       <g transform="scale(0.95)"><Emblem id={figure.id}/></g>
     </g>
+  </g>
+}
+
+// Where a balloon would be after the drop that's being considered.
+view Ghost(from: Figure, to: Figure) {
+  live start = on_map(from.pose)
+  live end = on_map(to.pose)
+
+  <g class="ghost-of {crew(to.id).style}" transform={@end.translation()}>
+    <line
+      x1={@start.x - @end.x + from.map_nudge.x}
+      y1={@start.y - @end.y + from.map_nudge.y}
+      x2={to.map_nudge.x}
+      y2={to.map_nudge.y}
+    />
+    <g transform={to.map_nudge.translation()}><circle r="19"/><Emblem id={to.id}/></g>
   </g>
 }

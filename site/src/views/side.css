@@ -11,7 +11,10 @@
 .crest { fill: var(--cream); stroke: var(--shade) }
 .wicker { fill: #a9713a; stroke: #5d4020; stroke-width: 1.2 }
 
-.falling { pointer-events: none }
+.ghost-of { fill: var(--tint); fill-opacity: 0.22; stroke: var(--shade); stroke-width: 2; stroke-dasharray: 6 4 }
+.bag-path { stroke: var(--cream); stroke-width: 12; stroke-linecap: round; opacity: 0.8 }
+
+.falling, .ghost-of { pointer-events: none }
 .dust { fill: none; stroke: var(--cream); stroke-width: 6; stroke-dasharray: 0 11; stroke-linecap: round }
 
 .swaying { transform-origin: 0 -16px; animation: sway 3s ease-in-out infinite alternate }

@@ -1,8 +1,9 @@
 // The valley from the south, where the balloons' heights can be seen.
 import ../crew { crew }
 import ../game
+import ../scene/motion { Move }
 import ../scene/projection { in_side_view, on_ground, picture_height, picture_width, pose_over }
-import ../scene/scene { FallingBag, Figure }
+import ../scene/scene { FallingBag, Figure, at_rest }
 import ./art { Emblem, Sandbag }
 import ./sky { Sky, plot_outline }
 
@@ -25,6 +26,7 @@ pub view SideView() {
       </g>
     }
     for figure in game.scene.figures { <PlumbLine figure={figure}/> }
+    if game.preview is some(move) { <Sketch move={move}/> }
 
     // The furthest is drawn first, so that the others pass in front of it.
     for figure in game.scene.figures.sorted_by(it => -it.pose.north) { <Aloft figure={figure}/> }
@@ -54,6 +56,8 @@ view Aloft(figure: Figure) {
     transform={in_side_view(figure.pose).translation()}
     role="presentation"
     on.click={game.drop(figure.id)}
+    on.pointerenter={game.aim(figure.id)}
+    on.pointerleave={game.stop_aiming(figure.id)}
   >
     <g transform="translate({figure.side_nudge} 0)">
       <g class="swaying">
@@ -73,15 +77,30 @@ view Aloft(figure: Figure) {
   </g>
 }
 
-view Falling(bag: FallingBag) {
-  live start = in_side_view(bag.from)
-  live top = F64(@start.y + hook_y)
-  live bottom = F64(bag.into.map(pose => in_side_view(pose).y + hook_y) else on_ground(bag.from).y)
+// The drop that's being considered: the bag's path, and where each balloon would end up.
+view Sketch(move: Move) {
+  if move.scene_at(0).bag is some(bag) {
+    x = in_side_view(bag.from).x
+    <line class="bag-path" x1={x} x2={x} y1={start_y(bag)} y2={landing_y(bag)}/>
+  }
+  for figure in at_rest(move.after).figures {
+    <g class="ghost-of {crew(figure.id).style}" transform={in_side_view(figure.pose).translation()}>
+      <path d={envelope} transform="translate({figure.side_nudge} 0)"/>
+    </g>
+  }
+}
 
-  <g
-    class="falling"
-    transform="translate({@start.x} {(@top + (@bottom - @top) * bag.fallen).round()})"
-  >
+fn start_y(bag: FallingBag) -> Int { in_side_view(bag.from).y + hook_y }
+
+fn landing_y(bag: FallingBag) -> Int {
+  basket = bag.into else return on_ground(bag.from).y
+  in_side_view(basket).y + hook_y
+}
+
+view Falling(bag: FallingBag) {
+  live y = F64(start_y(bag)) + F64(landing_y(bag) - start_y(bag)) * bag.fallen
+
+  <g class="falling" transform="translate({in_side_view(bag.from).x} {@y.round()})">
     if bag.fallen < 1.0 {
       <g transform="rotate({bag.fallen * 40.0}) scale(1.5)"><Sandbag/></g>
     } else {
