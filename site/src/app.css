@@ -12,5 +12,3 @@ hgroup { flex: 1 }
 .score { display: flex; gap: 16px }
 
 .pictures { display: grid; grid-template-columns: 1fr 1fr; gap: 16px }
-figure { margin: 0 }
-figcaption { margin-top: 3px; color: var(--muted-foreground); font: italic 0.9rem var(--font-heading); text-align: center }

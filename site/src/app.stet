@@ -3,6 +3,7 @@ import icons { Icon }
 import ./game
 import ./views/baskets { Baskets }
 import ./views/map { MapView }
+import ./views/notice { Notice }
 import ./views/side { SideView }
 
 view Page() {
@@ -22,11 +23,15 @@ view Page() {
       <button disabled={game.flight.drops() == 0} on.click={game.restart()}>
         <Icon name={icons.rotate_ccw}/>"Restart"
       </button>
+      <button disabled={game.flight.status() == :home} on.click={game.ask_for_hint()}>
+        <Icon name={icons.lightbulb}/>"Hint"
+      </button>
     </header>
     <div class="pictures at-{game.puzzle.light.name}">
-      <figure><MapView/><figcaption>"From above"</figcaption></figure>
-      <figure><SideView/><figcaption>"From the south"</figcaption></figure>
+      <MapView/>
+      <SideView/>
     </div>
+    <Notice/>
     <Baskets/>
   </main>
 }

@@ -1,12 +1,21 @@
 // The game in progress, and everything that the player can do to it.
 import ./rules/fleet { after_drop }
-import ./rules/flight { Flight }
+import ./rules/flight { Advice, Flight }
 import ./rules/tour { tour }
 import ./scene/motion { Move, move_ms }
 import ./scene/scene { at_rest }
 
 pub var puzzle = tour[0]
 pub var flight = Flight(@puzzle.winds, @puzzle.start)
+
+// A hint lasts until the flight next changes.
+pub var hint: Advice? = none
+
+pub live hinted_giver = if @hint is some(advice) and advice.keep == @flight.drops() {
+  advice.route.first()
+} else {
+  none
+}
 
 // A move is made at once, and the pictures then catch up. So cutting one short loses nothing.
 data Playback { move: Move, ms: Int }
@@ -39,18 +48,28 @@ pub fn stop_aiming(giver: Int) {
 }
 
 pub fn drop(giver: Int) {
-  if @flight.drop(giver) { play(latest_move(), :forward) }
+  if not @flight.drop(giver) { return }
+  @hint = none
+  play(latest_move(), :forward)
 }
 
 pub fn undo() {
   if @flight.drops() == 0 { return }
-  play(latest_move(), :backward)
-  @flight.rewind_to(@flight.drops() - 1)
+  move = latest_move()
+  go_back_to(@flight.drops() - 1)
+  play(move, :backward)
 }
 
-pub fn restart() {
+pub fn restart() { go_back_to(0) }
+
+pub fn go_back_to(drops: Size) {
   stop_playing()
-  @flight.rewind_to(0)
+  @hint = none
+  @flight.rewind_to(drops)
+}
+
+pub fn ask_for_hint() {
+  if @flight.status() != :home { @hint = @flight.advice() }
 }
 
 fn next_move(giver: Int) -> Move {

@@ -1,6 +1,7 @@
 // The sentences that describe the game.
 import ./crew { crew }
-import ./rules/fleet { Balloon, outcome }
+import ./rules/fleet { Balloon, catcher, outcome }
+import ./rules/flight { Advice, Flight }
 
 // What would come of this balloon's drop, or why it can't be made.
 pub fn forecast(fleet: [Balloon], giver: Int) -> Text {
@@ -15,4 +16,35 @@ pub fn forecast(fleet: [Balloon], giver: Int) -> Text {
 pub fn whereabouts(balloon: Balloon) -> Text {
   if balloon.is_over_field() { return "Over its field, {balloon.field.name()}" }
   "At {balloon.square.name()}, bound for {balloon.field.name()}"
+}
+
+pub fn news(flight: Flight) -> Text {
+  if flight.drops() == 0 {
+    return "Press a balloon to drop a bag. Bring them all over their own fields at once."
+  }
+
+  standing = match flight.status() {
+    :flying =>
+      "{flight.now().count(it => it.is_over_field())} of {flight.now().size} over their fields."
+    :home => "Everyone is over their field!"
+    :stranded => "There are no bags left to drop, so undo or restart."
+  }
+
+  "{latest_drop(flight)} {standing}"
+}
+
+fn latest_drop(flight: Flight) -> Text {
+  giver = flight.givers[flight.drops() - 1]
+  match catcher(flight.positions[flight.drops() - 1], giver) {
+    some(below) => "{crew(below).title} caught {crew(giver).title}'s bag."
+    none => "{crew(giver).title}'s bag is gone for good."
+  }
+}
+
+pub fn hint(advice: Advice, drops: Int) -> Text {
+  if advice.keep < drops {
+    return "There's no way home from here. There was one {(drops - advice.keep).with_noun("drop", "drops")} ago."
+  }
+
+  "Try a drop from {crew(advice.route[0]).title}. Home is {advice.route.size.with_noun("drop", "drops")} away."
 }

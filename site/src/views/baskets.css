@@ -19,6 +19,8 @@
 .basket:hover:not([aria-disabled="true"]) { border-color: var(--tint) }
 .basket:active:not([aria-disabled="true"]) { translate: 0 2px }
 
+.basket.hinted { border-color: var(--tint); box-shadow: 0 0 0 3px var(--tint), 0 0 22px var(--tint) }
+
 .seal {
   grid-area: seal;
   width: 38px;

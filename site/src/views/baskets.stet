@@ -15,6 +15,7 @@ pub view Baskets() {
 view Basket(id: Int, balloon: Balloon) {
   <button
     class="plain basket {crew(id).style}"
+    class.hinted={game.hinted_giver == id}
     aria-disabled={not game.flight.can_drop(id)}
     on.click={game.drop(id)}
     on.pointerenter={game.aim(id)}

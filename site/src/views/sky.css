@@ -17,6 +17,7 @@
 text { fill: var(--ink); dominant-baseline: central }
 .load { font-size: 18px; font-weight: 700 }
 .wind { font: italic 20px var(--font-heading) }
+.caption { font: italic 17px var(--font-heading) }
 .name { font: 700 20px var(--font-heading); text-anchor: middle }
 .name.row { font-size: 17px }
 

@@ -1,0 +1,18 @@
+// The line under the pictures, which tells what has just happened or gives a hint.
+import ../game
+import ../words
+
+pub view Notice() {
+  <div class="notice" class.urgent={game.hint is not none or game.flight.status() == :stranded}>
+    <p role="status">
+      if game.hint is some(advice) {
+        {words.hint(advice, game.flight.drops())}
+      } else {
+        {words.news(game.flight)}
+      }
+    </p>
+    if game.hint is some(advice) and advice.keep < game.flight.drops() {
+      <button class="small" on.click={game.go_back_to(advice.keep)}>"Go back there"</button>
+    }
+  </div>
+}
