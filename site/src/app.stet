@@ -1,6 +1,7 @@
 // The page: a heading, the two pictures and the controls.
 import icons { Icon }
 import ./game
+import ./views/arrival { Arrival }
 import ./views/baskets { Baskets }
 import ./views/map { MapView }
 import ./views/notice { Notice }
@@ -32,6 +33,6 @@ view Page() {
       <SideView/>
     </div>
     <Notice/>
-    <Baskets/>
+    if game.has_arrived { <Arrival/> } else { <Baskets/> }
   </main>
 }

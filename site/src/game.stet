@@ -1,11 +1,14 @@
 // The game in progress, and everything that the player can do to it.
+import router
+import ./progress
 import ./rules/fleet { after_drop }
 import ./rules/flight { Advice, Flight }
-import ./rules/tour { tour }
 import ./scene/motion { Move, move_ms }
 import ./scene/scene { at_rest }
+import ./trip { Trip, trip_in_address }
 
-pub var puzzle = tour[0]
+pub var trip = requested_trip()
+pub var puzzle = @trip.puzzle()
 pub var flight = Flight(@puzzle.winds, @puzzle.start)
 
 // A hint lasts until the flight next changes.
@@ -27,6 +30,9 @@ pub live scene = match @playback {
   none => at_rest(@flight.now())
 }
 
+// The result waits for the pictures, so that it doesn't give the ending away.
+pub live has_arrived = @flight.status() == :home and @playback is none
+
 // How many moves the pictures show, counting one that's still being played or taken back.
 pub live moves_shown = @playback?.move.number else @flight.drops()
 
@@ -40,6 +46,27 @@ pub live preview = if @aimed is some(giver) and @playback is none and @flight.ca
   none
 }
 
+// An address that names no puzzle opens the tour where the player left off.
+fn requested_trip() -> Trip {
+  trip_in_address() else Trip.tour((progress.logbook.first_unflown() else 0) + 1)
+}
+
+task follow_address {
+  restart on router.url
+
+  requested = requested_trip()
+  if requested != @trip { open(requested) }
+  if trip_in_address() is none { router.replace(requested.address()) }
+}
+
+fn open(requested: Trip) {
+  restart()
+  @aimed = none
+  @trip = requested
+  @puzzle = requested.puzzle()
+  @flight = Flight(@puzzle.winds, @puzzle.start)
+}
+
 pub fn aim(giver: Int) { @aimed = giver }
 
 // Another balloon may have been aimed at since, as when the pointer and the focus are on two.
@@ -50,6 +77,7 @@ pub fn stop_aiming(giver: Int) {
 pub fn drop(giver: Int) {
   if not @flight.drop(giver) { return }
   @hint = none
+  if @flight.status() == :home { progress.record(@puzzle.title, @flight.drops()) }
   play(latest_move(), :forward)
 }
 

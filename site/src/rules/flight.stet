@@ -60,6 +60,10 @@ pub type Status = flying | home | stranded
 
 pub fn Flight.status(self) -> Status {
   claim (result == :home) == is_home(@now())
+  claim if result == :stranded {
+    every balloon in @now() { balloon.bags == 0 }
+  }
+
   claim (result == :flying) == any giver in 0..@now().size { @can_drop(giver) }
 
   if is_home(@now()) { return :home }

@@ -1,5 +1,7 @@
-// Small drawings that several views share. Each is centered on the origin.
+// Small drawings that several views share. Those that go inside an SVG are centered on the origin.
+import icons { Icon }
 import ../crew { crew }
+import ../rules/puzzle { max_stars }
 import ../rules/valley { Wind }
 
 pub view Emblem(id: Int) {
@@ -20,4 +22,12 @@ pub table bearing(wind: Wind) -> Int {
 
 pub view Sandbag() {
   <path class="sandbag" d="M-2-4C-7 0-6 7 0 7S7 0 2-4L3.5-7h-7ZM-2-4h4"/>
+}
+
+pub view Stars(count: Int) {
+  <span class="stars" role="img" aria-label="{count} of {max_stars} stars">
+    for star in 0..max_stars {
+      <Icon name={icons.star} class={if star < count { "star earned" } else { "star" }}/>
+    }
+  </span>
 }

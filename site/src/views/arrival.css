@@ -1,0 +1,24 @@
+.arrival {
+  --star-size: 40px;
+  display: flex;
+  flex-wrap: wrap;
+  align-items: center;
+  justify-content: center;
+  gap: 8px 28px;
+  justify-self: center;
+  min-height: 102px;
+  padding: 10px 28px;
+  border: 2px solid #e9b235;
+  border-radius: 14px;
+  background: var(--panel);
+  animation: arrive 0.45s cubic-bezier(0.2, 1.4, 0.5, 1);
+}
+h3 { font-size: 1.6rem }
+
+@keyframes arrive {
+  from { opacity: 0; scale: 0.85 }
+}
+
+@media (prefers-reduced-motion: reduce) {
+  .arrival { animation: none }
+}

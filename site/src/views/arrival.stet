@@ -1,0 +1,31 @@
+// Takes the place of the controls once the fleet is home.
+import icons { Icon }
+import ../game
+import ../progress
+import ../rules/puzzle { stars }
+import ./art { Stars }
+
+pub view Arrival() {
+  live drops = game.flight.drops()
+  live par = game.puzzle.par
+  live best = progress.logbook.best.get(game.puzzle.title) else @drops
+
+  <section class="arrival" aria-label="Result">
+    <Stars count={stars(@drops, @par)}/>
+    <hgroup>
+      <h3>"Home in {@drops.with_noun("drop", "drops")}"</h3>
+      <p>
+        if @drops == @par { "It can't be done in fewer." } else { "It can be done in {@par}." }
+        if @best < @drops { " Your best is {@best}." }
+      </p>
+    </hgroup>
+    <div class="row">
+      <button on.click={game.restart()}>"Fly it again"</button>
+      if game.trip.next() is some(next) {
+        <a class="button primary" href={next.address()} autofocus>
+          "Next flight"<Icon name={icons.arrow_right}/>
+        </a>
+      }
+    </div>
+  </section>
+}

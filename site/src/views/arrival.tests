@@ -1,0 +1,56 @@
+import test_tabs { css, open_tab, role, wait }
+import ../helpers { fly }
+
+with test_tabs
+
+test "a flight at par earns three stars once the last move has played, and leads to the next" {
+  tab = open_tab("/")
+  fly(tab, "ruby")
+  tab.click(css(".basket.ruby"))
+  expect not tab.is_visible("Home in 2 drops")
+  wait(2s)
+  expect tab.is_visible("Home in 2 drops") and tab.is_visible("It can't be done in fewer.")
+  expect tab.count(css(".arrival .earned")) == 3 and tab.count(css("#map .field.reached")) == 2
+  expect tab.is_focused("Next flight")
+  tab.click("Next flight")
+  expect tab.is_visible("Taking Turns") and tab.texts(css(".score dd")) == ["0", "3"]
+  tab.back()
+  expect tab.is_visible("First Light")
+}
+
+test "a longer flight earns fewer stars, and doesn't replace a better result" {
+  tab = open_tab("/?flight=2")
+  fly(tab, "sol ruby sol")
+  tab.click("Fly it again")
+  fly(tab, "sol sol ruby sol")
+  expect tab.is_visible(role(:img, "2 of 3 stars"))
+  expect tab.texts(css(".arrival p")) == ["It can be done in 3. Your best is 3."]
+}
+
+test "a fleet that's home takes no more drops, but the last one can be undone" {
+  tab = open_tab("/")
+  fly(tab, "ruby ruby")
+  tab.click(css("#side .balloon.sol"))
+  expect tab.texts(css("#drops")) == ["2"] and tab.is_disabled("Hint")
+  tab.click("Undo")
+  expect tab.count(css(".arrival")) == 0 and tab.count(css(".basket")) == 2
+}
+
+test "a result is saved even if the page is left in the middle of the last move" {
+  tab = open_tab("/")
+  tab.double_click(css(".basket.ruby"))
+  tab.visit("/")
+  expect tab.is_visible("Taking Turns") and tab.address() == "/?flight=2"
+}
+
+test "an address that names no puzzle opens the tour" {
+  tab = open_tab("/?flight=" + each("0", "19", "two"))
+  expect tab.is_visible("First Light") and tab.address() == "/?flight=1"
+}
+
+test "a logbook that can't be read is treated as empty" {
+  tab = open_tab("/")
+  tab.store(:local, "sandbags.logbook", `{"best":{"First Light":-4}}`)
+  tab.visit("/")
+  expect tab.is_visible("First Light")
+}
