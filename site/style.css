@@ -32,4 +32,4 @@ h1, h2, h3 { font-family: var(--font-heading) }
 
 .at-dawn { --sky-top: #a5c1f0; --sky-bottom: #ffdcb8 }
 .at-noon { --sky-top: #66aeea; --sky-bottom: #dcf1f5 }
-.at-dusk { --sky-top: #6b6bb3; --sky-bottom: #ffbd8f }
+.at-dusk { --sky-top: #9090d6; --sky-bottom: #ffc896 }

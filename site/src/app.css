@@ -1,14 +1,15 @@
 /* The page is as wide as lets the pictures and the controls all fit the window's height. */
-main {
-  display: grid;
-  gap: 12px;
-  max-width: clamp(860px, (100dvh - 300px) * 2.34 + 48px, 1600px);
+.page {
+  max-width: clamp(860px, (100dvh - 292px) * 2.34 + 48px, 1700px);
   margin: auto;
-  padding: 12px 16px;
+  padding: 0 16px 8px;
 }
 
-header { display: flex; align-items: center; gap: 8px }
-hgroup { flex: 1 }
-.score { display: flex; gap: 16px }
+header { display: flex; align-items: center; gap: 4px; padding: 4px 0; border-bottom: 1px solid #8a704033 }
+header img { width: 28px; height: 28px }
+h1 { flex: 1; margin: 0; font-size: 1.15rem; font-style: italic; line-height: 1.05 }
+#tour-stars { margin-inline-end: 10px; color: var(--muted-foreground); font-size: 0.9rem }
 
+main { display: grid; grid-template-columns: minmax(0, 1fr); gap: 8px; padding-top: 8px }
 .pictures { display: grid; grid-template-columns: 1fr 1fr; gap: 16px }
+.controls { display: grid; grid-template-columns: minmax(0, 1fr); gap: 6px }

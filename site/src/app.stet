@@ -1,38 +1,47 @@
 // The page: a heading, the two pictures and the controls.
 import icons { Icon }
+import site
 import ./game
+import ./progress
+import ./rules/puzzle { max_stars }
+import ./rules/tour { tour }
 import ./views/arrival { Arrival }
 import ./views/baskets { Baskets }
+import ./views/heading { Heading }
 import ./views/map { MapView }
 import ./views/notice { Notice }
+import ./views/picker { Picker }
 import ./views/side { SideView }
 
+const config = site.Config { base: "./" }
+
+var is_picking = false
+
 view Page() {
-  <main>
-    <header>
-      <hgroup>
-        <h2>{game.puzzle.title}</h2>
-        <p>{game.puzzle.note}</p>
-      </hgroup>
-      <dl class="score">
-        <div><dt>"Drops"</dt><dd id="drops">"{game.flight.drops()}"</dd></div>
-        <div><dt>"Par"</dt><dd id="par">"{game.puzzle.par}"</dd></div>
-      </dl>
-      <button disabled={game.flight.drops() == 0} on.click={game.undo()}>
-        <Icon name={icons.undo_2}/>"Undo"
-      </button>
-      <button disabled={game.flight.drops() == 0} on.click={game.restart()}>
-        <Icon name={icons.rotate_ccw}/>"Restart"
-      </button>
-      <button disabled={game.flight.status() == :home} on.click={game.ask_for_hint()}>
-        <Icon name={icons.lightbulb}/>"Hint"
-      </button>
-    </header>
-    <div class="pictures at-{game.puzzle.light.name}">
-      <MapView/>
-      <SideView/>
-    </div>
-    <Notice/>
-    if game.has_arrived { <Arrival/> } else { <Baskets/> }
-  </main>
+  <div class="page">
+    <Masthead/>
+    <main>
+      <Heading/>
+      <div class="pictures at-{game.puzzle.light.name}">
+        <MapView/>
+        <SideView/>
+      </div>
+      <div class="controls">
+        <Notice/>
+        if game.has_arrived { <Arrival/> } else { <Baskets/> }
+      </div>
+    </main>
+    if @is_picking { <Picker on.close={@is_picking = false}/> }
+  </div>
+}
+
+view Masthead() {
+  <header>
+    <img src="icon.svg" alt=""/>
+    <h1>"Sandbags Between Balloons"</h1>
+    <span id="tour-stars" class="wide-only">
+      "★ {progress.logbook.tour_stars()} of {tour.size * max_stars}"
+    </span>
+    <button class="ghost" on.click={@is_picking = true}><Icon name={icons.map}/>"Flights"</button>
+  </header>
 }

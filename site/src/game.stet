@@ -59,6 +59,10 @@ task follow_address {
   if trip_in_address() is none { router.replace(requested.address()) }
 }
 
+pub fn choose(chosen: Trip) {
+  if chosen != @trip { router.push(chosen.address()) }
+}
+
 fn open(requested: Trip) {
   restart()
   @aimed = none

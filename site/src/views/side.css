@@ -11,7 +11,7 @@
 .crest { fill: var(--cream); stroke: var(--shade) }
 .wicker { fill: #a9713a; stroke: #5d4020; stroke-width: 1.2 }
 
-.ghost-of { fill: var(--tint); fill-opacity: 0.22; stroke: var(--shade); stroke-width: 2; stroke-dasharray: 6 4 }
+.ghost-of { fill: color-mix(in srgb, var(--tint) 30%, white); fill-opacity: 0.6; stroke: var(--shade); stroke-width: 2; stroke-dasharray: 6 4 }
 .bag-path { stroke: var(--cream); stroke-width: 12; stroke-linecap: round; opacity: 0.8 }
 
 .falling, .ghost-of { pointer-events: none }

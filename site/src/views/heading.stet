@@ -1,0 +1,32 @@
+// The puzzle's name and note, the count of drops, and the tools.
+import icons { Icon }
+import ../game
+
+pub view Heading() {
+  <header>
+    <hgroup>
+      <h2>{game.puzzle.title}" "<small>{game.trip.label()}</small></h2>
+      <p>{game.puzzle.note}</p>
+    </hgroup>
+    <dl class="score">
+      <div>
+        <dt>"Drops"</dt>
+        <dd id="drops" class.over={game.flight.drops() > game.puzzle.par}>
+          "{game.flight.drops()}"
+        </dd>
+      </div>
+      <div><dt>"Par"</dt><dd id="par">"{game.puzzle.par}"</dd></div>
+    </dl>
+    <div class="tools">
+      <button disabled={game.flight.drops() == 0} on.click={game.undo()}>
+        <Icon name={icons.undo_2}/>"Undo"
+      </button>
+      <button disabled={game.flight.drops() == 0} on.click={game.restart()}>
+        <Icon name={icons.rotate_ccw}/>"Restart"
+      </button>
+      <button disabled={game.flight.status() == :home} on.click={game.ask_for_hint()}>
+        <Icon name={icons.lightbulb}/>"Hint"
+      </button>
+    </div>
+  </header>
+}

@@ -1,0 +1,26 @@
+h3 { margin-bottom: 6px; font-size: 1.1rem; text-transform: capitalize }
+
+.tickets { display: grid; grid-template-columns: repeat(6, 1fr); gap: 8px }
+
+.ticket {
+  --input: var(--ink);
+  display: grid;
+  justify-items: center;
+  align-content: space-between;
+  gap: 2px;
+  min-height: 100px;
+  padding: 8px 6px;
+  border-radius: 12px;
+  background: linear-gradient(in oklch, color-mix(in srgb, var(--sky-top) 75%, white), var(--sky-bottom));
+  color: var(--ink);
+  text-align: center;
+  transition: translate 0.15s;
+}
+.ticket:hover { translate: 0 -2px }
+.ticket[aria-current] { box-shadow: 0 0 0 3px var(--primary) }
+.numeral { font: 700 1.5rem/1 var(--font-heading) }
+strong { font-size: 0.82rem; line-height: 1.15 }
+
+@media (max-width: 720px) {
+  .tickets { grid-template-columns: repeat(3, 1fr) }
+}
