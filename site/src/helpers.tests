@@ -10,6 +10,17 @@ pub fn fly(tab: BrowserTab, givers: Str) {
   }
 }
 
+// Asks for a hint and takes it, as many times as par says should be enough.
+pub fn follow_hints(tab: BrowserTab) {
+  par = tab.texts(css("#par"))[0].to_int() else panic("par isn't a number")
+  for _ in 0..par {
+    tab.click("Hint")
+    tab.click(css(".hinted"))
+  }
+
+  wait(2s)
+}
+
 pub fn position(tab: BrowserTab, selector: Str) -> (Int, Int) {
   transform = tab.attribute(css(selector), "transform") else panic("{selector} has no transform")
   (x, y) = transform.replace("translate(", "").replace(")", "").cut(' ')

@@ -3,6 +3,7 @@ import icons { Icon }
 import ../game
 import ../progress
 import ../rules/puzzle { stars }
+import ../trip { random_trip }
 import ./art { Stars }
 
 pub view Arrival() {
@@ -25,6 +26,10 @@ pub view Arrival() {
         <a class="button primary" href={next.address()} autofocus>
           "Next flight"<Icon name={icons.arrow_right}/>
         </a>
+      } else {
+        <button class="primary" autofocus on.click={game.choose(random_trip())}>
+          "A wild flight"<Icon name={icons.dices}/>
+        </button>
       }
     </div>
   </section>

@@ -21,6 +21,9 @@ h3 { margin-bottom: 6px; font-size: 1.1rem; text-transform: capitalize }
 .numeral { font: 700 1.5rem/1 var(--font-heading) }
 strong { font-size: 0.82rem; line-height: 1.15 }
 
+.beyond { display: grid; grid-template-columns: 1fr 1fr; gap: 8px }
+.beyond button { min-height: 46px }
+
 @media (max-width: 720px) {
   .tickets { grid-template-columns: repeat(3, 1fr) }
 }

@@ -1,13 +1,19 @@
 // The list of flights to choose from, with the stars that each has earned.
+import icons { Icon }
 import ../game
 import ../progress
 import ../rules/puzzle { Light }
 import ../rules/tour { tour }
-import ../trip { Trip }
+import ../trip { Trip, random_trip, todays_trip }
 import ./art { Stars }
 import ./panel { Panel }
 
 pub view Picker(on.close) {
+  fn pick(trip: Trip) {
+    game.choose(trip)
+    on.close()
+  }
+
   <Panel title="Flights" on.close={on.close()}>
     for light in Light.all {
       <section class="at-{light.name}">
@@ -15,27 +21,22 @@ pub view Picker(on.close) {
         <div class="tickets">
           for i, puzzle in tour key i {
             if puzzle.light != light { continue }
-            <Ticket trip={Trip.tour(i + 1)} on.choose={on.close()}>
+            <button
+              class="plain ticket"
+              aria-current={if game.trip == :tour(i + 1) { "true" }}
+              on.click={pick(:tour(i + 1))}
+            >
               <span class="numeral">"{i + 1}"</span>
               <strong>{puzzle.title}</strong>
               <Stars count={progress.logbook.stars(puzzle)}/>
-            </Ticket>
+            </button>
           }
         </div>
       </section>
     }
+    <div class="beyond">
+      <button on.click={pick(todays_trip())}><Icon name={icons.calendar}/>"Today's flight"</button>
+      <button on.click={pick(random_trip())}><Icon name={icons.dices}/>"A wild flight"</button>
+    </div>
   </Panel>
-}
-
-view Ticket(trip: Trip, children: view(), on.choose) {
-  <button
-    class="plain ticket"
-    aria-current={if trip == game.trip { "true" }}
-    on.click={
-      game.choose(trip)
-      on.choose()
-    }
-  >
-    children()
-  </button>
 }

@@ -1,0 +1,46 @@
+import test_tabs { BrowserTab, css, open_blank_tab, open_tab }
+import ./helpers { follow_hints }
+
+with test_tabs
+
+fn sky(tab: BrowserTab) -> List<Text> { tab.texts(css(".wind, .whereabouts, #par")) }
+
+test "a wild flight is the same for a friend who is sent its address" {
+  tab = open_tab("/")
+  tab.click("Flights")
+  tab.click("A wild flight")
+  expect tab.address().starts_with("/?wild=") and tab.count(css(".basket")) == 3
+  expect sky(open_tab(tab.address(), browser: "friend")) == sky(tab)
+}
+
+test "a link that has been shared goes on giving the same puzzle" {
+  tab = open_tab("/?wild=1")
+  expect tab.texts(css(".whereabouts"))
+    == ["At E3, bound for A5", "At B3, bound for B1", "At C3, bound for C1"]
+  expect tab.texts(css("#par")) == ["6"]
+}
+
+// The simulated clock starts at 09:00 UTC on 2027-03-01, when it's still February in Hawaii.
+test "today's flight goes by the player's own date" {
+  (zone, day) = each(("Asia/Tokyo", "2027-03-01"), ("Pacific/Honolulu", "2027-02-28"))
+  tab = open_blank_tab()
+  tab.set_time_zone(zone)
+  tab.visit("/")
+  tab.click("Flights")
+  tab.click("Today's flight")
+  expect tab.address() == "/?day={day}" and tab.has_text(css("h2"), "Winds of {day}")
+}
+
+test "a daily flight can be flown at par, and leads on to a wild one" {
+  tab = open_tab("/?day=" + each("2027-01-08", "0000-01-01", "9999-12-31"))
+  follow_hints(tab)
+  expect tab.is_visible("It can't be done in fewer.")
+  expect tab.texts(css("#tour-stars")) == ["★ 0 of 54"]
+  tab.click("A wild flight")
+  expect tab.address().starts_with("/?wild=") and tab.texts(css("#drops")) == ["0"]
+}
+
+test "a date or a number that's out of range opens the tour" {
+  tab = open_tab(each("/?day=2027-02-30", "/?wild=0", "/?wild=100000"))
+  expect tab.address() == "/?flight=1"
+}
