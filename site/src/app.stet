@@ -1,6 +1,8 @@
 // The page: a heading, the two pictures and the controls.
 import icons { Icon }
 import site
+import widgets/shortcuts
+import ./commands
 import ./game
 import ./progress
 import ./rules/puzzle { max_stars }
@@ -8,6 +10,7 @@ import ./rules/tour { tour }
 import ./views/arrival { Arrival }
 import ./views/baskets { Baskets }
 import ./views/heading { Heading }
+import ./views/help { Help }
 import ./views/map { MapView }
 import ./views/notice { Notice }
 import ./views/picker { Picker }
@@ -15,10 +18,27 @@ import ./views/side { SideView }
 
 const config = site.Config { base: "./" }
 
-var is_picking = false
+type OpenPanel = flights | help
+
+var panel: OpenPanel? = none
+var listener = shortcuts.Listener()
+
+fn hear_key(event: KeyEvent) {
+  // A key that's held down would otherwise empty a basket.
+  if event.repeat { return }
+  order = @listener.press(event, commands.commands) else return
+  match order {
+    :drop(giver) => game.drop(giver)
+    :undo => game.undo()
+    :restart => game.restart()
+    :hint => game.ask_for_hint()
+    :flights => @panel = :flights
+    :help => @panel = :help
+  }
+}
 
 view Page() {
-  <div class="page">
+  <div class="page" on.keydown={hear_key(event)}>
     <Masthead/>
     <main>
       <Heading/>
@@ -31,7 +51,8 @@ view Page() {
         if game.has_arrived { <Arrival/> } else { <Baskets/> }
       </div>
     </main>
-    if @is_picking { <Picker on.close={@is_picking = false}/> }
+    if @panel == :flights { <Picker on.close={@panel = none}/> }
+    if @panel == :help { <Help on.close={@panel = none}/> }
   </div>
 }
 
@@ -42,6 +63,9 @@ view Masthead() {
     <span id="tour-stars" class="wide-only">
       "★ {progress.logbook.tour_stars()} of {tour.size * max_stars}"
     </span>
-    <button class="ghost" on.click={@is_picking = true}><Icon name={icons.map}/>"Flights"</button>
+    <button class="ghost" on.click={@panel = :flights}><Icon name={icons.map}/>"Flights"</button>
+    <button class="ghost" aria-label="How to play" on.click={@panel = :help}>
+      <Icon name={icons.circle_help}/><span class="wide-only">"How to play"</span>
+    </button>
   </header>
 }

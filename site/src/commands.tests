@@ -1,0 +1,40 @@
+import test_tabs { css, open_tab, role, wait }
+
+with test_tabs
+
+test "a flight can be flown from the keyboard alone" {
+  tab = open_tab("/")
+  for key in ["2", "2", "u"] { tab.press(key) }
+  expect tab.texts(css("#drops")) == ["1"] and tab.count(css(".basket.sol .sandbag")) == 2
+  for key in ["r", "h"] { tab.press(key) }
+  expect tab.texts(css(".hinted .name")) == ["Ruby"]
+  for key in ["1", "1"] { tab.press(key) }
+  wait(2s)
+  tab.press("enter")
+  expect tab.is_visible("Taking Turns")
+  tab.press("2")
+  expect tab.texts(css("#drops")) == ["1"]
+}
+
+test "a held key drops one bag, and the key of a balloon that isn't flying drops none" {
+  tab = open_tab("/")
+  for key in ["u", "3", "4"] { tab.press(key) }
+  tab.key_down("2")
+  tab.key_repeat("2")
+  expect tab.texts(css("#drops")) == ["1"]
+}
+
+test "keys don't reach the game while a dialog is open" {
+  tab = open_tab("/")
+  tab.press(each("?", "f"))
+  expect tab.is_visible(role(:dialog))
+  tab.press("1")
+  tab.press("escape")
+  expect not tab.is_visible(role(:dialog)) and tab.texts(css("#drops")) == ["0"]
+}
+
+test "the help lists a key for each balloon that's flying" {
+  tab = open_tab("/?flight=7")
+  tab.click("How to play")
+  expect tab.is_visible("Drop from Luna") and not tab.is_visible("Drop from Nova")
+}
