@@ -2,11 +2,13 @@
 import icons { Icon }
 import site
 import widgets/shortcuts
+import widgets/tooltips
 import ./commands
 import ./game
 import ./progress
 import ./rules/puzzle { max_stars }
 import ./rules/tour { tour }
+import ./sound
 import ./views/arrival { Arrival }
 import ./views/baskets { Baskets }
 import ./views/heading { Heading }
@@ -53,6 +55,7 @@ view Page() {
     </main>
     if @panel == :flights { <Picker on.close={@panel = none}/> }
     if @panel == :help { <Help on.close={@panel = none}/> }
+    <tooltips.Tooltips/>
   </div>
 }
 
@@ -66,6 +69,15 @@ view Masthead() {
     <button class="ghost" on.click={@panel = :flights}><Icon name={icons.map}/>"Flights"</button>
     <button class="ghost" aria-label="How to play" on.click={@panel = :help}>
       <Icon name={icons.circle_help}/><span class="wide-only">"How to play"</span>
+    </button>
+    <button
+      class="ghost icon"
+      aria-label="Sound"
+      aria-pressed={sound.is_on}
+      data-tip="Turn the sound on or off"
+      on.click={sound.toggle()}
+    >
+      <Icon name={if sound.is_on { icons.volume_2 } else { icons.volume_x }}/>
     </button>
   </header>
 }

@@ -1,10 +1,11 @@
 // The game in progress, and everything that the player can do to it.
 import router
 import ./progress
-import ./rules/fleet { after_drop }
+import ./rules/fleet { after_drop, catcher }
 import ./rules/flight { Advice, Flight }
 import ./scene/motion { Move, move_ms }
 import ./scene/scene { at_rest }
+import ./sound
 import ./trip { Trip, trip_in_address }
 
 pub var trip = requested_trip()
@@ -81,8 +82,22 @@ pub fn stop_aiming(giver: Int) {
 pub fn drop(giver: Int) {
   if not @flight.drop(giver) { return }
   @hint = none
-  if @flight.status() == :home { progress.record(@puzzle.title, @flight.drops()) }
-  play(latest_move(), :forward)
+  if @flight.status() == :home {
+    progress.record(@puzzle.title, @flight.drops())
+
+    // The buttons are about to go, and won't hear the pointer leave.
+    @aimed = none
+  }
+
+  move = latest_move()
+  play(move, :forward)
+  sound.falling_bag(catcher(move.before, giver) is not none)
+}
+
+task celebrate {
+  run while @has_arrived
+
+  sound.fanfare()
 }
 
 pub fn undo() {

@@ -13,6 +13,7 @@ const rise = Span { start: 50, end: 600 }
 const sink = Span { start: fall.end, end: 800 }
 const drift = Span { start: 700, end: 1300 }
 pub const move_ms = drift.end
+pub const fall_seconds = F64(fall.end) / 1000.0
 
 // How far through the span this time is, from 0 to 1.
 fn Span.progress(self, ms: Int) -> F64 { F64(ms.clamp(@start, @end) - @start) / F64(@end - @start) }

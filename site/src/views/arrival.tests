@@ -11,6 +11,7 @@ test "a flight at par earns three stars once the last move has played, and leads
   wait(2s)
   expect tab.is_visible("Home in 2 drops") and tab.is_visible("It can't be done in fewer.")
   expect tab.count(css(".arrival .earned")) == 3 and tab.count(css("#map .field.reached")) == 2
+  expect tab.count(css(".confetti")) == 4
   expect tab.is_focused("Next flight")
   tab.click("Next flight")
   expect tab.is_visible("Taking Turns") and tab.texts(css(".score dd")) == ["0", "3"]

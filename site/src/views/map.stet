@@ -5,6 +5,7 @@ import ../rules/fleet { Balloon, max_bags }
 import ../scene/projection { on_map, picture_height, picture_width, pose_over, whole }
 import ../scene/scene { Figure, at_rest }
 import ./art { Emblem, bearing }
+import ./confetti { Confetti }
 import ./countryside { Countryside }
 
 pub view MapView() {
@@ -68,6 +69,7 @@ view Canopy(figure: Figure) {
     on.pointerleave={game.stop_aiming(figure.id)}
   >
     <g transform="{figure.map_nudge.translation()} scale({@size.to_fixed(3)})">
+      if game.has_arrived { <Confetti/> }
       <circle class="shadow" cx={@shadow_offset} cy={@shadow_offset} r="23"/>
       if @wind != :calm {
         <path

@@ -5,6 +5,7 @@ import ../scene/motion { Move }
 import ../scene/projection { in_side_view, on_ground, picture_height, picture_width, pose_over }
 import ../scene/scene { FallingBag, Figure, at_rest }
 import ./art { Emblem, Sandbag }
+import ./confetti { Confetti }
 import ./sky { Sky, plot_outline }
 
 pub view SideView() {
@@ -60,6 +61,7 @@ view Aloft(figure: Figure) {
     on.pointerleave={game.stop_aiming(figure.id)}
   >
     <g transform="translate({figure.side_nudge} 0)">
+      if game.has_arrived { <Confetti/> }
       <g class="swaying">
         <path class="ropes" d="M-7 18l1 10M7 18l-1 10"/>
         <path class="silk" d={envelope}/>
