@@ -6,7 +6,7 @@
   justify-content: center;
   gap: 8px 28px;
   justify-self: center;
-  min-height: 102px;
+  min-height: 100px;
   padding: 10px 28px;
   border: 2px solid #e9b235;
   border-radius: 14px;
@@ -21,4 +21,10 @@ h3 { font-size: 1.6rem }
 
 @media (prefers-reduced-motion: reduce) {
   .arrival { animation: none }
+}
+
+@media (max-width: 720px) {
+  .arrival { --star-size: 26px; justify-self: stretch; gap: 4px 14px; padding: 6px }
+  h3 { font-size: 1.2rem }
+  hgroup p { margin: 0 }
 }

@@ -31,6 +31,7 @@
 }
 .name { grid-area: name; font: 700 1.15rem/1.1 var(--font-heading) }
 .bags { grid-area: bags; width: 70px; height: 20px }
+.hook { fill: var(--border) }
 .whereabouts { grid-area: where; color: var(--muted-foreground); font-size: 0.82rem }
 
 .forecast {
@@ -45,3 +46,13 @@
 }
 .sol .forecast { background: var(--tint); color: var(--ink) }
 [aria-disabled="true"] .forecast { background: var(--muted); color: var(--muted-foreground) }
+
+@media (max-width: 1000px) {
+  .baskets { gap: 5px }
+  .basket { grid-template: "seal name" auto "seal bags" auto "forecast forecast" 1fr / auto 1fr; gap: 0 4px; padding: 4px; border-radius: 11px }
+  .seal { width: 26px; height: 26px; border-width: 3px }
+  .name { font-size: 0.95rem }
+  .bags { width: 46px; height: 14px }
+  .whereabouts { position: absolute; width: 1px; height: 1px; overflow: hidden; clip-path: inset(50%) }
+  .forecast { display: grid; align-items: center; height: 36px; margin-top: 3px; padding: 0 2px; font-size: 0.8rem; line-height: 1.1 }
+}

@@ -1,7 +1,7 @@
 // The game's controls: one button for each balloon, which says what its drop would do.
 import ../crew { crew }
 import ../game
-import ../rules/fleet { Balloon }
+import ../rules/fleet { Balloon, max_bags }
 import ../words
 import ./art { Emblem, Sandbag }
 
@@ -31,7 +31,11 @@ view Basket(id: Int, balloon: Balloon) {
       role="img"
       aria-label={balloon.bags.with_noun("bag", "bags")}
     >
-      for bag in 0..balloon.bags { <g transform="translate({42 - bag * 14} 0)"><Sandbag/></g> }
+      for hook in 0..max_bags {
+        <g transform="translate({hook * 14} 0)">
+          if hook < balloon.bags { <Sandbag/> } else { <circle class="hook" cy="1" r="2"/> }
+        </g>
+      }
     </svg>
     <span class="whereabouts">{words.whereabouts(balloon)}</span>
     <span class="forecast">{words.forecast(game.flight.now(), id)}</span>

@@ -12,3 +12,17 @@ dd.over { color: var(--primary-text) }
 .tools { display: flex; gap: 6px }
 .tools button { border: 1px solid var(--border); background: var(--panel) }
 .tools button:hover:enabled { border-color: var(--primary) }
+
+@media (max-width: 720px) {
+  header { display: grid; grid-template-columns: 1fr auto auto; gap: 2px 10px }
+  hgroup { display: contents }
+  hgroup p { grid-area: 2 / 1 / 3 / 4; font-size: 0.82rem; line-height: 1.25 }
+  h2 { font-size: 1.15rem; line-height: 1.05 }
+  h2 small { display: block; margin: 0; font-size: 0.72rem }
+  .score { gap: 8px }
+  dt { font-size: 0.62rem }
+  dd { font-size: 1.2rem }
+  .tools { gap: 4px }
+  .tools button { width: 40px; padding: 0 }
+  .label { position: absolute; width: 1px; height: 1px; overflow: hidden; clip-path: inset(50%) }
+}

@@ -19,13 +19,13 @@ pub view Heading() {
     </dl>
     <div class="tools">
       <button disabled={game.flight.drops() == 0} on.click={game.undo()}>
-        <Icon name={icons.undo_2}/>"Undo"
+        <Icon name={icons.undo_2}/><span class="label">"Undo"</span>
       </button>
       <button disabled={game.flight.drops() == 0} on.click={game.restart()}>
-        <Icon name={icons.rotate_ccw}/>"Restart"
+        <Icon name={icons.rotate_ccw}/><span class="label">"Restart"</span>
       </button>
       <button disabled={game.flight.status() == :home} on.click={game.ask_for_hint()}>
-        <Icon name={icons.lightbulb}/>"Hint"
+        <Icon name={icons.lightbulb}/><span class="label">"Hint"</span>
       </button>
     </div>
   </header>

@@ -9,3 +9,7 @@
 }
 .notice.urgent p { color: var(--primary-text); font-weight: 700 }
 button { flex: none; font-family: var(--font-sans); font-style: normal }
+
+@media (max-width: 720px) {
+  .notice { min-height: 38px; font-size: 0.95rem; line-height: 1.1 }
+}
