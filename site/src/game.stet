@@ -31,7 +31,7 @@ pub live scene = match @playback {
   none => at_rest(@flight.now())
 }
 
-// The result waits for the pictures, so that it doesn't give the ending away.
+// The result waits for the pictures, so that the last move is seen first.
 pub live has_arrived = @flight.status() == :home and @playback is none
 
 // How many moves the pictures show, counting one that's still being played or taken back.

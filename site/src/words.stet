@@ -1,7 +1,8 @@
 // The sentences that describe the game.
 import ./crew { crew }
-import ./rules/fleet { Balloon, catcher, outcome }
+import ./rules/fleet { Balloon, Winds, catcher, layers, max_bags, outcome }
 import ./rules/flight { Advice, Flight }
+import ./rules/valley { Wind }
 
 // What would come of this balloon's drop, or why it can't be made.
 pub fn forecast(fleet: [Balloon], giver: Int) -> Text {
@@ -16,6 +17,18 @@ pub fn forecast(fleet: [Balloon], giver: Int) -> Text {
 pub fn whereabouts(balloon: Balloon) -> Text {
   if balloon.is_over_field() { return "Over its field, {balloon.field.name()}" }
   "At {balloon.square.name()}, bound for {balloon.field.name()}"
+}
+
+pub fn load(height: Int) -> Text { (max_bags - height).with_noun("bag", "bags") }
+
+pub fn wind(blowing: Wind) -> Text {
+  if blowing == :calm { "calm" } else { "to {blowing.name}" }
+}
+
+// All that the side view's labels say, for someone who can't see them.
+pub fn winds(sky: Winds) -> Text {
+  labels = List.filled_by(layers, height => "{load(height)}, {wind(sky[height])}")
+  "Winds from the lowest up: {labels.join("; ")}."
 }
 
 pub fn news(flight: Flight) -> Text {

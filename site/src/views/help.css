@@ -1,5 +1,5 @@
 .goal { font: italic 1.2rem/1.3 var(--font-heading) }
-.sheets { display: grid; grid-template-columns: 3fr 2fr; align-items: start; gap: 32px }
+.sheets { display: grid; grid-template-columns: 2fr 1fr; align-items: start; gap: 32px }
 ol, ul { display: grid; gap: 6px; margin: 0; padding-inline-start: 1.3em }
 ol { gap: 14px }
 ol li::marker { color: var(--primary-text); font-weight: 700 }

@@ -9,30 +9,38 @@ pub view Help(on.close) {
       "Bring every balloon over its own field at the same time, in as few drops as you can."
     </p>
     <div class="sheets">
-      <ol>
-        <li>
-          <strong>"Drop a bag. "</strong>"It's the only move there is. The giver rises one layer."
-        </li>
-        <li>
-          <strong>"The highest balloon directly below catches it, "</strong>
-          "and sinks one layer. If there's none, the bag is gone for good."
-        </li>
-        <li>
-          <strong>"Everyone drifts "</strong>
-          "one square, each with the wind at its new height. The side view's arrows point as they would on the map."
-        </li>
-      </ol>
+      <div class="stack"><Steps/><SmallPrint/></div>
       <shortcuts.Sheet commands={commands.commands}/>
     </div>
-    <h3>"The small print"</h3>
-    <ul>
-      <li>"The mountains stop any drift that would leave the valley."</li>
-      <li>"A fifth bag would ground a balloon, so that drop isn't allowed."</li>
-      <li>"If two balloons below are level, the one whose button comes first catches the bag."</li>
-      <li>
-        "Point at a balloon, or hold a finger on its button, to see a drop before you make it."
-      </li>
-      <li>"Par is the fewest drops possible, and earns three stars. Up to two more earns two."</li>
-    </ul>
   </Panel>
+}
+
+view Steps() {
+  <ol>
+    <li>
+      <strong>"Drop a bag. "</strong>"It's the only move there is. The giver rises one layer."
+    </li>
+    <li>
+      <strong>"The highest balloon directly below catches it, "</strong>
+      "and sinks one layer. If there's none, the bag is gone for good."
+    </li>
+    <li>
+      <strong>"Everyone drifts "</strong>
+      "one square, each with the wind at its new height. "
+      "The side view's arrows point as they would on the map."
+    </li>
+  </ol>
+}
+
+view SmallPrint() {
+  <h3>"The small print"</h3>
+  <ul>
+    <li>"The mountains stop any drift that would leave the valley."</li>
+    <li>"A fifth bag would ground a balloon, so that drop isn't allowed."</li>
+    <li>"If two balloons below are level, the one whose button comes first catches the bag."</li>
+    <li>"Point at a balloon, or Tab to its button, to see its drop before you make it."</li>
+    <li>
+      "Par is the fewest drops possible, and earns three stars. One or two over par earns two."
+    </li>
+  </ul>
 }

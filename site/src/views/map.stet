@@ -14,7 +14,7 @@ pub view MapView() {
     class="picture"
     viewBox="0 0 {picture_width} {picture_height}"
     role="img"
-    aria-label="Map"
+    aria-label="Map of the valley, with columns A to F from the west and rows 1 to 5 from the south"
   >
     <Countryside title={game.puzzle.title}/>
     for id, balloon in game.flight.now() key id { <Field id={id} balloon={balloon}/> }
@@ -27,6 +27,7 @@ pub view MapView() {
 
     // The lowest is drawn first, so that the others pass over it.
     for figure in game.scene.figures.sorted_by(it => it.pose.up) { <Canopy figure={figure}/> }
+    for figure in game.scene.figures { <Pointer figure={figure}/> }
   </svg>
 }
 
@@ -54,11 +55,14 @@ view Field(id: Int, balloon: Balloon) {
   </g>
 }
 
-// A higher balloon is nearer the eye, so it's larger, and its shadow falls further off.
+// A higher balloon is nearer the eye, so it's larger.
+fn placement(figure: Figure) -> Text {
+  size = 0.85 + 0.08 * F64(figure.pose.up) / F64(whole)
+  "{figure.map_nudge.translation()} scale({size.to_fixed(3)})"
+}
+
 view Canopy(figure: Figure) {
-  live size = 0.85 + 0.08 * F64(figure.pose.up) / F64(whole)
   live shadow_offset = 4 + 3 * figure.pose.up / whole
-  live wind = game.flight.winds[max_bags - figure.bags]
 
   <g
     class="balloon {crew(figure.id).style}"
@@ -68,16 +72,9 @@ view Canopy(figure: Figure) {
     on.pointerenter={game.aim(figure.id)}
     on.pointerleave={game.stop_aiming(figure.id)}
   >
-    <g transform="{figure.map_nudge.translation()} scale({@size.to_fixed(3)})">
+    <g transform={placement(figure)}>
       if game.has_arrived { <Confetti/> }
       <circle class="shadow" cx={@shadow_offset} cy={@shadow_offset} r="23"/>
-      if @wind != :calm {
-        <path
-          class="heading"
-          d="M-10-28 0-41 10-28Q0-31-10-28Z"
-          transform="rotate({bearing(@wind)})"
-        />
-      }
       <circle class="silk" r="26"/>
       <circle class="gores" r="13" pathLength="16"/>
       <circle class="rim" r="26"/>
@@ -85,6 +82,25 @@ view Canopy(figure: Figure) {
       <g transform="scale(0.95)"><Emblem id={figure.id}/></g>
     </g>
   </g>
+}
+
+// Points the way that the wind blows at a balloon's height. These are drawn over all the balloons,
+// so that one which is partly hidden still shows its wind.
+view Pointer(figure: Figure) {
+  live wind = game.flight.winds[max_bags - figure.bags]
+
+  if @wind != :calm {
+    <g
+      class={crew(figure.id).style}
+      transform="{on_map(figure.pose).translation()} {placement(figure)}"
+    >
+      <path
+        class="heading"
+        d="M-10-28 0-41 10-28Q0-31-10-28Z"
+        transform="rotate({bearing(@wind)})"
+      />
+    </g>
+  }
 }
 
 // Where a balloon would be after the drop that's being considered.

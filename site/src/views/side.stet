@@ -4,6 +4,7 @@ import ../game
 import ../scene/motion { Move }
 import ../scene/projection { in_side_view, on_ground, picture_height, picture_width, pose_over }
 import ../scene/scene { FallingBag, Figure, at_rest }
+import ../words
 import ./art { Emblem, Sandbag }
 import ./confetti { Confetti }
 import ./sky { Sky, plot_outline }
@@ -14,7 +15,7 @@ pub view SideView() {
     class="picture"
     viewBox="0 0 {picture_width} {picture_height}"
     role="img"
-    aria-label="Side view"
+    aria-label="Side view. {words.winds(game.flight.winds)}"
   >
     <Sky winds={game.flight.winds}/>
     for id, balloon in game.flight.now() key id {

@@ -7,6 +7,7 @@ test "each layer is labeled with its bags and its wind, from the ground up" {
   tab = open_tab("/")
   expect tab.texts(css(".load")) == ["4 bags", "3 bags", "2 bags", "1 bag", "0 bags"]
   expect tab.texts(css(".wind")) == ["to south", "to west", "to south", "to east", "to north"]
+  expect tab.name_of(css("#side")).contains("4 bags, to south; 3 bags, to west; 2 bags, to south")
   expect tab.attribute(css(".height-1 .needle"), "transform") == "rotate(270)"
   expect tab.attribute(css(".height-4 .needle"), "transform") == "rotate(0)"
 }

@@ -1,10 +1,11 @@
 // The side view's background: the layers of wind, and the ground below them.
-import ../rules/fleet { Height, Winds, layers, max_bags }
+import ../rules/fleet { Height, Winds, layers }
 import ../rules/valley { Square, Wind, column_letter, columns, rows }
 import ../scene/projection {
   Pose, horizon, in_side_view, layer_depth, on_ground, picture_height, picture_width, pose_over,
   whole,
 }
+import ../words
 import ./art { bearing }
 
 const key_width = 132
@@ -24,10 +25,8 @@ view Layer(height: Height, wind: Wind) {
     <rect class="key" y={-layer_depth / 2} width={key_width} height={layer_depth}/>
     <path class="boundary" d="M0 {-layer_depth / 2}h{picture_width}"/>
     <g transform="translate(33 -12)"><Vane wind={wind}/></g>
-    <text class="load" x="62" y="-11">{(max_bags - height).with_noun("bag", "bags")}</text>
-    <text class="wind" x="12" y="27">
-      {if wind == :calm { "calm" } else { "to {wind.name}" }}
-    </text>
+    <text class="load" x="62" y="-11">{words.load(height)}</text>
+    <text class="wind" x="12" y="27">{words.wind(wind)}</text>
   </g>
 }
 
