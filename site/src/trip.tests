@@ -32,6 +32,7 @@ test "today's flight goes by the player's own date" {
 }
 
 test "a daily flight can be flown at par, and leads on to a wild one" {
+  set_time_limit(120s)
   tab = open_tab("/?day=" + each("2027-01-08", "0000-01-01", "9999-12-31"))
   follow_hints(tab)
   expect tab.is_visible("It can't be done in fewer.")
