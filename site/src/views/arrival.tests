@@ -22,9 +22,10 @@ test "a flight at par earns three stars once the last move has played, and leads
 test "a longer flight earns fewer stars, and doesn't replace a better result" {
   tab = open_tab("/?flight=2")
   fly(tab, "sol ruby sol")
+  expect tab.count(css("#drops.over")) == 0
   tab.click("Fly it again")
   fly(tab, "sol sol ruby sol")
-  expect tab.is_visible(role(:img, "2 of 3 stars"))
+  expect tab.is_visible(role(:img, "2 of 3 stars")) and tab.texts(css("#drops.over")) == ["4"]
   expect tab.texts(css(".arrival p")) == ["It can be done in 3. Your best is 3."]
 }
 
@@ -54,4 +55,14 @@ test "a logbook that can't be read is treated as empty" {
   tab.store(:local, "sandbags.logbook", `{"best":{"First Light":-4}}`)
   tab.visit("/")
   expect tab.is_visible("First Light")
+}
+
+test "flying again doesn't bring back the sketch of the last button that had the focus" {
+  tab = open_tab("/")
+  tab.focus(css(".basket.ruby"))
+  expect tab.count(css("#map .ghost-of")) == 2
+  for key in ["1", "1"] { tab.press(key) }
+  wait(2s)
+  tab.press("r")
+  expect tab.count(css("#map .ghost-of")) == 0
 }

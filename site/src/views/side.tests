@@ -32,3 +32,10 @@ test "pressing a balloon in either picture drops its bag" {
   expect tab.count(css(".basket.ruby .sandbag")) == 1
     and tab.count(css(".basket.sol .sandbag")) == 2
 }
+
+test "a plumb line reaches up to its balloon, from ground that's named as the map is" {
+  tab = open_tab("/")
+  expect tab.attribute(css(".plumb.ruby line"), "y2") == "-280"
+  expect tab.texts(css(`#side .name[x="162"]`)) == ["A"]
+  expect tab.texts(css(`#side .name[y="510"]`)) == ["3"]
+}
