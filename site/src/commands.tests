@@ -38,3 +38,11 @@ test "the help lists a key for each balloon that's flying" {
   tab.click("How to play")
   expect tab.is_visible("Drop from Luna") and not tab.is_visible("Drop from Nova")
 }
+
+test "the keys still work after a click has left the focus on a disabled button" {
+  tab = open_tab("/")
+  tab.press("2")
+  tab.click("Restart")
+  tab.press("1")
+  expect tab.texts(css("#drops")) == ["1"]
+}

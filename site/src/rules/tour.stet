@@ -83,7 +83,7 @@ pub const tour: List<Puzzle> = [
   },
   Puzzle {
     title: "Market Day",
-    note: "Everyone is headed east, and nobody may be early.",
+    note: "Everyone is headed east, and they all have to get there together.",
     light: :noon,
     winds: [:calm, :east, :south, :southeast, :northeast],
     start: [bound("A1", 3, "D1"), bound("B3", 2, "F4"), bound("A2", 4, "D2")],

@@ -13,6 +13,7 @@
   background: var(--panel);
   animation: arrive 0.45s cubic-bezier(0.2, 1.4, 0.5, 1);
 }
+button:not(.primary) { border: 1px solid var(--input); background: none }
 h3 { font-size: 1.6rem }
 
 @keyframes arrive {

@@ -4,7 +4,7 @@ ol, ul { display: grid; gap: 6px; margin: 0; padding-inline-start: 1.3em }
 ol { gap: 14px }
 ol li::marker { color: var(--primary-text); font-weight: 700 }
 ul { color: var(--muted-foreground); font-size: 0.9rem }
-h3 { margin: 0; font-size: 1.1rem }
+h3 { margin: 0 0 -12px; font-size: 1.1rem }
 
 @media (max-width: 720px) {
   .sheets { grid-template-columns: 1fr; gap: 16px }

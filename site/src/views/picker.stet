@@ -15,6 +15,10 @@ pub view Picker(on.close) {
   }
 
   <Panel title="Flights" on.close={on.close()}>
+    <div class="beyond">
+      <button on.click={pick(todays_trip())}><Icon name={icons.calendar}/>"Today's flight"</button>
+      <button on.click={pick(random_trip())}><Icon name={icons.dices}/>"A wild flight"</button>
+    </div>
     for light in Light.all {
       <section class="at-{light.name}">
         <h3>{light.name}</h3>
@@ -34,9 +38,5 @@ pub view Picker(on.close) {
         </div>
       </section>
     }
-    <div class="beyond">
-      <button on.click={pick(todays_trip())}><Icon name={icons.calendar}/>"Today's flight"</button>
-      <button on.click={pick(random_trip())}><Icon name={icons.dices}/>"A wild flight"</button>
-    </div>
   </Panel>
 }
