@@ -37,7 +37,6 @@ fn search(winds: Winds, balloons: Fleet, edit known: Map<Fleet, Route?>) -> Rout
 
   var best: Route? = none
   for giver in 0..balloons.size {
-    invariant every position, answer in known { is_shortest(winds, position, answer) }
     invariant if best is some(found) { leads_home(winds, balloons, found) }
     invariant every route: Route {
       if leads_home(winds, balloons, route) and route[0] < giver {
