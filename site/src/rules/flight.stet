@@ -22,9 +22,17 @@ pub fn Flight.new(winds: Winds, start: Fleet) -> Flight {
   Flight { winds, positions: [start], givers: [] }
 }
 
-pub fn Flight.drops(self) -> Size { @givers.size }
+pub fn Flight.drops(self) -> Size {
+  claim result == @positions.size - 1
 
-pub fn Flight.now(self) -> read Fleet { @positions[@drops()] }
+  @givers.size
+}
+
+pub fn Flight.now(self) -> read Fleet {
+  claim @positions.last() == result
+
+  @positions[@drops()]
+}
 
 pub fn Flight.can_drop(self, giver: Int) -> Bool { not is_home(@now()) and can_drop(@now(), giver) }
 
