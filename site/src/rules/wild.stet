@@ -10,7 +10,8 @@ const least_par = 5
 const longest_wander = 7
 
 // A seed always gives the same puzzle, so that a link to one can be shared. That means a change to
-// how the random numbers are used here changes the puzzle behind every link.
+// how the random numbers are used here changes the puzzle behind every link. Keep to `below` and
+// `sample`, which Stet promises will give the same numbers from one release to the next.
 pub fn wild_puzzle(seed: Int, title: Str, note: Str) -> Puzzle {
   claim any route: Route {
     is_shortest(result.winds, result.start, route) and route.size == result.par
@@ -45,7 +46,7 @@ fn propose(edit rng: Rng, winds: Winds) -> Fleet? {
   }
 
   var end = start, route = Route()
-  for _ in 0..rng.between(least_par, longest_wander) {
+  for _ in 0..least_par + rng.below(longest_wander - least_par + 1) {
     giver = rng.below(fleet_size)
     if not can_drop(end, giver) { return none }
     end = after_drop(winds, end, giver)
