@@ -68,6 +68,13 @@ pub type Outcome = caught(by: Int) | lost | no_bags | would_ground(catcher: Int)
 
 pub fn outcome(fleet: [Balloon], giver: Int) -> Outcome {
   require 0 <= giver < fleet.size
+  spec has_bag = fleet[giver].bags > 0
+  claim match result {
+    :caught(by) => has_bag and catcher(fleet, giver) == by and fleet[by].bags < max_bags
+    :lost => has_bag and catcher(fleet, giver) is none
+    :no_bags => not has_bag
+    :would_ground(by) => has_bag and catcher(fleet, giver) == by and fleet[by].bags == max_bags
+  }
 
   if fleet[giver].bags == 0 { return :no_bags }
   below = catcher(fleet, giver) else return :lost
@@ -122,4 +129,17 @@ pub fn after_drop(winds: Winds, fleet: [Balloon], giver: Int) -> Fleet {
   next[giver].bags -= 1
   if catcher(fleet, giver) is some(found) { next[found].bags += 1 }
   next.map(it => Balloon { ..it, square: it.square.downwind(winds[it.height()]) })
+}
+
+// The buttons tell the player an outcome before the drop, and it never misleads them.
+pub proof fn outcome_comes_true(winds: Winds, fleet: [Balloon], giver: Int) {
+  require 0 <= giver < fleet.size
+  claim (outcome(fleet, giver) is :no_bags | :would_ground(_)) == not can_drop(fleet, giver)
+
+  // The balloon that's named gains a bag, and no other does.
+  claim if can_drop(fleet, giver) {
+    every i, after in after_drop(winds, fleet, giver) {
+      (after.bags > fleet[i].bags) == (outcome(fleet, giver) == :caught(i))
+    }
+  }
 }

@@ -18,6 +18,8 @@ pub fn Logbook.record(edit self, title: Str, drops: Size) {
 }
 
 pub fn Logbook.stars(self, puzzle: Puzzle) -> Int {
+  claim result == if @best.get(puzzle.title) is some(best) { stars(best, puzzle.par) } else { 0 }
+
   drops = @best.get(puzzle.title) else return 0
   stars(drops, puzzle.par)
 }

@@ -18,6 +18,7 @@ const spare_drops_for_two_stars = 2
 pub fn stars(drops: Size, par: Size) -> Int {
   claim 1 <= result <= max_stars
   claim (result == max_stars) == (drops <= par)
+  claim (result == 2) == (1 <= drops - par <= 2)
 
   if drops <= par { 3 } else if drops <= par + spare_drops_for_two_stars { 2 } else { 1 }
 }
