@@ -1,19 +1,21 @@
 // The game in progress, and everything that the player can do to it.
 import router
+import ./attempt { Attempt }
 import ./progress
 import ./rules/fleet { after_drop, catcher }
-import ./rules/flight { Advice, Flight }
 import ./scene/motion { Move, move_ms }
 import ./scene/scene { at_rest }
 import ./sound
 import ./trip { Trip, trip_in_address }
 
-pub var trip = requested_trip()
-pub var puzzle = @trip.puzzle()
-pub var flight = Flight(@puzzle.winds, @puzzle.start)
+var attempt = Attempt(requested_trip())
+
+pub live trip = @attempt.trip
+pub live puzzle = @attempt.puzzle
+pub live flight = @attempt.flight
 
 // A hint lasts until the flight next changes.
-pub var hint: Advice? = none
+pub live hint = @attempt.hint
 
 pub live hinted_giver = if @hint is some(advice) and advice.keep == @flight.drops() {
   advice.route.first()
@@ -65,11 +67,9 @@ pub fn choose(chosen: Trip) {
 }
 
 fn open(requested: Trip) {
-  restart()
+  stop_playing()
   @aimed = none
-  @trip = requested
-  @puzzle = requested.puzzle()
-  @flight = Flight(@puzzle.winds, @puzzle.start)
+  @attempt = Attempt(requested)
 }
 
 pub fn aim(giver: Int) { @aimed = giver }
@@ -80,8 +80,7 @@ pub fn stop_aiming(giver: Int) {
 }
 
 pub fn drop(giver: Int) {
-  if not @flight.drop(giver) { return }
-  @hint = none
+  if not @attempt.drop(giver) { return }
   if @flight.status() == :home {
     progress.record(@puzzle.title, @flight.drops())
 
@@ -111,13 +110,10 @@ pub fn restart() { go_back_to(0) }
 
 pub fn go_back_to(drops: Size) {
   stop_playing()
-  @hint = none
-  @flight.rewind_to(drops)
+  @attempt.rewind_to(drops)
 }
 
-pub fn ask_for_hint() {
-  if @flight.status() != :home { @hint = @flight.advice() }
-}
+pub fn ask_for_hint() { @attempt.ask_for_hint() }
 
 fn next_move(giver: Int) -> Move {
   after = after_drop(@flight.winds, @flight.now(), giver)

@@ -1,7 +1,7 @@
 // Which puzzle is being flown. It's kept in the address, so that links and Back both work.
 import router
 import time { Date }
-import ./rules/puzzle { Puzzle }
+import ./rules/puzzle { Puzzle, has_true_par }
 import ./rules/tour { tour }
 import ./rules/wild { wild_puzzle }
 
@@ -17,6 +17,8 @@ const daily_note = "Everyone gets this same sky for the day."
 const wild_note = "A made-up sky. Send its address to a friend, and they'll get the same one."
 
 pub fn Trip.puzzle(self) -> Puzzle {
+  claim if self is :tour(number) { result == tour[number - 1] } else { has_true_par(result) }
+
   match self {
     :tour(number) => tour[number - 1]
     :daily(date) => wild_puzzle(daily_seeds + date.day_number(), "Winds of {date}", daily_note)

@@ -1,5 +1,6 @@
 // A puzzle as the player is given it, and how a finished one is rated.
 import ./fleet { Fleet, Winds }
+import ./solver { Route, is_shortest }
 
 pub type Light = dawn | noon | dusk
 
@@ -10,6 +11,13 @@ pub data Puzzle {
   winds: Winds,
   start: Fleet,
   par: Size,  // The fewest drops that bring the fleet home.
+}
+
+// The puzzle can be flown at its par, and not in fewer drops.
+pub spec fn has_true_par(puzzle: Puzzle) -> Bool {
+  any route: Route {
+    is_shortest(puzzle.winds, puzzle.start, route) and route.size == puzzle.par
+  }
 }
 
 pub const max_stars = 3

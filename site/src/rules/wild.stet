@@ -1,8 +1,8 @@
 // Makes up new puzzles. Chance proposes one, and the solver decides whether it's worth playing.
 import random { Rng }
 import ./fleet { Balloon, Fleet, Winds, after_drop, can_drop, catcher, layers, max_bags }
-import ./puzzle { Light, Puzzle }
-import ./solver { Route, is_shortest, shortest_route }
+import ./puzzle { Light, Puzzle, has_true_par }
+import ./solver { Route, shortest_route }
 import ./valley { Square, Wind, columns, rows }
 
 const fleet_size = 3
@@ -13,11 +13,8 @@ const longest_wander = 7
 // how the random numbers are used here changes the puzzle behind every link. Keep to `below` and
 // `sample`, which Stet promises will give the same numbers from one release to the next.
 pub fn wild_puzzle(seed: Int, title: Str, note: Str) -> Puzzle {
-  claim any route: Route {
-    is_shortest(result.winds, result.start, route) and route.size == result.par
-  }
-
-  claim result.par >= least_par
+  claim has_true_par(result) and result.par >= least_par
+  claim result.title == title and result.start.size == fleet_size
 
   var rng = random.new(seed)
   light = Light.all[rng.below(Light.all.size)]
