@@ -3,9 +3,11 @@ import icons { Icon }
 import site
 import widgets/shortcuts
 import widgets/tooltips
+import ./attempt { Attempt }
 import ./commands
 import ./game
 import ./progress
+import ./rules/logbook { Logbook }
 import ./rules/puzzle { max_stars }
 import ./rules/tour { tour }
 import ./sound
@@ -19,6 +21,10 @@ import ./views/picker { Picker }
 import ./views/side { SideView }
 
 const config = site.Config { base: "./" }
+
+// No handler can save a result except by way of the attempt that earned it.
+claim never uses Logbook.record except [Attempt.enter_in]
+claim never uses Storage.set except [progress.record, sound.toggle]
 
 type OpenPanel = flights | help
 

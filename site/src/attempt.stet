@@ -1,6 +1,8 @@
 // A puzzle being flown. Its parts are kept in one value, so that they can't get out of step.
-import ./rules/flight { Advice, Flight }
-import ./rules/puzzle { Puzzle }
+import ./rules/fleet { is_home }
+import ./rules/flight { Advice, Flight, rest_leads_home }
+import ./rules/logbook { Logbook }
+import ./rules/puzzle { Puzzle, has_true_par }
 import ./trip { Trip }
 
 pub type Attempt {
@@ -50,4 +52,29 @@ pub fn Attempt.ask_for_hint(edit self) {
   claim if @flight.status() != :home { @hint == @flight.advice() }
 
   if @flight.status() != :home { @hint = @flight.advice() }
+}
+
+// Enters the result in the logbook, if there is one yet.
+pub fn Attempt.enter_in(self, edit logbook: Logbook) {
+  spec title = @puzzle.title
+  spec drops = @flight.drops()
+  claim if is_home(@flight.now()) {
+    logbook.best.get(title) == min(drops, (old logbook.best).get(title) else drops)
+  } else {
+    identical(logbook, old logbook)
+  }
+
+  claim every name: Text {
+    name == title or logbook.best.get(name) == (old logbook.best).get(name)
+  }
+
+  if @flight.status() == :home { logbook.record(@puzzle.title, @flight.drops()) }
+}
+
+// Nobody is told that "It can't be done in fewer" and then does it in fewer.
+pub proof fn never_beats_par(attempt: Attempt) {
+  require has_true_par(attempt.puzzle) and is_home(attempt.flight.now())
+  claim attempt.flight.drops() >= attempt.puzzle.par
+
+  rest_leads_home(attempt.flight, 0)
 }

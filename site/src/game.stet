@@ -82,7 +82,7 @@ pub fn stop_aiming(giver: Int) {
 pub fn drop(giver: Int) {
   if not @attempt.drop(giver) { return }
   if @flight.status() == :home {
-    progress.record(@puzzle.title, @flight.drops())
+    progress.record(@attempt)
 
     // The buttons are about to go, and won't hear the pointer leave.
     @aimed = none

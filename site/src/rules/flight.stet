@@ -82,6 +82,15 @@ pub fn Flight.status(self) -> Status {
   :stranded
 }
 
+// A flight that has come home is one of the routes that the solver's claims are about.
+pub proof fn rest_leads_home(flight: Flight, from: Size) {
+  require is_home(flight.now()) and from <= flight.drops()
+  claim leads_home(flight.winds, flight.positions[from], flight.givers[from..])
+  decreases flight.drops() - from
+
+  if from < flight.drops() { rest_leads_home(flight, from + 1) }
+}
+
 // The squares that a balloon has been over, from its start until now.
 pub fn Flight.track(self, balloon: Int) -> List<Square> {
   @positions.map(position => position[balloon].square)

@@ -1,5 +1,5 @@
 import test_tabs { css, open_tab, role, wait }
-import ../helpers { fly }
+import ../helpers { fly, follow_hints }
 
 with test_tabs
 
@@ -65,4 +65,25 @@ test "flying again doesn't bring back the sketch of the last button that had the
   wait(2s)
   tab.press("r")
   expect tab.count(css("#map .ghost-of")) == 0
+}
+
+test "each result is saved under its own flight's title, and an unfinished flight saves nothing" {
+  tab = open_tab("/?flight=3")
+  fly(tab, "ruby")
+  tab.click("Flights")
+  tab.click(css(".ticket", showing: "Taking Turns"))
+  fly(tab, "sol sol ruby sol")
+  tab.visit("/?day=2027-01-08")
+  follow_hints(tab)
+  tab.click("A wild flight")
+  expect tab.stored(:local, "sandbags.logbook")
+    == `{"best":{"Taking Turns":4,"Winds of 2027-01-08":7}}`
+}
+
+test "a flight still ends with its stars when the result can't be saved" {
+  tab = open_tab("/")
+  tab.set_storage_full(true)
+  fly(tab, "ruby ruby")
+  expect tab.texts(css(".arrival p")) == ["It can't be done in fewer."]
+  expect tab.count(css(".arrival .earned")) == 3
 }
