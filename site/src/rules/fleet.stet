@@ -4,6 +4,9 @@ import ./valley { Square, Wind }
 pub const layers = 5
 pub const max_bags = layers - 1
 
+// The rules suit any number, but the page has names, keys and room on a square for this many.
+pub const max_balloons = 4
+
 pub type Bags = Int where 0 <= it <= max_bags
 
 // The layers of wind count from 0, just above the ground.

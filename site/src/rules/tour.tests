@@ -1,3 +1,4 @@
+import ./fleet { max_balloons }
 import ./solver { shortest_route }
 
 test "every par is the fewest drops that bring the fleet home" {
@@ -14,6 +15,10 @@ test "each balloon has a field of its own, where no balloon starts" {
     expect fields.size == puzzle.start.size
     expect not puzzle.start.any(balloon => fields.has(balloon.square))
   }
+}
+
+test "no fleet is larger than the page can show" {
+  expect tour.all(puzzle => puzzle.start.size <= max_balloons)
 }
 
 test "no two puzzles share a title, since the logbook goes by it" {

@@ -35,7 +35,7 @@ pub fn on_map(pose: Pose) -> Point {
 // front of it. Otherwise balloons that only shared a column would seem to be one above the other.
 pub const layer_depth = 92
 pub const horizon = layers * layer_depth
-const column_width = 78
+pub const column_width = 78
 const row_slant = 15
 const row_depth = 17
 const first_column_x = 176
@@ -60,6 +60,14 @@ pub proof fn pictures_agree(a: Balloon, b: Balloon) {
   claim (on_map(first) == on_map(second)) == (a.square == b.square)
   claim (in_side_view(first).x == in_side_view(second).x) == (a.square == b.square)
   claim (in_side_view(first).y < in_side_view(second).y) == (a.bags < b.bags)
+
+  // A balloon hangs straight above its square's spot on the ground, which no other square shares.
+  claim in_side_view(first).x == on_ground(first).x
+    and on_ground(first) == on_ground(pose_over(a.square))
+  claim (on_ground(first) == on_ground(second)) == (a.square == b.square)
+
+  // Its height in the picture is the middle of the layer for its bags, counting down from the top.
+  claim in_side_view(first).y == a.bags * layer_depth + layer_depth / 2
 
   // East is to the right in both, and north is up the map and toward the horizon.
   claim if a.square.column < b.square.column {

@@ -1,9 +1,17 @@
 // What there is to draw at one instant.
-import ../rules/fleet { Bags, Balloon }
-import ./projection { Point, Pose, pose_of }
+import ../rules/fleet { Bags, Balloon, max_balloons }
+import ./projection { Point, Pose, column_width, pose_of, whole }
 
 // A balloon as it's drawn. The nudges only keep balloons on one square from hiding each other.
 pub data Figure { key id: Int, pose: Pose, bags: Bags, map_nudge: Point, side_nudge: Int }
+
+// On the map the balloon's center keeps to the middle half of its square, and from the side it's
+// still above its own plot of ground.
+pub spec fn is_barely_nudged(figure: Figure) -> Bool {
+  figure.map_nudge.x.abs() <= whole / 4
+    and figure.map_nudge.y.abs() <= whole / 4
+    and figure.side_nudge.abs() < column_width / 2
+}
 
 // A bag on its way into another basket, or else to the ground. `fallen` runs from 0 to 1, and then
 // `dust` does, as the puff from its landing spreads.
@@ -15,6 +23,17 @@ pub fn at_rest(fleet: [Balloon]) -> Scene {
   claim result.figures.size == fleet.size
   claim every i, figure in result.figures {
     figure.id == i and figure.pose == pose_of(fleet[i]) and figure.bags == fleet[i].bags
+  }
+
+  claim if fleet.size <= max_balloons {
+    every figure in result.figures { is_barely_nudged(figure) }
+  }
+
+  // A balloon that has its square to itself is drawn exactly in place.
+  claim every i, figure in result.figures {
+    if every j, other in fleet { j == i or other.square != fleet[i].square } {
+      figure.map_nudge == Point { x: 0, y: 0 } and figure.side_nudge == 0
+    }
   }
 
   Scene { figures: List.filled_by(fleet.size, id => resting_figure(fleet, id)) }
