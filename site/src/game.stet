@@ -2,8 +2,8 @@
 import router
 import ./attempt { Attempt }
 import ./progress
-import ./rules/fleet { after_drop, catcher }
-import ./scene/motion { Move, move_ms }
+import ./rules/fleet { catcher }
+import ./scene/motion { Move, latest_move, move_ms, next_move }
 import ./scene/scene { at_rest }
 import ./sound
 import ./trip { Trip, trip_in_address }
@@ -44,7 +44,7 @@ var aimed: Int? = none
 
 // The move that the aimed balloon would make, for the pictures to sketch.
 pub live preview = if @aimed is some(giver) and @playback is none and @flight.can_drop(giver) {
-  some(next_move(giver))
+  some(next_move(@flight, giver))
 } else {
   none
 }
@@ -88,7 +88,7 @@ pub fn drop(giver: Int) {
     @aimed = none
   }
 
-  move = latest_move()
+  move = latest_move(@flight)
   play(move, :forward)
   sound.falling_bag(catcher(move.before, giver) is not none)
 }
@@ -101,7 +101,7 @@ task celebrate {
 
 pub fn undo() {
   if @flight.drops() == 0 { return }
-  move = latest_move()
+  move = latest_move(@flight)
   go_back_to(@flight.drops() - 1)
   play(move, :backward)
 }
@@ -114,21 +114,6 @@ pub fn go_back_to(drops: Size) {
 }
 
 pub fn ask_for_hint() { @attempt.ask_for_hint() }
-
-fn next_move(giver: Int) -> Move {
-  after = after_drop(@flight.winds, @flight.now(), giver)
-  Move { number: @flight.drops() + 1, giver, before: @flight.now(), after }
-}
-
-fn latest_move() -> Move {
-  number = @flight.drops()
-  Move {
-    number,
-    giver: @flight.givers[number - 1],
-    before: @flight.positions[number - 1],
-    after: @flight.now(),
-  }
-}
 
 table Direction | start_ms: Int | speed: F64 {
   forward       | 0             | 1.0

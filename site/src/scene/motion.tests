@@ -1,14 +1,8 @@
-import ../rules/fleet { after_drop }
 import ../rules/tour { bound }
 
 fn move_by(giver: Int) -> Move {
   before: Fleet = [bound("C3", 1, "A1"), bound("C3", 3, "A1"), bound("A1", 2, "A1")]
-  Move {
-    number: 1,
-    before,
-    after: after_drop([:west, :south, :northeast, :east, :north], before, giver),
-    giver,
-  }
+  next_move(Flight([:west, :south, :northeast, :east, :north], before), giver)
 }
 
 test "a move starts where the fleet was, and ends exactly at rest" {
@@ -27,4 +21,26 @@ test "the catcher holds still, without the bag, until the bag arrives" {
 test "a bag with nobody below falls to the ground" {
   bag = move_by(2).scene_at(200).bag else panic("no bag is falling")
   expect bag.from == Pose { east: 0, north: 0, up: 200 } and bag.into is none
+}
+
+fn distance(a: Pose, b: Pose) -> Int {
+  max((a.east - b.east).abs(), max((a.north - b.north).abs(), (a.up - b.up).abs()))
+}
+
+test "from one millisecond to the next, no balloon jumps or turns back" {
+  move = move_by(each(0..3))
+  for ms in 0..move_ms {
+    (now, next) = (move.scene_at(ms).figures, move.scene_at(ms + 1).figures)
+    for id, balloon in move.after {
+      goal = pose_of(balloon)
+      expect distance(now[id].pose, next[id].pose) <= 1
+      expect distance(next[id].pose, goal) <= distance(now[id].pose, goal)
+    }
+  }
+}
+
+test "a drift starts and stops gently, and is the same in either direction" {
+  times = [700, 850, 1000, 1150, 1300]
+  expect times.map(ms => drift.ease(ms, 100, 200)) == [100, 116, 150, 184, 200]
+  expect times.map(ms => drift.ease(ms, 200, 100)) == [200, 184, 150, 116, 100]
 }
