@@ -1,6 +1,19 @@
 // Ways for page tests to play the game, and to read the pictures back. The numbers here were worked
 // out by hand from the drawings, so that they don't share the projection's mistakes.
-import test_tabs { BrowserTab, css, wait }
+import test_tabs { BrowserTab, css, open_tab, wait }
+
+// With no sound and few frames, a test is quicker.
+pub fn open_quietly(address: Str) -> BrowserTab {
+  tab = open_tab(address)
+  tab.set_frame_rate(4)
+  tab.click("Sound")
+  tab
+}
+
+// The balloons that are flying, by the names of their styles.
+pub fn crew_names(tab: BrowserTab) -> List<Text> {
+  tab.texts(css(".basket .name")).map(name => name.lower_ascii())
+}
 
 // Presses the buttons of these balloons in turn, as in "ruby sol", and lets each move play out.
 pub fn fly(tab: BrowserTab, givers: Str) {

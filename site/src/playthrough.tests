@@ -1,6 +1,6 @@
 // Flies the whole tour on the page, reading both pictures back after every move.
-import test_tabs { BrowserTab, css, open_tab, wait }
-import ./helpers { fly, layer_of, square_on_ground, square_on_map }
+import test_tabs { BrowserTab, css, wait }
+import ./helpers { crew_names, fly, layer_of, open_quietly, square_on_ground, square_on_map }
 
 with test_tabs
 
@@ -40,18 +40,11 @@ fn expect_agreement(tab: BrowserTab, name: Str) {
   expect layer_of(tab, name) == bags.with_noun("bag", "bags")
 }
 
-fn open_quietly(address: Str) -> BrowserTab {
-  tab = open_tab(address)
-  tab.set_frame_rate(4)
-  tab.click("Sound")
-  tab
-}
-
 test "every flight of the tour can be flown at par, and the pictures agree all the way" {
   set_time_limit(120s)
   number = each(1..=18)
   tab = open_quietly("/?flight={number}")
-  names = tab.texts(css(".basket .name")).map(name => name.lower_ascii())
+  names = crew_names(tab)
   route = best_routes[number - 1].words().list()
   for giver in route {
     for name in names { expect_agreement(tab, name) }

@@ -1,0 +1,107 @@
+// Where the balloons really are on the screen, as Chromium lays them out. Unlike an attribute, that
+// takes in every transform and style. The numbers were worked out by hand from the drawings.
+import test_tabs { BoundingBox, BrowserTab, css, wait }
+import ./helpers { crew_names, fly, open_quietly }
+import ./rules/fleet { after_drop }
+import ./rules/tour { tour }
+import ./scene/projection { Point, in_side_view, on_map }
+import ./scene/scene { at_rest }
+
+with test_tabs
+
+// The middle of a box, in the units of the picture that it's in.
+fn middle(box: BoundingBox, picture: BoundingBox) -> Point {
+  scale = 680.0 / picture.width
+  Point {
+    x: ((box.x + box.width / 2.0 - picture.x) * scale).round().to_int_clamped(-9999, 9999),
+    y: ((box.y + box.height / 2.0 - picture.y) * scale).round().to_int_clamped(-9999, 9999),
+  }
+}
+
+// A balloon in each picture, the foot of its plumb line, and how many bags hang from it.
+data Sighting { on_map: Point, aloft: Point, foot: Point, bags: Int }
+
+fn sight(tab: BrowserTab, name: Str) -> Sighting {
+  parts = "#map, #map .{name} .silk, #side, .plumb.{name} ellipse, #side .{name} .crest"
+  [map, canopy, side, foot, crest] = tab.bounding_boxes(css(parts)) else panic("{name} is hidden")
+
+  // The crest stays still as the balloon sways, and is 15 above the balloon's middle.
+  above = middle(crest, side)
+  Sighting {
+    on_map: middle(canopy, map),
+    aloft: Point { x: above.x, y: above.y + 15 },
+    foot: middle(foot, side),
+    bags: tab.count(css("#side .{name} .sandbag")),
+  }
+}
+
+// Where the side view says that the balloon is, in hundredths of a square east and north of A1.
+fn Sighting.place(self) -> (Int, Int) {
+  north = (544 - @foot.y) * 100 / 17
+  ((100 * (@foot.x - 176) - 15 * north) / 78, north)
+}
+
+fn Sighting.is_between_squares(self) -> Bool {
+  (east, north) = @place()
+  15 < east % 100 < 85 or 15 < north % 100 < 85
+}
+
+// A crowd may spread over the middle half of a square, and the side view's rows are so close that
+// it only gives a place to within six hundredths. From the side, a plot is 76 wide.
+fn Sighting.is_in_one_place(self) -> Bool {
+  (east, north) = @place()
+  (@on_map.x - 90 - east).abs() <= 25 + 6
+    and (490 - @on_map.y - north).abs() <= 25 + 6
+    and (@aloft.x - @foot.x).abs() <= 38
+}
+
+fn Sighting.is_in_its_layer(self) -> Bool { @aloft.y == 46 + 92 * @bags }
+
+// The proofs are about the scene, so this ties them to the screen. Flight 7 starts with three
+// balloons on one square, and its first drop leaves two of them level.
+test "a crowd is drawn exactly where its scene says, nudges and all" {
+  puzzle = tour[6]
+  tab = open_quietly("/?flight=7")
+  tab.resize(each(390, 1366), 800)
+  for fleet in [puzzle.start, after_drop(puzzle.winds, puzzle.start, 0)] {
+    for i, name in crew_names(tab) {
+      (figure, seen) = (at_rest(fleet).figures[i], sight(tab, name))
+      (spot, aloft) = (on_map(figure.pose), in_side_view(figure.pose))
+      expect seen.on_map == Point { x: spot.x + figure.map_nudge.x, y: spot.y + figure.map_nudge.y }
+      expect seen.aloft == Point { x: aloft.x + figure.side_nudge, y: aloft.y }
+    }
+
+    fly(tab, "ruby")
+  }
+}
+
+// Between them these have crowds, level balloons, slanting winds, mountains and four balloons.
+const eventful: List<(Int, Text)> = [
+  (7, "ruby ruby sol"),
+  (12, "luna luna luna sol ruby ruby"),
+  (17, "ruby nova sol nova"),
+]
+
+test "in every frame both pictures have each balloon in one place, and it drifts in its layer" {
+  set_time_limit(120s)
+  (number, route) = eventful[each(0..eventful.size)]
+  tab = open_quietly("/?flight={number}")
+  tab.set_frame_rate(10)
+  names = crew_names(tab)
+  for giver in route.words() {
+    tab.click(css(".basket.{giver}"))
+    var drifting_frames = 0
+    for frame in 1..=15 {
+      wait(100ms)
+      fleet = names.map(name => sight(tab, name))
+      is_drifting = fleet.any(it => it.is_between_squares())
+      if is_drifting { drifting_frames += 1 }
+      for seen in fleet {
+        expect seen.is_in_one_place()
+        if is_drifting or frame == 15 { expect seen.is_in_its_layer() }
+      }
+    }
+
+    expect drifting_frames >= 2
+  }
+}
