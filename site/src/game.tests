@@ -1,12 +1,12 @@
 // How moves play out, and what happens when they're interrupted.
 import test_tabs { BrowserTab, css, open_tab, wait }
-import ./helpers { fly, layer_of, position, square_on_map }
+import ./helpers { crew_names, fly, layer_of, open_quietly, position, square_on_map }
 
 with test_tabs
 
 // Works out from the map where the side view should have each balloon, to within its rounding.
-fn pictures_agree(tab: BrowserTab) -> Bool {
-  ["ruby", "sol"].all(name => {
+fn pictures_agree(tab: BrowserTab, names: [Text]) -> Bool {
+  names.all(name => {
     (map_x, map_y) = position(tab, "#map .balloon.{name}")
     (east, north) = (map_x - 90, 490 - map_y)
     (foot_x, foot_y) = position(tab, ".plumb.{name}")
@@ -20,7 +20,7 @@ test "the map and the side view agree in every frame, even of moves that are cut
   tab = open_tab("/")
   tab.set_frame_rate(20)
   always(
-    () => pictures_agree(tab),
+    () => pictures_agree(tab, ["ruby", "sol"]),
     () => {
       tab.click(css(".basket.ruby"))
       wait(1s)
@@ -33,6 +33,47 @@ test "the map and the side view agree in every frame, even of moves that are cut
     },
   )
   expect square_on_map(tab, ".balloon.ruby") == "C3"
+}
+
+// Once anyone is a tenth of the way between squares, everyone has to be in the layer for their
+// bags.
+fn drifts_in_layers(tab: BrowserTab, names: [Text]) -> Bool {
+  is_drifting = names.any(name => {
+    (x, y) = position(tab, "#map .balloon.{name}")
+    10 <= (x - 90) % 100 <= 90 or 10 <= (y - 90) % 100 <= 90
+  })
+
+  not is_drifting or names.all(name => {
+    layer_of(tab, name) == tab.count(css("#side .{name} .sandbag")).with_noun("bag", "bags")
+  })
+}
+
+// Flight 8 has slanting winds, 12 ends by sliding along the mountains, and 18 has four balloons.
+test "pictures and heights agree in every frame, forward and back, in slanting winds and at mountains" {
+  set_time_limit(120s)
+  (address, route) = each(
+    ("/?flight=8", "sol sol ruby sol sol"),
+    ("/?flight=12", "luna luna luna sol ruby ruby"),
+    ("/?flight=18", "sol luna ruby nova ruby nova"),
+    ("/?day=2027-01-08", "ruby ruby luna sol"),
+  )
+  tab = open_quietly(address)
+  tab.set_frame_rate(12)
+  names = crew_names(tab)
+  drops = route.words().list().size
+  always(
+    () => pictures_agree(tab, names) and drifts_in_layers(tab, names),
+    () => {
+      fly(tab, route)
+      expect tab.texts(css("#drops")) == ["{drops}"]
+
+      // Every other Undo is cut short by the next.
+      for undone in 0..drops {
+        tab.click("Undo")
+        wait(if undone % 2 == 0 { 170ms } else { 600ms })
+      }
+    },
+  )
 }
 
 test "the bag is seen to fall between the two baskets before anyone drifts" {
