@@ -1,0 +1,162 @@
+// Plays the page beside a plain model of the README's rules, which shares no code with the game.
+// The model learns its puzzle from what the page says at the start, as a player would.
+import random { Rng }
+import test_tabs { BrowserTab, css, wait }
+import ./helpers { layer_of, open_quietly, square_on_ground, square_on_map }
+
+with test_tabs
+
+data Flyer { name: Text, square: Text, bags: Int, field: Text }
+
+// The winds are words such as "to northeast", by the bags that put a balloon in them.
+data Model { winds: List<Text>, history: List<List<Flyer>> }
+
+fn read_model(tab: BrowserTab) -> Model {
+  var fleet = List<Flyer>()
+  for name in tab.texts(css(".basket .name")) {
+    style = name.lower_ascii()
+    words = tab.texts(css(".{style} .whereabouts"))[0]
+    bags = tab.count(css(".basket.{style} .sandbag"))
+    fleet.push(Flyer { name, square: words[3..5], bags, field: words[words.size - 2..] })
+  }
+
+  Model { winds: tab.texts(css(".wind")).reversed(), history: [fleet] }
+}
+
+fn Model.now(self) -> List<Flyer> { @history[@history.size - 1] }
+
+fn Model.is_home(self) -> Bool { @now().all(it => it.square == it.field) }
+
+fn Model.below(self, giver: Int) -> Int? {
+  fleet = @now()
+  for bags in fleet[giver].bags + 1..=4 {
+    if fleet.find_where(it => it.square == fleet[giver].square and it.bags == bags) is some(id) {
+      return id
+    }
+  }
+
+  none
+}
+
+fn Model.forecast(self, giver: Int) -> Text {
+  fleet = @now()
+  if fleet[giver].bags == 0 { return "No bags left" }
+  id = @below(giver) else return "Drop overboard"
+  if fleet[id].bags == 4 { "Would ground {fleet[id].name}" } else { "Drop to {fleet[id].name}" }
+}
+
+// One step along a line of letters or digits, which stops at its ends.
+fn along(line: Str, from: u8, is_forward: Bool, is_back: Bool) -> Text {
+  var at = line.bytes.find(from) else panic("that isn't in the valley")
+  if is_forward and at + 1 < line.size { at += 1 }
+  if is_back and at > 0 { at -= 1 }
+  line[at..at + 1]
+}
+
+fn Model.after(self, giver: Int) -> List<Flyer>? {
+  var fleet = @now()
+  if @is_home() or giver >= fleet.size or not @forecast(giver).starts_with("Drop") { return none }
+  fleet[giver].bags -= 1
+  if @below(giver) is some(id) { fleet[id].bags += 1 }
+  for edit flyer in fleet {
+    wind = @winds[flyer.bags]
+    column = along("ABCDEF", flyer.square[0], wind.contains("east"), wind.contains("west"))
+    row = along("12345", flyer.square[1], wind.contains("north"), wind.contains("south"))
+    flyer.square = column + row
+  }
+
+  fleet
+}
+
+fn expect_buttons(tab: BrowserTab, model: Model) {
+  expect tab.texts(css("#drops")) == ["{model.history.size - 1}"]
+  if model.is_home() { return }
+  for id, flyer in model.now() {
+    basket = ".basket.{flyer.name.lower_ascii()}"
+    expect tab.texts(css("{basket} .forecast")) == [model.forecast(id)]
+    expect tab.is_disabled(css(basket)) == (model.after(id) is none)
+    expect tab.count(css("{basket} .sandbag")) == flyer.bags
+  }
+}
+
+const compass: List<Text> = [
+  "north", "northeast", "east", "southeast", "south", "southwest", "west", "northwest",
+]
+
+fn expect_pictures(tab: BrowserTab, model: Model) {
+  expect tab.count(css(".arrival")) == if model.is_home() { 1 } else { 0 }
+  for id, flyer in model.now() {
+    style = flyer.name.lower_ascii()
+    expect square_on_map(tab, ".balloon.{style}") == flyer.square
+    expect square_on_ground(tab, ".plumb.{style}") == flyer.square
+    expect layer_of(tab, style) == flyer.bags.with_noun("bag", "bags")
+    expect tab.count(css(".reached.{style}")) == if flyer.square == flyer.field { 1 } else { 0 }
+
+    // The track passes through each square that the balloon has been over.
+    points = tab.attribute(css(".track.{style}"), "points") else ""
+    expect points.words().list().map(point => square_at(point))
+      == model.history.map(fleet => fleet[id].square)
+
+    if compass.find(model.winds[flyer.bags].replace("to ", "")) is some(turns) {
+      expect tab.attribute(css(".{style} .heading"), "transform") == "rotate({45 * turns})"
+    } else {
+      expect tab.count(css(".{style} .heading")) == 0
+    }
+  }
+}
+
+// The square that a point of the map is in, such as "288,292".
+fn square_at(point: Str) -> Text {
+  [x, y] = point.split(',').list().filter_map(it => it.to_int()) else panic("that's no point")
+  column = (x - 40) / 100
+  "{"ABCDEF"[column..column + 1]}{5 - (y - 40) / 100}"
+}
+
+// Pointing at a button sketches just what pressing it would do.
+fn expect_sketch(tab: BrowserTab, model: Model, giver: Int) {
+  if model.is_home() or giver >= model.now().size { return }
+  tab.hover(css(".basket.{model.now()[giver].name.lower_ascii()}"))
+  fleet = model.after(giver) else []
+  expect tab.count(css("#map .ghost-of")) == fleet.size
+  for flyer in fleet {
+    expect square_on_map(tab, ".ghost-of.{flyer.name.lower_ascii()}") == flyer.square
+  }
+
+  tab.hover(css("#drops"))
+}
+
+// Most steps are drops, so that a flight gets somewhere.
+fn play_at_random(tab: BrowserTab, edit model: Model, edit rng: Rng) {
+  roll = rng.below(12)
+  if roll == 0 {
+    tab.press("r")
+    model.history.truncate(1)
+  } else if roll <= 2 {
+    tab.press("u")
+    model.history.truncate(max(1, model.history.size - 1))
+  } else {
+    giver = rng.below(4)
+    tab.press("{giver + 1}")
+    if model.after(giver) is some(fleet) { model.history.push(fleet) }
+  }
+}
+
+// Each flight of the tour is played twice, and then some wild ones.
+test "the page agrees with a plain model, whatever is pressed and however soon" {
+  set_time_limit(120s)
+  seed = each(0..48)
+  var rng = random.new(seed)
+  tab = open_quietly(if seed < 36 { "/?flight={1 + seed / 2}" } else { "/?wild={seed}" })
+  var model = read_model(tab)
+  for _ in 0..5 {
+    for _ in 0..=rng.below(3) {
+      wait(300ms * rng.below(4))
+      play_at_random(tab, edit model, edit rng)
+      expect_buttons(tab, model)
+    }
+
+    wait(2s)
+    expect_pictures(tab, model)
+    expect_sketch(tab, model, rng.below(4))
+  }
+}
