@@ -75,6 +75,58 @@ test "a crowd is drawn exactly where its scene says, nudges and all" {
   }
 }
 
+fn middle_of(tab: BrowserTab, picture: Str, selector: Str) -> Point {
+  middle(tab.bounding_box(css("{picture} {selector}")), tab.bounding_box(css(picture)))
+}
+
+test "the sketch of a drop is drawn where the balloons then go, even if they crowd together" {
+  tab = open_quietly("/?flight=7")
+  tab.focus(css(".basket.ruby"))
+  names = crew_names(tab)
+  from_above = names.map(name => middle_of(tab, "#map", ".ghost-of.{name} circle"))
+  from_side = names.map(name => middle_of(tab, "#side", ".ghost-of.{name} path"))
+  fly(tab, "ruby")
+  for i, name in names {
+    seen = sight(tab, name)
+    expect from_above[i] == seen.on_map
+
+    // The sketch has no basket, so its middle is 12 higher.
+    expect from_side[i] == Point { x: seen.aloft.x, y: seen.aloft.y - 12 }
+  }
+}
+
+test "a balloon that's home is drawn in the middle of its field, in both pictures" {
+  tab = open_quietly("/?flight=7")
+  names = crew_names(tab)
+  fly(tab, "ruby ruby sol")
+  for name in names {
+    seen = sight(tab, name)
+    expect middle_of(tab, "#map", ".field.{name} rect") == seen.on_map
+    expect middle_of(tab, "#side", ".field.{name} > path") == seen.foot
+  }
+}
+
+// At the start of flight 7, Ruby's air is calm, Sol's blows north and Luna's blows west.
+test "each wind's arrow is at the edge of its own balloon, on the side that it blows to" {
+  tab = open_quietly("/?flight=7")
+  (sol, north) = (sight(tab, "sol").on_map, middle_of(tab, "#map", ".sol .heading"))
+  expect north.x == sol.x and 26 < sol.y - north.y < 40
+  (luna, west) = (sight(tab, "luna").on_map, middle_of(tab, "#map", ".luna .heading"))
+  expect west.y == luna.y and 26 < luna.x - west.x < 40
+}
+
+test "a falling bag is drawn on its giver's plumb line, above the catcher's basket" {
+  tab = open_quietly("/")
+  tab.set_frame_rate(20)
+  (ruby, sol) = (sight(tab, "ruby"), sight(tab, "sol"))
+  tab.click(css(".basket.ruby"))
+  wait(300ms)
+  bag = middle_of(tab, "#side", ".falling .sandbag")
+
+  // The bag tumbles a little, and baskets hang 35 below their balloons.
+  expect (bag.x - ruby.foot.x).abs() <= 3 and ruby.aloft.y + 35 < bag.y < sol.aloft.y + 35
+}
+
 // Between them these have crowds, level balloons, slanting winds, mountains and four balloons.
 const eventful: List<(Int, Text)> = [
   (7, "ruby ruby sol"),
