@@ -33,6 +33,11 @@ Where SPEC.md is silent, the page decides:
 - Balloons may share a square and a layer. If two such are below, the earlier in the fleet catches.
 - Par is the fewest drops possible. It earns three stars, one or two more earn two, and any other
   way home earns one.
+- An address always gives the same puzzle, to everyone.
+- Balloons on one square are nudged apart, so that none is hidden. In the side view, it's the plumb
+  line that marks the exact square.
+- A move is shown in stages: the bag falls, the giver rises, the catcher sinks, and all drift.
+  Heights pass between layers only then, and have settled 100 ms into the drift.
 
 ## What's proved
 
@@ -41,26 +46,59 @@ These hold for every fleet and every set of winds.
 - **A move** follows the rules above: who catches, who rises and sinks, where each balloon drifts,
   and exactly when a drop is refused. No bag comes from nowhere or goes sideways or upward, and only
   an uncaught one is lost. Which way each named wind blows is only tested.
+- **A drop's outcome,** which its button's words come from, comes true. The balloon that it names is
+  the only one to gain a bag, and it's a refusal exactly when the rules refuse, for the right
+  reason. Putting it into words is only tested.
 - **A flight** is always a chain of allowed drops, with none after the fleet is home. Going back
   restores an earlier position exactly. A fleet is only called stranded when it has no bags left,
   and no flight can go on for ever.
+- **The flight being flown** has the winds and the start of the puzzle that's kept with it, and
+  that's the puzzle for its flight number or date. Reading the address, and showing that puzzle's
+  title and par, are only tested.
 - **The solver** always ends. Its route leads home and no shorter one does, and it only finds none
   when there is none. So a hint starts a shortest way home, and never takes back more drops than it
-  has to. Putting a hint into words is only tested.
-- **A daily or wild flight** can be flown at its par, and not in fewer drops. That making one up
-  always finishes is only tested. The tour's pars are written by hand, and tested against the solver.
-- **Recording a result** never loses an earlier one or makes it worse. Saving it is only tested.
+  has to. It's never left over from another position. Putting a hint into words is only tested.
+- **A daily or wild flight** can be flown at its par, and nobody can come home in fewer drops. That
+  making one up always finishes is only tested. The tour's pars are written by hand, and each is
+  tested against the solver.
+- **Recording a result** takes a fleet that's home, and enters its drops under its own puzzle's
+  title. It never loses an earlier result or makes it worse, and the stars follow the rule above.
+  That the page records each finished flight, and that the browser keeps it, are only tested.
 - **The places worked out for the two pictures** agree for balloons at rest: two line up in the side
-  view exactly when they share a spot on the map, and the one with fewer bags is higher. That leaves
-  out the small nudge which keeps balloons on one square from hiding each other.
+  view exactly when they share a spot on the map, and each is straight above its square, in the
+  middle of the layer for its bags. The nudge is added to that. At rest, a balloon that has its
+  square to itself gets none. In a fleet of up to four, at rest or moving, it leaves a balloon's
+  center in the middle half of its place on the map, and above its own plot in the side view. That
+  no flight of the tour has more than four is only tested.
+- **Every frame of a move** belongs to a move that the rules allow. Each balloon is between where it
+  was and where it's going, and starts and ends exactly there. Nobody drifts until the bag has
+  landed, and the bag goes from the giver to the balloon that gains it, or else to the ground. From
+  100 ms into the drift, every balloon is at the height for its bags. That the motion is smooth, and
+  that the page plays the right move at the right time, are only tested.
+
+The compiler also checks that only an attempt calls `Logbook.record`, and that only
+`progress.record` and the sound's switch write to the browser's storage. Only the solver is proved
+to end. The proofs are about calls that return, and don't rule out a panic: indexes, sums and
+`require` lines that the compiler can't prove safe are checked at run time.
 
 ## What's only tested
 
-No proof says what a view draws. Page tests fly the whole tour, and read the map, the side view and
-the buttons back after every move. They compare the two pictures in each frame of a few moves,
-including interrupted ones. They also cover previews, hints, stars, saving, two tabs, addresses, the
-keyboard, three sizes of window, and random presses. The colors and the confetti were only looked
-at, and nobody has listened to the sounds.
+No proof says what a view draws, so page tests read it back.
+
+- **Where things really are.** Chromium measures the balloons in both pictures, with every transform
+  and style applied, ten times a second through moves of three flights. Those have crowds, level
+  balloons, slanting winds, mountains and four balloons. Fields, sketches, arrows and the falling
+  bag are each measured on one flight. See layout.tests.
+- **The two pictures' agreement.** Their places are compared after every move of the whole tour, and
+  in each frame of moves on five flights, including ones that are undone or cut short.
+- **The game as a whole.** Every flight of the tour and some wild ones are played at random beside a
+  plain model of the rules, which checks the buttons, both pictures, the tracks and the sketches.
+- **Shared addresses.** The titles, winds, starts, bags, fields and pars are pinned for the whole
+  tour, 200 wild flights, every day of 2027 and a day in each century. Eight addresses are also read
+  back from the page. See links.tests.
+
+Tests also cover hints, stars, saving, two tabs, the keyboard, three sizes of window, and random
+presses. The colors and the confetti were only looked at, and nobody has listened to the sounds.
 
 ## The code
 
@@ -68,6 +106,7 @@ It's all in site/src.
 
 - rules/ has the game, with no vars or views. Start with fleet.stet.
 - scene/ turns a fleet or a move into poses, and poses into points in each picture.
+- attempt.stet keeps a puzzle, its flight and its hint together.
 - game.stet has the state. Both pictures are drawn from its one `scene`.
 - views/ has the drawings and the controls, with their styles beside them.
 

@@ -22,7 +22,7 @@ import ./views/side { SideView }
 
 const config = site.Config { base: "./" }
 
-// No handler can save a result except by way of the attempt that earned it.
+// Handlers record a result by way of the attempt that earned it, and save nothing on the side.
 claim never uses Logbook.record except [Attempt.enter_in]
 claim never uses Storage.set except [progress.record, sound.toggle]
 
