@@ -157,3 +157,20 @@ test "in every frame both pictures have each balloon in one place, and it drifts
     expect drifting_frames >= 2
   }
 }
+
+fn basket_of(tab: BrowserTab, name: Str) -> Point { middle_of(tab, "#side", ".{name} .wicker") }
+
+// Ruby, Sol and Luna are level over A2, and Nova is in their layer over A1.
+test "a balloon in a level crowd isn't shown over its neighbor's square" {
+  tab = open_quietly("/?flight=18")
+  fly(tab, "sol ruby nova sol")
+  expect basket_of(tab, "ruby").x > basket_of(tab, "nova").x
+}
+
+// Sol, Luna and Nova are level over B3. A basket is 18 wide.
+test "a bag leaves its giver's basket, even in a level crowd" {
+  tab = open_quietly("/?flight=13")
+  fly(tab, "sol nova luna")
+  tab.focus(css(".basket.sol"))
+  expect (middle_of(tab, "#side", ".bag-path").x - basket_of(tab, "sol").x).abs() <= 9
+}
