@@ -2,9 +2,9 @@
 // takes in every transform and style. The numbers were worked out by hand from the drawings.
 import test_tabs { BoundingBox, BrowserTab, css, wait }
 import ./helpers { crew_names, fly, open_quietly }
-import ./rules/fleet { after_drop }
+import ./rules/fleet { Fleet, after_drop, can_drop, is_home }
 import ./rules/tour { tour }
-import ./scene/projection { Point, in_side_view, on_map }
+import ./scene/projection { Point, in_side_view, on_map, pose_of }
 import ./scene/scene { at_rest }
 
 with test_tabs
@@ -18,18 +18,23 @@ fn middle(box: BoundingBox, picture: BoundingBox) -> Point {
   }
 }
 
-// A balloon in each picture, the foot of its plumb line, and how many bags hang from it.
-data Sighting { on_map: Point, aloft: Point, foot: Point, bags: Int }
+// How far a basket swings to either side.
+const sway = 3
+
+// A balloon in each picture, its basket, the foot of its plumb line, and how many bags it has.
+data Sighting { on_map: Point, aloft: Point, basket: Point, foot: Point, bags: Int }
 
 fn sight(tab: BrowserTab, name: Str) -> Sighting {
   parts = "#map, #map .{name} .silk, #side, .plumb.{name} ellipse, #side .{name} .crest"
-  [map, canopy, side, foot, crest] = tab.bounding_boxes(css(parts)) else panic("{name} is hidden")
+  boxes = tab.bounding_boxes(css("{parts}, .{name} .wicker"))
+  [map, canopy, side, foot, crest, basket] = boxes else panic("{name} is hidden")
 
   // The crest stays still as the balloon sways, and is 15 above the balloon's middle.
   above = middle(crest, side)
   Sighting {
     on_map: middle(canopy, map),
     aloft: Point { x: above.x, y: above.y + 15 },
+    basket: middle(basket, side),
     foot: middle(foot, side),
     bags: tab.count(css("#side .{name} .sandbag")),
   }
@@ -53,6 +58,7 @@ fn Sighting.is_in_one_place(self) -> Bool {
   (@on_map.x - 90 - east).abs() <= 25 + 6
     and (490 - @on_map.y - north).abs() <= 25 + 6
     and (@aloft.x - @foot.x).abs() <= 38
+    and (@basket.x - @foot.x).abs() <= sway
 }
 
 fn Sighting.is_in_its_layer(self) -> Bool { @aloft.y == 46 + 92 * @bags }
@@ -173,4 +179,56 @@ test "a bag leaves its giver's basket, even in a level crowd" {
   fly(tab, "sol nova luna")
   tab.focus(css(".basket.sol"))
   expect (middle_of(tab, "#side", ".bag-path").x - basket_of(tab, "sol").x).abs() <= 9
+}
+
+// Some drops on a flight of the tour, as the keys that make them, and where they leave the fleet.
+data Visit { flight: Int, keys: List<Int>, fleet: Fleet }
+
+// Where the balloons that overlap this one in the side view are, measured from it.
+fn crowd_around(fleet: Fleet, id: Int) -> List<Int> {
+  spots = fleet.map(it => in_side_view(pose_of(it)))
+  level = spots.filter(it => it.y == spots[id].y).map(it => it.x - spots[id].x)
+  level.filter(across => across.abs() < 56).sorted()
+}
+
+// One visit for each shape of crowd that up to five drops can make, anywhere on the tour.
+fn crowded_visits() -> List<Visit> {
+  var found = Map<List<Int>, Visit>()
+  var visits =
+    List.filled_by(tour.size, i => Visit { flight: i + 1, keys: [], fleet: tour[i].start })
+  for _ in 0..=5 {
+    var next = List<Visit>()
+    for visit in visits {
+      for id in 0..visit.fleet.size {
+        crowd = crowd_around(visit.fleet, id)
+        if crowd.size > 1 and crowd[0] == 0 and not found.has(crowd) { found[crowd] = visit }
+        if is_home(visit.fleet) or not can_drop(visit.fleet, id) { continue }
+        fleet = after_drop(tour[visit.flight - 1].winds, visit.fleet, id)
+        next.push(Visit { ..visit, keys: visit.keys + [id + 1], fleet })
+      }
+    }
+
+    visits = next
+  }
+
+  found.values()
+}
+
+const crowds = crowded_visits()
+
+fn open_at(visit: Visit) -> BrowserTab {
+  tab = open_quietly("/?flight={visit.flight}")
+  for key in visit.keys { tab.press("{key}") }
+  wait(2s)
+  tab
+}
+
+test "in every shape of crowd, each basket hangs straight above its own square" {
+  set_time_limit(120s)
+  visit = crowds[each(0..crowds.size)]
+  tab = open_at(visit)
+  for id, name in crew_names(tab) {
+    square = visit.fleet[id].square
+    expect (basket_of(tab, name).x - 176 - 78 * square.column - 15 * square.row).abs() <= sway
+  }
 }
