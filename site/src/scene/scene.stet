@@ -2,11 +2,12 @@
 import ../rules/fleet { Bags, Balloon, max_balloons }
 import ./projection { Point, Pose, column_width, pose_of, whole }
 
-// A balloon as it's drawn. The nudges only keep balloons on one square from hiding each other.
+// A balloon as it's drawn. The nudges only keep balloons on one square from hiding each other. In
+// the side view, it's just the envelope that's nudged.
 pub data Figure { key id: Int, pose: Pose, bags: Bags, map_nudge: Point, side_nudge: Int }
 
-// On the map the balloon's center keeps to the middle half of its square, and from the side it's
-// still above its own plot of ground.
+// On the map the balloon's center keeps to the middle half of its square, and from the side its
+// envelope is still above its own plot of ground.
 pub spec fn is_barely_nudged(figure: Figure) -> Bool {
   figure.map_nudge.x.abs() <= whole / 4
     and figure.map_nudge.y.abs() <= whole / 4

@@ -17,7 +17,7 @@
 .falling, .ghost-of { pointer-events: none }
 .dust { fill: none; stroke: var(--cream); stroke-width: 6; stroke-dasharray: 0 11; stroke-linecap: round }
 
-.swaying { transform-origin: 0 -16px; animation: sway 3s ease-in-out infinite alternate }
+.swaying { animation: sway 3s ease-in-out infinite alternate }
 .sol .swaying { animation-delay: -1.1s }
 .luna .swaying { animation-delay: -2.3s }
 .nova .swaying { animation-delay: -3.9s }

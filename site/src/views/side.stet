@@ -47,6 +47,15 @@ view PlumbLine(figure: Figure) {
 }
 
 const envelope = "M-7 18C-12 8-28 0-28-16a28 26 0 0 1 56 0C28 0 12 8 7 18Z"
+const crest_y = -15
+const basket_y = 27
+
+// Moves the envelope's crest sideways by the nudge, and leaves the basket where it is. The rows are
+// so close that a basket which moved would be over another square.
+fn leaning(nudge: Int) -> Text {
+  slope = F64(nudge) / F64(crest_y - basket_y)
+  "matrix(1 0 {slope.to_fixed(3)} 1 {(-slope * F64(basket_y)).to_fixed(2)} 0)"
+}
 
 // Where each bag hangs on the basket.
 const hook_y = 35
@@ -61,21 +70,21 @@ view Aloft(figure: Figure) {
     on.pointerenter={game.aim(figure.id)}
     on.pointerleave={game.stop_aiming(figure.id)}
   >
-    <g transform="translate({figure.side_nudge} 0)">
-      if game.has_arrived { <Confetti/> }
-      <g class="swaying">
+    if game.has_arrived { <Confetti/> }
+    <g class="swaying" style.transform-origin="{figure.side_nudge}px {crest_y}px">
+      <g transform={leaning(figure.side_nudge)}>
         <path class="ropes" d="M-7 18l1 10M7 18l-1 10"/>
         <path class="silk" d={envelope}/>
         <path class="gores" d={envelope} transform="scale(0.68 1)"/>
         <path class="stripe" d={envelope} transform="scale(0.3 1)"/>
         <path class="rim" d={envelope}/>
-        <circle class="crest" cy="-15" r="12"/>
-        <g transform="translate(0 -15) scale(0.85)"><Emblem id={figure.id}/></g>
-        <rect class="wicker" x="-9" y="27" width="18" height="13" rx="3"/>
-        for bag in 0..figure.bags {
-          <g transform="translate({hooks[bag]} {hook_y})"><Sandbag/></g>
-        }
+        <circle class="crest" cy={crest_y} r="12"/>
+        <g transform="translate(0 {crest_y}) scale(0.85)"><Emblem id={figure.id}/></g>
       </g>
+      <rect class="wicker" x="-9" y={basket_y} width="18" height="13" rx="3"/>
+      for bag in 0..figure.bags {
+        <g transform="translate({hooks[bag]} {hook_y})"><Sandbag/></g>
+      }
     </g>
   </g>
 }
