@@ -181,6 +181,28 @@ test "a bag leaves its giver's basket, even in a level crowd" {
   expect (middle_of(tab, "#side", ".bag-path").x - basket_of(tab, "sol").x).abs() <= 9
 }
 
+// How much shows of the most hidden envelope in the side view, across its widest part, which is 56.
+// The page lists them from back to front.
+fn narrowest_envelope(tab: BrowserTab) -> Int {
+  boxes = tab.bounding_boxes(css("#side, #side .crest"))
+  crests = boxes[1..].map(box => middle(box, boxes[0]))
+  var narrowest = 56
+  for i, crest in crests {
+    in_front = crests[i + 1..].filter(it => it.y == crest.y)
+    across = List.filled_by(56, step => crest.x - 28 + step)
+    narrowest = min(narrowest, across.count(x => not in_front.any(it => -28 <= x - it.x < 28)))
+  }
+
+  narrowest
+}
+
+// Luna and Nova are level over A2, and Ruby is in their layer over A3.
+test "a level pair doesn't hide the balloon in the row behind it" {
+  tab = open_quietly("/?flight=18")
+  fly(tab, "ruby nova sol")
+  expect narrowest_envelope(tab) >= 15
+}
+
 // Some drops on a flight of the tour, as the keys that make them, and where they leave the fleet.
 data Visit { flight: Int, keys: List<Int>, fleet: Fleet }
 
