@@ -245,10 +245,11 @@ fn open_at(visit: Visit) -> BrowserTab {
   tab
 }
 
-test "in every shape of crowd, each basket hangs straight above its own square" {
+test "in every shape of crowd, each basket is straight above its square and no envelope is hidden" {
   set_time_limit(120s)
   visit = crowds[each(0..crowds.size)]
   tab = open_at(visit)
+  expect narrowest_envelope(tab) >= 15
   for id, name in crew_names(tab) {
     square = visit.fleet[id].square
     expect (basket_of(tab, name).x - 176 - 78 * square.column - 15 * square.row).abs() <= sway

@@ -1,6 +1,6 @@
 // What there is to draw at one instant.
 import ../rules/fleet { Bags, Balloon, max_balloons }
-import ./projection { Point, Pose, column_width, pose_of, whole }
+import ./projection { Point, Pose, column_width, in_side_view, pose_of, whole }
 
 // A balloon as it's drawn. The nudges only keep balloons on one square from hiding each other. In
 // the side view, it's just the envelope that's nudged.
@@ -13,6 +13,9 @@ pub spec fn is_barely_nudged(figure: Figure) -> Bool {
     and figure.map_nudge.y.abs() <= whole / 4
     and figure.side_nudge.abs() < column_width / 2
 }
+
+// Where the middle of the envelope is, across the side view.
+pub fn Figure.envelope_x(self) -> Int { in_side_view(@pose).x + @side_nudge }
 
 // A bag on its way into another basket, or else to the ground. `fallen` runs from 0 to 1, and then
 // `dust` does, as the puff from its landing spreads.
@@ -28,6 +31,28 @@ pub fn at_rest(fleet: [Balloon]) -> Scene {
 
   claim if fleet.size <= max_balloons {
     every figure in result.figures { is_barely_nudged(figure) }
+  }
+
+  // No balloon covers another. On the map, two on one square are over a radius apart. From the
+  // side, two in one layer are over a quarter of their width apart, and in the order of their
+  // squares.
+  claim every i, a in result.figures {
+    every j, b in result.figures {
+      if i != j and fleet[i].square == fleet[j].square and fleet.size <= max_balloons {
+        (a.map_nudge.x - b.map_nudge.x).abs() > 30 or (a.map_nudge.y - b.map_nudge.y).abs() > 30
+      }
+    }
+  }
+
+  claim every i, a in result.figures {
+    every j, b in result.figures {
+      if i != j and a.bags == b.bags {
+        (a.envelope_x() - b.envelope_x()).abs() >= 15
+          and (if in_side_view(a.pose).x < in_side_view(b.pose).x {
+            a.envelope_x() < b.envelope_x()
+          })
+      }
+    }
   }
 
   // A balloon that has its square to itself is drawn exactly in place.
