@@ -35,7 +35,8 @@ Where SPEC.md is silent, the page decides:
   way home earns one.
 - An address always gives the same puzzle, to everyone.
 - Balloons on one square are nudged apart, so that none is hidden. In the side view only their
-  envelopes lean, and each basket stays straight above its square.
+  envelopes lean, with any neighbors that are in the way, and each basket stays straight above its
+  square.
 - A move is shown in stages: the bag falls, the giver rises, the catcher sinks, and all drift.
   Heights pass between layers only then, and have settled 100 ms into the drift.
 

@@ -36,7 +36,7 @@ pub fn on_map(pose: Pose) -> Point {
 pub const layer_depth = 92
 pub const horizon = layers * layer_depth
 pub const column_width = 78
-const row_slant = 15
+pub const row_slant = 15
 const row_depth = 17
 const first_column_x = 176
 const first_row_y = horizon + 84

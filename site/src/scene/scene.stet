@@ -1,8 +1,9 @@
 // What there is to draw at one instant.
 import ../rules/fleet { Bags, Balloon, max_balloons }
+import ./leaning { is_uncrowded, lean }
 import ./projection { Point, Pose, column_width, in_side_view, pose_of, whole }
 
-// A balloon as it's drawn. The nudges only keep balloons on one square from hiding each other. In
+// A balloon as it's drawn. The nudges only keep balloons from hiding each other. In
 // the side view, it's just the envelope that's nudged.
 pub data Figure { key id: Int, pose: Pose, bags: Bags, map_nudge: Point, side_nudge: Int }
 
@@ -55,11 +56,16 @@ pub fn at_rest(fleet: [Balloon]) -> Scene {
     }
   }
 
-  // A balloon that has its square to itself is drawn exactly in place.
+  // A balloon that has its square to itself is drawn exactly in place on the map. An envelope only
+  // leans if there's a crowd in its layer to make room for.
   claim every i, figure in result.figures {
     if every j, other in fleet { j == i or other.square != fleet[i].square } {
-      figure.map_nudge == Point { x: 0, y: 0 } and figure.side_nudge == 0
+      figure.map_nudge == Point { x: 0, y: 0 }
     }
+  }
+
+  claim every figure in result.figures {
+    if is_uncrowded(fleet, figure.bags) { figure.side_nudge == 0 }
   }
 
   Scene { figures: List.filled_by(fleet.size, id => resting_figure(fleet, id)) }
@@ -69,14 +75,12 @@ fn resting_figure(fleet: [Balloon], id: Int) -> Figure {
   balloon = fleet[id]
   on_square = fleet.count(it => it.square == balloon.square)
   earlier_on_square = fleet[..id].count(it => it.square == balloon.square)
-  level = fleet.count(it => pose_of(it) == pose_of(balloon))
-  earlier_level = fleet[..id].count(it => pose_of(it) == pose_of(balloon))
   Figure {
     id,
     pose: pose_of(balloon),
     bags: balloon.bags,
     map_nudge: huddle(on_square, earlier_on_square),
-    side_nudge: 10 * (2 * earlier_level + 1 - level),
+    side_nudge: lean(fleet, id),
   }
 }
 

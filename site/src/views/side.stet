@@ -30,8 +30,8 @@ pub view SideView() {
     for figure in game.scene.figures { <PlumbLine figure={figure}/> }
     if game.preview is some(move) { <Sketch move={move}/> }
 
-    // The furthest is drawn first, so that the others pass in front of it.
-    for figure in game.scene.figures.sorted_by(it => -it.pose.north) { <Aloft figure={figure}/> }
+    // They're drawn from right to left, so that none is covered from both sides.
+    for figure in game.scene.figures.sorted_by(it => -it.envelope_x()) { <Aloft figure={figure}/> }
     if game.scene.bag is some(bag) { <Falling bag={bag}/> }
   </svg>
 }
