@@ -44,3 +44,9 @@ test "a drift starts and stops gently, and is the same in either direction" {
   expect times.map(ms => drift.ease(ms, 100, 200)) == [100, 116, 150, 184, 200]
   expect times.map(ms => drift.ease(ms, 200, 100)) == [200, 184, 150, 116, 100]
 }
+
+// Sol catches the bag, and sinks to the lowest layer, which blows west.
+test "the catcher is down in its new layer before that layer's wind carries it" {
+  sol = move_by(0).scene_at(750).figures[1].pose
+  expect sol.east < 200 and sol.up == 0
+}
