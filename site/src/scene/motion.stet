@@ -117,6 +117,15 @@ pub fn Move.scene_at(self, ms: Int) -> Scene {
     }
   }
 
+  // While anyone is between two layers, everyone is still over the square that they started on.
+  claim every figure in result.figures {
+    if figure.pose.up % whole != 0 {
+      every i, other in result.figures {
+        Pose { ..other.pose, up: 0 } == pose_over(@before[i].square)
+      }
+    }
+  }
+
   // It starts and ends exactly where the fleet rests.
   claim if ms <= 0 {
     every i, figure in result.figures { figure.pose == pose_of(@before[i]) }
