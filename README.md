@@ -38,7 +38,7 @@ Where SPEC.md is silent, the page decides:
   envelopes lean, with any neighbors that are in the way, and each basket stays straight above its
   square.
 - A move is shown in stages: the bag falls, the giver rises, the catcher sinks, and all drift.
-  Heights pass between layers only then, and have settled 100 ms into the drift.
+  Heights pass between layers only then, and have settled before anyone drifts.
 
 ## What's proved
 
@@ -73,9 +73,10 @@ These hold for every fleet and every set of winds.
   no flight of the tour has more than four is only tested.
 - **Every frame of a move** belongs to a move that the rules allow. Each balloon is between where it
   was and where it's going, and starts and ends exactly there. Nobody drifts until the bag has
-  landed, and the bag goes from the giver to the balloon that gains it, or else to the ground. From
-  100 ms into the drift, every balloon is at the height for its bags. That the motion is smooth, and
-  that the page plays the right move at the right time, are only tested.
+  landed, and the bag goes from the giver to the balloon that gains it, or else to the ground. Nobody
+  drifts while anyone is between layers, and in the drift every balloon is at the height for its
+  bags. That the motion is smooth, and that the page plays the right move at the right time, are
+  only tested.
 
 The compiler also checks that only an attempt calls `Logbook.record`, and that only
 `progress.record` and the sound's switch write to the browser's storage. Only the solver is proved

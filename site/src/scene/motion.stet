@@ -41,8 +41,8 @@ pub fn latest_move(flight: Flight) -> Move {
 data Span { start: Int, end: Int } where start < end
 const fall = Span { start: 0, end: 450 }
 const rise = Span { start: 50, end: 600 }
-const sink = Span { start: fall.end, end: 800 }
-const drift = Span { start: 700, end: 1300 }
+const sink = Span { start: fall.end, end: 700 }
+const drift = Span { start: sink.end, end: 1300 }
 pub const move_ms = drift.end
 pub const fall_seconds = F64(fall.end) / 1000.0
 
@@ -109,10 +109,10 @@ pub fn Move.scene_at(self, ms: Int) -> Scene {
       and (bag.into is none) == (catcher(@before, @giver) is none)
   }
 
-  // For all but the first 100 ms of the drift, every balloon is at the height for the bags that
-  // it's drawn with. One that neither gives nor catches is at that height throughout.
+  // For the whole of the drift, every balloon is at the height for the bags that it's drawn with.
+  // One that neither gives nor catches is at that height throughout.
   claim every i, figure in result.figures {
-    if ms >= drift.start + 100 or @after[i].bags == @before[i].bags {
+    if ms >= drift.start or @after[i].bags == @before[i].bags {
       figure.bags == @after[i].bags and figure.pose.up == (max_bags - figure.bags) * whole
     }
   }
