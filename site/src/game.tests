@@ -95,6 +95,14 @@ test "a drop made during another one counts, and both end up where they should" 
   expect square_on_map(tab, ".balloon.ruby") == "C1" and square_on_map(tab, ".balloon.sol") == "D2"
 }
 
+test "Undo while the bag is still falling doesn't carry the fleet off its squares" {
+  tab = open_tab("/")
+  tab.press("1")
+  wait(200ms)
+  tab.press("u")
+  expect square_on_map(tab, ".balloon.ruby") == "C3"
+}
+
 test "Restart in the middle of a move puts everything back at once, and for good" {
   tab = open_tab("/")
   tab.click(css(".basket.ruby"))
