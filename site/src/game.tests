@@ -103,6 +103,38 @@ test "Undo while the bag is still falling doesn't carry the fleet off its square
   expect square_on_map(tab, ".balloon.ruby") == "C3"
 }
 
+// Each balloon's place on the map and its height in the side view, as one list of coordinates.
+fn coordinates(tab: BrowserTab) -> List<Int> {
+  crew_names(tab).flat_map(name => {
+    (x, y) = position(tab, "#map .balloon.{name}")
+    [x, y, position(tab, "#side .balloon.{name}").1]
+  })
+}
+
+test "however soon it comes, Undo turns back from where the fleet is, and only ever goes back" {
+  set_time_limit(120s)
+  tab = open_quietly("/?flight=7")
+  tab.set_frame_rate(20)
+  fly(tab, each("", "ruby"))
+  start = coordinates(tab)
+  tab.press(each("1", "3"))
+  wait(200ms * each(0..=7))
+  var last = coordinates(tab)
+  tab.press("u")
+  expect coordinates(tab) == last
+  for _ in 0..12 {
+    wait(50ms)
+    now = coordinates(tab)
+    for i, it in now {
+      expect min(start[i], last[i]) <= it <= max(start[i], last[i])
+    }
+
+    last = now
+  }
+
+  expect last == start
+}
+
 test "Restart in the middle of a move puts everything back at once, and for good" {
   tab = open_tab("/")
   tab.click(css(".basket.ruby"))
