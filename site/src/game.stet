@@ -89,7 +89,7 @@ pub fn drop(giver: Int) {
   }
 
   move = latest_move(@flight)
-  play(move, :forward)
+  play(move, 0, :forward)
   sound.falling_bag(catcher(move.before, giver) is not none)
 }
 
@@ -102,8 +102,9 @@ task celebrate {
 pub fn undo() {
   if @flight.drops() == 0 { return }
   move = latest_move(@flight)
+  shown_ms = if @playback is some(playing) and playing.move == move { playing.ms } else { move_ms }
   go_back_to(@flight.drops() - 1)
-  play(move, :backward)
+  play(move, shown_ms, :backward)
 }
 
 pub fn restart() { go_back_to(0) }
@@ -115,12 +116,12 @@ pub fn go_back_to(drops: Size) {
 
 pub fn ask_for_hint() { @attempt.ask_for_hint() }
 
-table Direction | start_ms: Int | speed: F64 {
-  forward       | 0             | 1.0
-  backward      | move_ms       | -3.0
+table Direction | end_ms: Int | speed: F64 {
+  forward       | move_ms     | 1.0
+  backward      | 0           | -3.0
 }
 
-action play(move: Move, direction: Direction) {
+action play(move: Move, start_ms: Int, direction: Direction) {
   restart if running
 
   if Window.matches_media("(prefers-reduced-motion: reduce)") {
@@ -128,13 +129,13 @@ action play(move: Move, direction: Direction) {
     return
   }
 
-  @playback = Playback { move, ms: direction.start_ms }
+  @playback = Playback { move, ms: start_ms }
   began = await Window.next_frame()
   loop {
     now = await Window.next_frame()
-    played = ((now - began) * direction.speed).to_int_clamped(-move_ms, move_ms)
-    if played.abs() == move_ms { break }
-    @playback = Playback { move, ms: direction.start_ms + played }
+    ms = (F64(start_ms) + (now - began) * direction.speed).to_int_clamped(0, move_ms)
+    if ms == direction.end_ms { break }
+    @playback = Playback { move, ms }
   }
 
   @playback = none
