@@ -176,3 +176,21 @@ test "the keyboard's focus sketches a drop too, unless it can't be made" {
   fly(tab, "sol sol sol")
   expect tab.count(css(".ghost-of")) == 0
 }
+
+test "a button that's pointed at during the last move leaves no sketch behind when it goes" {
+  tab = open_tab("/")
+  for key in ["1", "1"] { tab.press(key) }
+  tab.hover(css(".basket.sol"))
+  wait(2s)
+  tab.hover(css("#drops"))
+  tab.press("r")
+  expect tab.count(css(".ghost-of")) == 0
+}
+
+test "a button that keeps the focus keeps its sketch, when the last move is taken back at once" {
+  tab = open_tab("/")
+  tab.focus(css(".basket.ruby"))
+  for key in ["1", "1", "u"] { tab.press(key) }
+  wait(2s)
+  expect tab.is_focused(css(".basket.ruby")) and tab.count(css("#map .ghost-of")) == 2
+}
