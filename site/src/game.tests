@@ -1,4 +1,5 @@
 // How moves play out, and what happens when they're interrupted.
+import random
 import test_tabs { BrowserTab, css, open_tab, wait }
 import ./helpers { crew_names, fly, layer_of, open_quietly, position, square_on_map }
 
@@ -193,4 +194,31 @@ test "a button that keeps the focus keeps its sketch, when the last move is take
   for key in ["1", "1", "u"] { tab.press(key) }
   wait(2s)
   expect tab.is_focused(css(".basket.ruby")) and tab.count(css("#map .ghost-of")) == 2
+}
+
+// Two presses of 1 bring flight 1 home, and Back leads to a flight with more buttons.
+test "at rest, there's a sketch exactly when the keyboard is on a drop that can be made" {
+  set_time_limit(120s)
+  var rng = random.new(each(0..24))
+  tab = open_quietly("/?flight=13")
+  tab.click("Flights")
+  tab.press_in(css(".ticket", showing: "First Light"), "enter")
+  for _ in 0..4 {
+    for key in ["r", "1", "1", "u"][..rng.below(5)] { tab.press(key) }
+    names = crew_names(tab)
+    if rng.below(3) > 0 and names.size > 0 {
+      tab.focus(css(".basket.{names[rng.below(names.size)]}"))
+    }
+
+    wait(2s * rng.below(2))
+    match rng.below(3) {
+      0 => tab.press("u")
+      1 => tab.press("r")
+      else => if tab.address() == "/?flight=1" { tab.back() } else { tab.forward() }
+    }
+
+    wait(2s)
+    is_aiming = tab.count(css(`.basket:focus:not([aria-disabled="true"])`)) == 1
+    expect (tab.count(css(".ghost-of")) > 0) == is_aiming
+  }
 }
