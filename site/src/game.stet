@@ -68,7 +68,6 @@ pub fn choose(chosen: Trip) {
 
 fn open(requested: Trip) {
   stop_playing()
-  @aimed = none
   @attempt = Attempt(requested)
 }
 
@@ -79,15 +78,16 @@ pub fn stop_aiming(giver: Int) {
   if @aimed == giver { @aimed = none }
 }
 
+// A button that's removed doesn't hear the pointer or the focus leave it.
+task forget_removed_aim {
+  run while @aimed is some(giver) and (@has_arrived or giver >= @flight.now().size)
+
+  @aimed = none
+}
+
 pub fn drop(giver: Int) {
   if not @attempt.drop(giver) { return }
-  if @flight.status() == :home {
-    progress.record(@attempt)
-
-    // The buttons are about to go, and won't hear the pointer leave.
-    @aimed = none
-  }
-
+  if @flight.status() == :home { progress.record(@attempt) }
   move = latest_move(@flight)
   play(move, 0, :forward)
   sound.falling_bag(catcher(move.before, giver) is not none)
