@@ -45,3 +45,11 @@ test "a date or a number that's out of range opens the tour" {
   tab = open_tab(each("/?day=2027-02-30", "/?wild=0", "/?wild=100000"))
   expect tab.address() == "/?flight=1"
 }
+
+test "a reload keeps the drops of the flight in progress" {
+  tab = open_tab("/?flight=18")
+  for key in ["2", "3", "1"] { tab.press(key) }
+  before = sky(tab)
+  tab.reload()
+  expect tab.texts(css("#drops")) == ["3"] and sky(tab) == before
+}
