@@ -1,7 +1,7 @@
 // Plays the page beside a plain model of the README's rules, which shares no code with the game.
 // The model learns its puzzle from what the page says at the start, as a player would.
 import random { Rng }
-import test_tabs { BrowserTab, css, wait }
+import test_tabs { BrowserTab, css, open_tab, wait }
 import ./helpers { layer_of, open_quietly, square_on_ground, square_on_map }
 
 with test_tabs
@@ -158,5 +158,40 @@ test "the page agrees with a plain model, whatever is pressed and however soon" 
     wait(2s)
     expect_pictures(tab, model)
     expect_sketch(tab, model, rng.below(4))
+  }
+}
+
+// Every way of leaving a flight and coming back to it. It gives the tab that the flight is then in.
+fn leave_and_return(tab: BrowserTab, way: Int) -> BrowserTab {
+  address = tab.address()
+  match way {
+    0 => tab.reload()
+    1 => {
+      tab.press("f")
+      tab.click(css(".ticket", showing: "First Light"))
+      tab.press("2")
+      tab.back()
+    }
+    else => {
+      tab.close()
+      return open_tab(address)
+    }
+  }
+
+  tab
+}
+
+test "however and whenever a flight is left, it's as it was on coming back, unless it was home" {
+  set_time_limit(120s)
+  seed = each(0..12)
+  var rng = random.new(seed)
+  var tab = open_quietly(["/?flight=7", "/?flight=18", "/?wild=7", "/?day=2027-01-08"][seed % 4])
+  var model = read_model(tab)
+  for way in [0, 1, 2, 0] {
+    for _ in 0..=rng.below(4) { play_at_random(tab, edit model, edit rng) }
+    tab = leave_and_return(tab, way)
+    if model.is_home() { model.history.truncate(1) }
+    expect_buttons(tab, model)
+    expect_pictures(tab, model)
   }
 }
