@@ -6,8 +6,8 @@ them all over their own fields at the same time, in as few drops as you can.
 
 Press a balloon or its button to drop a bag, or use the keys 1 to 4. Point at one to see its drop
 first. Undo, Restart and Hint are free. There's a tour of 18 flights, a flight for each day, and
-99,999 wild ones, and each has an address to share. Your best results stay in your browser, but a
-reload starts the flight in progress again.
+99,999 wild ones, and each has an address to share. Your best results stay in your browser, and so
+do the drops of any flight that you leave unfinished.
 
 It's written in Stet, whose pages are experimental, and has only been tried in Chromium.
 
@@ -34,6 +34,8 @@ Where SPEC.md is silent, the page decides:
 - Par is the fewest drops possible. It earns three stars, one or two more earn two, and any other
   way home earns one.
 - An address always gives the same puzzle, to everyone.
+- An unfinished flight opens where it was left, and a finished one starts afresh. If two tabs fly
+  the same one, the drops of the tab that moved last are the ones kept.
 - Balloons on one square are nudged apart, so that none is hidden. In the side view only their
   envelopes lean, with any neighbors that are in the way, and each basket stays straight above its
   square.

@@ -3,6 +3,7 @@ import ./rules/fleet { is_home }
 import ./rules/flight { Advice, Flight, rest_leads_home }
 import ./rules/logbook { Logbook }
 import ./rules/puzzle { Puzzle, has_true_par }
+import ./rules/unfinished { Unfinished }
 import ./trip { Trip }
 
 pub type Attempt {
@@ -69,6 +70,42 @@ pub fn Attempt.enter_in(self, edit logbook: Logbook) {
   }
 
   if @flight.status() == :home { logbook.record(@puzzle.title, @flight.drops()) }
+}
+
+// Keeps the drops so far, unless there are none or the fleet is home.
+pub fn Attempt.keep_in(self, edit unfinished: Unfinished) {
+  spec title = @puzzle.title
+  claim if is_home(@flight.now()) or @flight.drops() == 0 {
+    not unfinished.givers.has(title)
+  } else {
+    unfinished.givers.get(title) == @flight.givers
+  }
+
+  claim every name: Text {
+    name == title or unfinished.givers.get(name) == (old unfinished.givers).get(name)
+  }
+
+  if @flight.status() == :home or @flight.drops() == 0 {
+    _ = unfinished.givers.swap_remove(@puzzle.title)
+  } else {
+    unfinished.givers[@puzzle.title] = @flight.givers
+  }
+}
+
+// Makes the kept drops again. They may have been edited by hand, so it stops at one that's refused.
+pub fn Attempt.resume(trip: Trip, unfinished: Unfinished) -> Attempt {
+  spec kept = unfinished.givers.get(trip.puzzle().title) else []
+  claim result.trip == trip and result.hint is none
+  claim result.flight.givers == kept[..result.flight.drops()]
+  claim result.flight.givers == kept or not result.flight.can_drop(kept[result.flight.drops()])
+
+  var attempt = Attempt(trip)
+  givers = unfinished.givers.get(attempt.puzzle.title) else return attempt
+  for giver in givers {
+    if not attempt.drop(giver) { break }
+  }
+
+  attempt
 }
 
 // Nobody is told that "It can't be done in fewer" and then does it in fewer.

@@ -1,6 +1,5 @@
 // The game in progress, and everything that the player can do to it.
 import router
-import ./attempt { Attempt }
 import ./progress
 import ./rules/fleet { catcher }
 import ./scene/motion { Move, latest_move, move_ms, next_move }
@@ -8,7 +7,7 @@ import ./scene/scene { at_rest }
 import ./sound
 import ./trip { Trip, trip_in_address }
 
-var attempt = Attempt(requested_trip())
+var attempt = progress.resume(requested_trip())
 
 pub live trip = @attempt.trip
 pub live puzzle = @attempt.puzzle
@@ -68,7 +67,7 @@ pub fn choose(chosen: Trip) {
 
 fn open(requested: Trip) {
   stop_playing()
-  @attempt = Attempt(requested)
+  @attempt = progress.resume(requested)
 }
 
 pub fn aim(giver: Int) { @aimed = giver }
@@ -87,7 +86,7 @@ task forget_removed_aim {
 
 pub fn drop(giver: Int) {
   if not @attempt.drop(giver) { return }
-  if @flight.status() == :home { progress.record(@attempt) }
+  progress.record(@attempt)
   move = latest_move(@flight)
   play(move, 0, :forward)
   sound.falling_bag(catcher(move.before, giver) is not none)
@@ -112,6 +111,7 @@ pub fn restart() { go_back_to(0) }
 pub fn go_back_to(drops: Size) {
   stop_playing()
   @attempt.rewind_to(drops)
+  progress.record(@attempt)
 }
 
 pub fn ask_for_hint() { @attempt.ask_for_hint() }

@@ -53,3 +53,29 @@ test "a reload keeps the drops of the flight in progress" {
   tab.reload()
   expect tab.texts(css("#drops")) == ["3"] and sky(tab) == before
 }
+
+test "a flight that came home starts afresh, unless its last drop was taken back" {
+  (keys, drops) = each(("1 1", "0"), ("1 1 u", "1"))
+  tab = open_tab("/?flight=1")
+  for key in keys.words() { tab.press(key) }
+  tab.reload()
+  expect tab.texts(css("#drops")) == [drops] and tab.texts(css("#tour-stars")) == ["★ 3 of 54"]
+}
+
+test "saved drops that were tampered with are followed only as far as the rules allow" {
+  (givers, drops) = each(("[1,7,1]", "1"), ("[-1]", "0"), ("[1,1,1,1,0]", "3"), ("true", "0"))
+  tab = open_blank_tab()
+  tab.store(:local, "sandbags.unfinished", `{"givers":{"First Light":` + givers + "\}\}")
+  tab.visit("/?flight=1")
+  expect tab.texts(css("#drops")) == [drops]
+}
+
+test "two tabs on different flights both keep their drops" {
+  (first, second) = (open_tab("/?flight=17"), open_tab("/?flight=18"))
+  first.press("1")
+  second.press("2")
+  first.press("4")
+  first.reload()
+  second.reload()
+  expect first.texts(css("#drops")) == ["2"] and second.texts(css("#drops")) == ["1"]
+}
