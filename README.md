@@ -16,6 +16,24 @@ It's written in Stet, whose pages are experimental, and has only been tried in C
     stet prove
     stet release        # writes the site to site/dist
 
+## Open questions for the owner
+
+SPEC.md doesn't settle these. A change to any of the first three would change the pars, and the
+puzzles behind shared addresses.
+
+1. SPEC.md says that a bag goes to the highest balloon below, with no exception, but the page
+   refuses the drop if that balloon has four. Should it ground the balloon, or fall past it,
+   instead?
+2. Of two level balloons below, the earlier in the fleet catches. Should the player choose?
+3. A drop "changes the winds" only by changing who is in which layer. Should the winds turn too?
+4. On a phone with under about 750 pixels of height, the buttons cover the foot of the side view
+   until the player scrolls, and on one held sideways the buttons are off the screen. Should the
+   pictures shrink to fit, though their labels would be tiny?
+5. Restart can't be undone, and its key, R, is just under 4. Should Undo bring the drops back?
+6. The sketch follows the pointer or the focus, whichever came last. So a balloon that drifts past a
+   resting pointer takes it from a keyboard player, until they Tab again. Should the focus win?
+7. A mistyped address opens the tour without a word. Should it say so?
+
 ## The rules
 
 - A balloon holds 0 to 4 bags, and that number alone fixes its height.
@@ -40,7 +58,8 @@ Where SPEC.md is silent, the page decides:
   envelopes lean, with any neighbors that are in the way, and each basket stays straight above its
   square.
 - A move is shown in stages: the bag falls, the giver rises, the catcher sinks, and all drift.
-  Heights pass between layers only then, and have settled before anyone drifts.
+  Heights pass between layers only then, and have settled before anyone drifts. Undo plays it
+  backward from wherever it has got to.
 
 ## What's proved
 
@@ -55,9 +74,12 @@ These hold for every fleet and every set of winds.
 - **A flight** is always a chain of allowed drops, with none after the fleet is home. Going back
   restores an earlier position exactly. A fleet is only called stranded when it has no bags left,
   and no flight can go on for ever.
-- **The flight being flown** has the winds and the start of the puzzle that's kept with it, and
-  that's the puzzle for its flight number or date. Reading the address, and showing that puzzle's
-  title and par, are only tested.
+- **The flight being flown** has the winds and the start of the puzzle that's kept with it. On the
+  tour, that's the puzzle for its number. Which puzzle and title a date or a wild number gives,
+  reading the address, and showing the title and par, are only tested.
+- **An unfinished flight's drops** are kept under its own title, and touch no other flight's. Taking
+  it up makes those drops again, in order, stopping only at one that the rules refuse. That the page
+  saves after every change, and that the browser keeps it, are only tested.
 - **The solver** always ends. Its route leads home and no shorter one does, and it only finds none
   when there is none. So a hint starts a shortest way home, and never takes back more drops than it
   has to. It's never left over from another position. Putting a hint into words is only tested.
@@ -69,21 +91,25 @@ These hold for every fleet and every set of winds.
   That the page records each finished flight, and that the browser keeps it, are only tested.
 - **The places worked out for the two pictures** agree for balloons at rest: two line up in the side
   view exactly when they share a spot on the map, and each is straight above its square, in the
-  middle of the layer for its bags. The nudge is added to that. At rest, a balloon that has its
-  square to itself gets none. In a fleet of up to four, at rest or moving, it leaves a balloon's
-  center in the middle half of its place on the map, and above its own plot in the side view. That
-  no flight of the tour has more than four is only tested.
+  middle of the layer for its bags.
+- **The nudges,** which are added to those places, keep resting balloons apart: on the map in a
+  fleet of up to four, and in each layer of the side view, where they stay in the order of their
+  squares. At rest, one with its square to itself isn't nudged on the map, and only a layer with a
+  crowd has any lean. In a fleet of up to four, at rest or moving, a balloon's center keeps to the
+  middle half of its place on the map, and an envelope leans under half a column. That baskets don't
+  move with their envelopes, and that no flight of the tour has more than four, are only tested.
 - **Every frame of a move** belongs to a move that the rules allow. Each balloon is between where it
   was and where it's going, and starts and ends exactly there. Nobody drifts until the bag has
-  landed, and the bag goes from the giver to the balloon that gains it, or else to the ground. Nobody
-  drifts while anyone is between layers, and in the drift every balloon is at the height for its
-  bags. That the motion is smooth, and that the page plays the right move at the right time, are
-  only tested.
+  landed, or while anyone is between layers, and in the drift every balloon is at the height for its
+  bags. The bag's path runs from the giver to the balloon that gains it, or else to the ground. That
+  the bag moves along it, that the motion is smooth, and that the page plays the right move at the
+  right time, are only tested.
 
 The compiler also checks that only an attempt calls `Logbook.record`, and that only
-`progress.record` and the sound's switch write to the browser's storage. Only the solver is proved
-to end. The proofs are about calls that return, and don't rule out a panic: indexes, sums and
-`require` lines that the compiler can't prove safe are checked at run time.
+`progress.record` and the sound's switch write to the browser's storage. It doesn't check what those
+two write, so only tests stop them from wiping the results. Only the solver is claimed to end. The
+proofs are about calls that return, and don't rule out a panic: indexes, sums and `require` lines
+that the compiler can't prove safe are checked at run time.
 
 ## What's only tested
 
@@ -92,11 +118,13 @@ No proof says what a view draws, so page tests read it back.
 - **Where things really are.** Chromium measures the balloons in both pictures, with every transform
   and style applied, ten times a second through moves of three flights. Those have crowds, level
   balloons, slanting winds, mountains and four balloons. Fields, sketches, arrows and the falling
-  bag are each measured on one flight. See layout.tests.
+  bag are each measured on one flight. In every shape of crowd that five drops can make on the tour,
+  each basket is over its square and part of each envelope shows. See layout.tests.
 - **The two pictures' agreement.** Their places are compared after every move of the whole tour, and
   in each frame of moves on five flights, including ones that are undone or cut short.
 - **The game as a whole.** Every flight of the tour and some wild ones are played at random beside a
   plain model of the rules, which checks the buttons, both pictures, the tracks and the sketches.
+  Four flights are also left and taken up again, by a reload, by Back and in a new tab.
 - **Shared addresses.** The titles, winds, starts, bags, fields and pars are pinned for the whole
   tour, 200 wild flights, every day of 2027 and a day in each century. Eight addresses are also read
   back from the page. See links.tests.
@@ -115,5 +143,5 @@ It's all in site/src.
 - views/ has the drawings and the controls, with their styles beside them.
 
 The page uses Stet's look, icons, dialog, shortcuts and tooltips. It leaves extra/undo, because a
-flight already keeps its moves for the tracks, the hints and the proofs. It leaves tabs, because both
-pictures have to be seen at once, and toasts, because a hint has to stay until the next move.
+flight already keeps its moves for the tracks, the hints and the proofs. It leaves tabs, because
+both pictures have to be seen at once, and toasts, because a hint has to stay until the next move.

@@ -3,8 +3,8 @@ import ../rules/fleet { Bags, Balloon, max_balloons }
 import ./leaning { is_uncrowded, lean }
 import ./projection { Point, Pose, column_width, in_side_view, pose_of, whole }
 
-// A balloon as it's drawn. The nudges only keep balloons from hiding each other. In
-// the side view, it's just the envelope that's nudged.
+// A balloon as it's drawn. The nudges only keep balloons from hiding each other. In the side view,
+// it's just the envelope that's nudged.
 pub data Figure { key id: Int, pose: Pose, bags: Bags, map_nudge: Point, side_nudge: Int }
 
 // On the map the balloon's center keeps to the middle half of its square, and from the side its
@@ -34,9 +34,7 @@ pub fn at_rest(fleet: [Balloon]) -> Scene {
     every figure in result.figures { is_barely_nudged(figure) }
   }
 
-  // No balloon covers another. On the map, two on one square are over a radius apart. From the
-  // side, two in one layer are over a quarter of their width apart, and in the order of their
-  // squares.
+  // No balloon covers another on the map, where two on one square are over a radius apart.
   claim every i, a in result.figures {
     every j, b in result.figures {
       if i != j and fleet[i].square == fleet[j].square and fleet.size <= max_balloons {
@@ -45,6 +43,7 @@ pub fn at_rest(fleet: [Balloon]) -> Scene {
     }
   }
 
+  // From the side, two in one layer are over a quarter of a width apart, in their squares' order.
   claim every i, a in result.figures {
     every j, b in result.figures {
       if i != j and a.bags == b.bags {
