@@ -84,8 +84,9 @@ These hold for every fleet and every set of winds.
   when there is none. So a hint starts a shortest way home, and never takes back more drops than it
   has to. It's never left over from another position. Putting a hint into words is only tested.
 - **A daily or wild flight** can be flown at its par, and nobody can come home in fewer drops. That
-  making one up always finishes is only tested. The tour's pars are written by hand, and each is
-  tested against the solver.
+  making one up always finishes isn't proved. The tests try samples, and a native build was run once
+  on all 99,999 wild numbers and every date from 0000 to 9999. The tour's pars are written by hand,
+  and each is tested against the solver.
 - **Recording a result** takes a fleet that's home, and enters its drops under its own puzzle's
   title. It never loses an earlier result or makes it worse, and the stars follow the rule above.
   That the page records each finished flight, and that the browser keeps it, are only tested.
