@@ -16,24 +16,6 @@ It's written in Stet, whose pages are experimental, and has only been tried in C
     stet prove
     stet release        # writes the site to site/dist
 
-## Open questions for the owner
-
-SPEC.md doesn't settle these. A change to any of the first three would change the pars, and the
-puzzles behind shared addresses.
-
-1. SPEC.md says that a bag goes to the highest balloon below, with no exception, but the page
-   refuses the drop if that balloon has four. Should it ground the balloon, or fall past it,
-   instead?
-2. Of two level balloons below, the earlier in the fleet catches. Should the player choose?
-3. A drop "changes the winds" only by changing who is in which layer. Should the winds turn too?
-4. On a phone with under about 750 pixels of height, the buttons cover the foot of the side view
-   until the player scrolls, and on one held sideways the buttons are off the screen. Should the
-   pictures shrink to fit, though their labels would be tiny?
-5. Restart can't be undone, and its key, R, is just under 4. Should Undo bring the drops back?
-6. The sketch follows the pointer or the focus, whichever came last. So a balloon that drifts past a
-   resting pointer takes it from a keyboard player, until they Tab again. Should the focus win?
-7. A mistyped address opens the tour without a word. Should it say so?
-
 ## The rules
 
 - A balloon holds 0 to 4 bags, and that number alone fixes its height.
