@@ -1,5 +1,5 @@
 // Whether a whole flight can be seen at once, as Chromium lays it out in windows of many sizes.
-import test_tabs { BoundingBox, BrowserTab, css, wait }
+import test_tabs { BoundingBox, BrowserTab, css, open_blank_tab, wait }
 import ./helpers { open_quietly }
 
 with test_tabs
@@ -41,4 +41,63 @@ test "a phone shows all of flight 18 at once, held either way" {
   for key in ["2", "1", "4", "h"] { tab.press(key) }
   wait(2s)
   expect_all_in_sight(tab, width, height)
+}
+
+// A line of type is about a tenth taller than its size, and a digit is about half as wide.
+fn expect_legible_labels(tab: BrowserTab) {
+  labels = tab.bounding_boxes(css("#map text, #side .name, #side .load"))
+  expect labels.size == 22 + 11 + 5
+  expect labels.all(it => it.height >= 10.0 and it.width >= 4.5)
+
+  // The side view's rows are close, so their labels could run together.
+  ground = tab.bounding_boxes(css("#side .name"))
+  for i, label in ground { expect not ground[..i].any(other => other.overlaps(label)) }
+}
+
+// The ticket's three phones, then either side of each size at which the styles change, and then
+// some windows that are very wide, very tall or simply large.
+const windows: List<(Int, Int)> = [
+  (320, 568), (390, 664), (844, 390), (320, 741), (497, 568), (498, 568), (568, 568), (720, 568),
+  (720, 741), (721, 568), (721, 620), (721, 621), (721, 824), (844, 621), (1000, 621), (1001, 390),
+  (1001, 621), (320, 1200), (2000, 390), (820, 1100), (1366, 700), (2560, 1440),
+]
+
+// Between them these have the longest title, note, messages and buttons, and every size of fleet.
+const wordiest: List<(Text, Text)> = [
+  ("flight=18", "2 1 4 h"),
+  ("flight=2", "2 2 1 2"),
+  ("flight=4", "1 1 1 1 2 2 2 2"),
+  ("flight=17", ""),
+  ("day=2027-01-08", "1 h"),
+]
+
+test "in any window from a small phone's up, all of a flight is in sight and can be read" {
+  set_time_limit(120s)
+  (query, keys) = wordiest[each(0..wordiest.size)]
+  tab = open_blank_tab()
+  if each(false, true) { tab.add_touch_screen() }
+  tab.set_reduced_motion(true)
+  tab.visit("/?{query}")
+  for key in keys.words() { tab.press(key) }
+  for (width, height) in windows {
+    tab.resize(width, height)
+    expect_all_in_sight(tab, width, height)
+    expect_legible_labels(tab)
+
+    // Each picture is whole, and they're drawn to one scale.
+    [map, side] = tab.bounding_boxes(css(".picture")) else panic("a picture is missing")
+    expect (map.width * 580.0 / 680.0 - map.height).abs() < 0.5
+    expect (map.width - side.width).abs() < 0.5 and (map.height - side.height).abs() < 0.5
+  }
+}
+
+test "the pictures hold still while the message changes" {
+  (width, height) = each((320, 568), (390, 664), (844, 390))
+  tab = open_quietly("/?flight=18")
+  tab.resize(width, height)
+  pictures = tab.bounding_boxes(css(".picture"))
+  for key in ["h", "2", "1", "4", "h"] {
+    tab.press(key)
+    expect tab.bounding_boxes(css(".picture")) == pictures
+  }
 }
