@@ -42,6 +42,10 @@ Where SPEC.md is silent, the page decides:
 - A move is shown in stages: the bag falls, the giver rises, the catcher sinks, and all drift.
   Heights pass between layers only then, and have settled before anyone drifts. Undo plays it
   backward from wherever it has got to.
+- In a window of at least 320 by 568, or 844 by 390, both pictures, the score, the message and every
+  button are in sight at once, and the labels of rows, columns and bags have type of 9 pixels or
+  more. In a small one the flight's note moves to How to play, and a wind shows only its arrow. One
+  that's too small for those labels scrolls.
 
 ## What's proved
 
@@ -103,6 +107,8 @@ No proof says what a view draws, so page tests read it back.
   balloons, slanting winds, mountains and four balloons. Fields, sketches, arrows and the falling
   bag are each measured on one flight. In every shape of crowd that five drops can make on the tour,
   each basket is over its square and part of each envelope shows. See layout.tests.
+- **Fitting the window.** Five flights are measured in 22 windows, with a mouse and with a touch
+  screen. That's with this browser's fonts, and not on a real phone. See fit.tests.
 - **The two pictures' agreement.** Their places are compared after every move of the whole tour, and
   in each frame of moves on five flights, including ones that are undone or cut short.
 - **The game as a whole.** Every flight of the tour and some wild ones are played at random beside a
@@ -112,8 +118,8 @@ No proof says what a view draws, so page tests read it back.
   tour, 200 wild flights, every day of 2027 and a day in each century. Eight addresses are also read
   back from the page. See links.tests.
 
-Tests also cover hints, stars, saving, two tabs, the keyboard, three sizes of window, and random
-presses. The colors and the confetti were only looked at, and nobody has listened to the sounds.
+Tests also cover hints, stars, saving, two tabs, the keyboard and random presses. The colors and the
+confetti were only looked at, and nobody has listened to the sounds.
 
 ## The code
 

@@ -51,8 +51,8 @@ view Page() {
     <main>
       <Heading/>
       <div class="pictures at-{game.puzzle.light.name}">
-        <MapView/>
-        <SideView/>
+        <div class="frame"><MapView/></div>
+        <div class="frame"><SideView/></div>
       </div>
       <div class="controls">
         <Notice/>

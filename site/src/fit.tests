@@ -16,20 +16,19 @@ fn expect_all_in_sight(tab: BrowserTab, width: Int, height: Int) {
   screen = BoundingBox { x: 0.0, y: 0.0, width: F64(width), height: F64(height) }
   expect is_inside(tab.bounding_box(css("html")), screen)
   expect not tab.overflows_horizontally(css("html, .basket, .forecast"))
-  expect ["#map", "#side", "#drops", "#par", ".notice p"].all(it => tab.is_visible(css(it)))
-  expect ["Flights", "How to play", "Sound", "Undo", "Restart", "Hint"].all(
-    it => tab.is_visible(it)
-  )
 
-  boxes = tab.bounding_boxes(css("h1, h2, .score > div, .picture, .notice p, button, .button"))
+  // Those that are hidden have no box: there are 2 titles, 2 scores, 2 pictures, the message, and 6
+  // buttons, besides those for the drops and the result.
+  always_shown = "h1, h2, .score > div, .picture, .notice p, header button"
+  expect tab.bounding_boxes(css(always_shown)).size == 13
+  boxes = tab.bounding_boxes(css("{always_shown}, button, .button"))
   for i, box in boxes {
     expect is_inside(box, screen) and not boxes[..i].any(other => other.overlaps(box))
   }
 
   if tab.count(css(".basket")) == 0 { return }
-  cards = tab.bounding_boxes(css(".basket"))
-  for part in [".seal", ".name", ".bags", ".forecast"] {
-    for i, box in tab.bounding_boxes(css(".basket {part}")) { expect is_inside(box, cards[i]) }
+  for card in tab.bounding_boxes(css(".basket, .basket > :not(.whereabouts)")).chunks(5) {
+    expect card.size == 5 and card.all(part => is_inside(part, card[0]))
   }
 }
 
@@ -100,4 +99,13 @@ test "the pictures hold still while the message changes" {
     tab.press(key)
     expect tab.bounding_boxes(css(".picture")) == pictures
   }
+}
+
+test "a note that's folded away can be read in the help" {
+  (height, is_folded) = each((664, true), (844, false))
+  tab = open_quietly("/?flight=18")
+  tab.resize(390, height)
+  expect tab.is_visible(css("hgroup p")) != is_folded
+  tab.click("How to play")
+  expect tab.has_text(css("dialog"), "Nine drops from eight bags") == is_folded
 }

@@ -24,8 +24,17 @@ h3 { font-size: 1.6rem }
   .arrival { animation: none }
 }
 
-@media (max-width: 720px) {
-  .arrival { --star-size: 26px; justify-self: stretch; gap: 4px 14px; padding: 6px }
-  h3 { font-size: 1.2rem }
-  hgroup p { margin: 0 }
+@media (max-width: 720px), (max-height: 620px) {
+  .arrival { --star-size: 16px; flex-wrap: nowrap; gap: 6px; min-height: 0; padding: 3px 6px }
+  h3 { font-size: 1rem; line-height: 1.1 }
+  hgroup { gap: 0 }
+  hgroup p { margin: 0; font-size: 0.75rem; line-height: 1.1 }
+  .row { flex: none; gap: 2px 6px }
+  .row > * { height: 30px; min-height: 0; padding: 0 6px; font-size: 0.8rem }
+}
+
+@media (max-width: 497px) {
+  .arrival { justify-self: stretch; justify-content: space-between }
+  .row { display: grid }
+  .row > * { height: 26px }
 }

@@ -47,12 +47,27 @@
 .sol .forecast { background: var(--tint); color: var(--ink) }
 [aria-disabled="true"] .forecast { background: var(--muted); color: var(--muted-foreground) }
 
-@media (max-width: 1000px) {
+@media (max-width: 1000px), (max-height: 620px) {
   .baskets { gap: 5px }
   .basket { grid-template: "seal name" auto "seal bags" auto "forecast forecast" 1fr / auto 1fr; gap: 0 4px; padding: 4px; border-radius: 11px }
   .seal { width: 26px; height: 26px; border-width: 3px }
   .name { font-size: 0.95rem }
   .bags { width: 46px; height: 14px }
   .whereabouts { position: absolute; width: 1px; height: 1px; overflow: hidden; clip-path: inset(50%) }
-  .forecast { display: grid; align-items: center; height: 36px; margin-top: 3px; padding: 0 2px; font-size: 0.8rem; line-height: 1.1 }
+  .forecast { display: grid; align-items: center; min-height: 36px; margin-top: 3px; padding: 0 2px; font-size: 0.8rem; line-height: 1.1 }
+}
+
+@media (max-width: 720px), (max-height: 620px) {
+  .baskets { gap: 3px }
+  .basket { gap: 0 3px; padding: 2px; border-radius: 9px }
+  .seal { width: 22px; height: 22px; border-width: 2px }
+  .name { font-size: 0.8rem; line-height: 1 }
+  .bags { width: 38px; height: 11px }
+  .forecast { min-height: 28px; margin-top: 2px; padding: 0; border-radius: 6px; font-size: clamp(0.625rem, 3vw, 0.8rem) }
+}
+
+/* In a window that's wide and low, each card is a single row. */
+@media (min-width: 721px) and (max-height: 620px) {
+  .basket { grid-template: "seal name forecast" auto "seal bags forecast" auto / auto auto 1fr; padding: 3px }
+  .forecast { min-height: 32px; margin: 0 0 0 3px }
 }

@@ -25,3 +25,8 @@ text {
   text-anchor: middle;
   dominant-baseline: central;
 }
+
+/* A small picture needs larger type, to keep it over 9 pixels on the screen. */
+@container picture (width < 380px) {
+  text { font-size: 29px }
+}

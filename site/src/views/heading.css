@@ -13,16 +13,21 @@ dd.over { color: var(--primary-text) }
 .tools button { border: 1px solid var(--border); background: var(--panel) }
 .tools button:hover:enabled { border-color: var(--primary) }
 
-@media (max-width: 720px) {
-  header { display: grid; grid-template-columns: 1fr auto auto; gap: 2px 10px }
+@media (max-width: 720px), (max-height: 620px) {
+  header { display: grid; grid-template-columns: 1fr auto auto; gap: 2px 8px }
   hgroup { display: contents }
   hgroup p { grid-area: 2 / 1 / 3 / 4; font-size: 0.82rem; line-height: 1.25 }
-  h2 { font-size: 1.15rem; line-height: 1.05 }
+  h2 { font-size: clamp(0.85rem, 4.4vw, 1.15rem); line-height: 1.05 }
   h2 small { display: block; margin: 0; font-size: 0.72rem }
-  .score { gap: 8px }
-  dt { font-size: 0.62rem }
+  .score { gap: 6px; margin: 0 }
+  dt { font-size: 0.62rem; letter-spacing: 0; line-height: 1.2 }
   dd { font-size: 1.2rem }
-  .tools { gap: 4px }
-  .tools button { width: 40px; padding: 0 }
+  .tools { gap: 3px }
+  .tools button { width: clamp(32px, 10vw, 40px); height: 32px; min-width: 0; min-height: 0; padding: 0 }
   .label { position: absolute; width: 1px; height: 1px; overflow: hidden; clip-path: inset(50%) }
+}
+
+/* The note folds away into the help. */
+@media (max-width: 720px) and (max-height: 740px), (max-height: 620px) {
+  hgroup p { display: none }
 }

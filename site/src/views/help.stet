@@ -1,6 +1,7 @@
 // The rules, in the player's words.
 import widgets/shortcuts
 import ../commands
+import ../game
 import ./panel { Panel }
 
 pub view Help(on.close) {
@@ -8,6 +9,7 @@ pub view Help(on.close) {
     <p class="goal">
       "Bring every balloon over its own field at the same time, in as few drops as you can."
     </p>
+    <p class="note"><strong>"{game.puzzle.title}: "</strong>{game.puzzle.note}</p>
     <div class="sheets">
       <div class="stack"><Steps/><SmallPrint/></div>
       <shortcuts.Sheet commands={commands.commands}/>

@@ -21,6 +21,14 @@ text { fill: var(--ink); dominant-baseline: central }
 .name { font: 700 20px var(--font-heading); text-anchor: middle }
 .name.row { font-size: 17px }
 
+/* A small picture needs larger type, to keep it over 9 pixels on the screen. The count of bags then
+   takes the place of the wind's name. */
+@container picture (width < 380px) {
+  .load, .name, .name.row { font-size: 29px }
+  .load { translate: -50px 37px }
+  .wind { font-size: 0 }
+}
+
 .far-hills { fill: color-mix(in oklab, var(--sky-top) 45%, #8d9a8a); opacity: 0.55 }
 .earth { fill: #9db684 }
 .plot { fill: #c9dba2 }

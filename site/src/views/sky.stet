@@ -74,7 +74,7 @@ view Ground() {
   }
   for row in 0..rows {
     edge = on_ground(pose_over(Square { column: 0, row }))
-    <text class="name row" x={edge.x - 56} y={edge.y}>"{row + 1}"</text>
+    <text class="name row" x={edge.x - 62 + 2 * row} y={edge.y}>"{row + 1}"</text>
   }
 }
 
