@@ -9,7 +9,8 @@ with test_tabs
 data Flyer { name: Text, square: Text, bags: Int, field: Text }
 
 // The winds are words such as "to northeast", by the bags that put a balloon in them.
-data Model { winds: List<Text>, history: List<List<Flyer>> }
+// `restarted` is the history that a Restart took away, for as long as Undo can bring it back.
+data Model { winds: List<Text>, history: List<List<Flyer>>, restarted: List<List<Flyer>>? = none }
 
 fn read_model(tab: BrowserTab) -> Model {
   var fleet = List<Flyer>()
@@ -68,7 +69,28 @@ fn Model.after(self, giver: Int) -> List<Flyer>? {
   fleet
 }
 
+fn Model.press(edit self, key: Str) {
+  match key {
+    "h" => return
+    "r" => {
+      if @history.size > 1 { @restarted = @history }
+      @history.truncate(1)
+    }
+    "u" => @history = @restarted.take() else @history[..max(1, @history.size - 1)]
+    else => {
+      @history.push(@after((key.to_int() else panic("that's no key")) - 1) else return)
+      @restarted = none
+    }
+  }
+}
+
+fn Model.reopen(edit self) {
+  if @is_home() { @history.truncate(1) }
+  @restarted = none
+}
+
 fn expect_buttons(tab: BrowserTab, model: Model) {
+  expect tab.is_disabled("Undo") == (model.history.size == 1 and model.restarted is none)
   expect tab.texts(css("#drops")) == ["{model.history.size - 1}"]
   if model.is_home() { return }
   for id, flyer in model.now() {
@@ -128,17 +150,9 @@ fn expect_sketch(tab: BrowserTab, model: Model, giver: Int) {
 // Most steps are drops, so that a flight gets somewhere.
 fn play_at_random(tab: BrowserTab, edit model: Model, edit rng: Rng) {
   roll = rng.below(12)
-  if roll == 0 {
-    tab.press("r")
-    model.history.truncate(1)
-  } else if roll <= 2 {
-    tab.press("u")
-    model.history.truncate(max(1, model.history.size - 1))
-  } else {
-    giver = rng.below(4)
-    tab.press("{giver + 1}")
-    if model.after(giver) is some(fleet) { model.history.push(fleet) }
-  }
+  key = if roll == 0 { "r" } else if roll <= 2 { "u" } else { "{rng.below(4) + 1}" }
+  tab.press(key)
+  model.press(key)
 }
 
 // Each flight of the tour is played twice, and then some wild ones.
@@ -190,8 +204,31 @@ test "however and whenever a flight is left, it's as it was on coming back, unle
   for way in [0, 1, 2, 0] {
     for _ in 0..=rng.below(4) { play_at_random(tab, edit model, edit rng) }
     tab = leave_and_return(tab, way)
-    if model.is_home() { model.history.truncate(1) }
+    model.reopen()
     expect_buttons(tab, model)
     expect_pictures(tab, model)
+  }
+}
+
+// Flight 2 is short enough to come home by chance, and flight 7 has drops that are refused.
+test "among Restarts, Undos, hints and drops in any order, no drop is lost or made up" {
+  set_time_limit(120s)
+  seed = each(0..12)
+  var rng = random.new(seed)
+  var tab = open_quietly(["/?flight=2", "/?flight=7", "/?flight=18"][seed % 3])
+  var model = read_model(tab)
+  for _ in 0..3 {
+    for _ in 0..10 {
+      key = ["1", "2", "2", "3", "r", "r", "u", "u", "h"][rng.below(9)]
+      tab.press(key)
+      model.press(key)
+      expect_buttons(tab, model)
+    }
+
+    wait(2s)
+    expect_pictures(tab, model)
+    tab = leave_and_return(tab, rng.below(3))
+    model.reopen()
+    expect_buttons(tab, model)
   }
 }
