@@ -36,6 +36,9 @@ Where SPEC.md is silent, the page decides:
 - An address always gives the same puzzle, to everyone.
 - An unfinished flight opens where it was left, and a finished one starts afresh. If two tabs fly
   the same one, the drops of the tab that moved last are the ones kept.
+- After Restart or "Fly it again", Undo brings back all the drops at once, and saves them again.
+  That offer lasts through hints, refused drops and further Restarts. A drop, a reload or a change
+  of flight ends it. A hint's "Go back there" isn't a Restart, and can't be undone.
 - Balloons on one square are nudged apart, so that none is hidden. In the side view only their
   envelopes lean, with any neighbors that are in the way, and each basket stays straight above its
   square.
@@ -60,6 +63,10 @@ These hold for every fleet and every set of winds.
 - **A flight** is always a chain of allowed drops, with none after the fleet is home. Going back
   restores an earlier position exactly. A fleet is only called stranded when it has no bags left,
   and no flight can go on for ever.
+- **Undoing a Restart** gives back exactly the flight that the Restart took, which is always one of
+  the same puzzle. Hints, refused drops and further Restarts keep the offer, a drop ends it, and a
+  flight that's just been opened has none. That the buttons and keys call these, and that the drops
+  are saved again, are only tested.
 - **The flight being flown** has the winds and the start of the puzzle that's kept with it. On the
   tour, that's the puzzle for its number. Which puzzle and title a date or a wild number gives,
   reading the address, and showing the title and par, are only tested.

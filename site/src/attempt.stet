@@ -11,6 +11,7 @@ pub type Attempt {
   pub readonly puzzle: Puzzle,
   pub readonly flight: Flight,
   pub readonly hint: Advice?,
+  pub readonly before_restart: Flight?,  // What Undo would bring back.
 }
   // The title and the par that are shown are those of the puzzle that the flight started from.
   claim @puzzle == @trip.puzzle()
@@ -19,11 +20,21 @@ pub type Attempt {
   // A hint is never left over from another position.
   claim @hint is none or (@hint == @flight.advice() and @flight.status() != :home)
 
+  // Undoing a Restart never brings back a flight of another puzzle, and never costs a newer drop.
+  claim if @before_restart is some(earlier) {
+    earlier.winds == @puzzle.winds
+      and earlier.positions[0] == @puzzle.start
+      and earlier.drops() > 0
+      and @flight.drops() == 0
+  }
+
 pub fn Attempt.new(trip: Trip) -> Attempt {
   claim result.trip == trip and result.flight.drops() == 0 and result.hint is none
+  claim result.before_restart is none
 
   puzzle = trip.puzzle()
-  Attempt { trip, puzzle, flight: Flight(puzzle.winds, puzzle.start), hint: none }
+  flight = Flight(puzzle.winds, puzzle.start)
+  Attempt { trip, puzzle, flight, hint: none, before_restart: none }
 }
 
 // Returns false, and changes nothing, if the drop isn't allowed.
@@ -37,6 +48,7 @@ pub fn Attempt.drop(edit self, giver: Int) -> Bool {
 
   if not @flight.drop(giver) { return false }
   @hint = none
+  @before_restart = none
   true
 }
 
@@ -46,6 +58,31 @@ pub fn Attempt.rewind_to(edit self, drops: Size) {
 
   @hint = none
   @flight.rewind_to(drops)
+}
+
+// With no drops to take away, it leaves an earlier Restart to be undone.
+pub fn Attempt.restart(edit self) {
+  claim @trip == old @trip and @flight.drops() == 0 and @hint is none
+  claim @before_restart == if old @flight.drops() > 0 { some(old @flight) } else { old @before_restart }
+
+  if @flight.drops() > 0 { @before_restart = @flight }
+  @flight.rewind_to(0)
+  @hint = none
+}
+
+// Returns false, and changes nothing, if there's no Restart to undo.
+pub fn Attempt.undo_restart(edit self) -> Bool {
+  claim result == (old @before_restart is not none)
+  claim if result {
+    @trip == old @trip and old @before_restart == @flight and @hint is none
+  } else {
+    identical(self, old self)
+  }
+
+  @flight = @before_restart else return false
+  @before_restart = none
+  @hint = none
+  true
 }
 
 pub fn Attempt.ask_for_hint(edit self) {
@@ -95,7 +132,7 @@ pub fn Attempt.keep_in(self, edit unfinished: Unfinished) {
 // Makes the kept drops again. They may have been edited by hand, so it stops at one that's refused.
 pub fn Attempt.resume(trip: Trip, unfinished: Unfinished) -> Attempt {
   spec kept = unfinished.givers.get(trip.puzzle().title) else []
-  claim result.trip == trip and result.hint is none
+  claim result.trip == trip and result.hint is none and result.before_restart is none
   claim result.flight.givers == kept[..result.flight.drops()]
   claim result.flight.givers == kept or not result.flight.can_drop(kept[result.flight.drops()])
 

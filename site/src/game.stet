@@ -98,7 +98,14 @@ task celebrate {
   sound.fanfare()
 }
 
+pub live can_undo = @flight.drops() > 0 or @attempt.before_restart is not none
+
 pub fn undo() {
+  if @attempt.undo_restart() {
+    progress.record(@attempt)
+    return
+  }
+
   if @flight.drops() == 0 { return }
   move = latest_move(@flight)
   shown_ms = if @playback is some(playing) and playing.move == move { playing.ms } else { move_ms }
@@ -106,7 +113,11 @@ pub fn undo() {
   play(move, shown_ms, :backward)
 }
 
-pub fn restart() { go_back_to(0) }
+pub fn restart() {
+  stop_playing()
+  @attempt.restart()
+  progress.record(@attempt)
+}
 
 pub fn go_back_to(drops: Size) {
   stop_playing()

@@ -18,7 +18,7 @@ pub view Heading() {
       <div><dt>"Par"</dt><dd id="par">"{game.puzzle.par}"</dd></div>
     </dl>
     <div class="tools">
-      <button disabled={game.flight.drops() == 0} on.click={game.undo()}>
+      <button disabled={not game.can_undo} on.click={game.undo()}>
         <Icon name={icons.undo_2}/><span class="label">"Undo"</span>
       </button>
       <button disabled={game.flight.drops() == 0} on.click={game.restart()}>
