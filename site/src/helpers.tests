@@ -3,8 +3,8 @@
 import test_tabs { BrowserTab, css, open_tab, wait }
 
 // With no sound and few frames, a test is quicker.
-pub fn open_quietly(address: Str) -> BrowserTab {
-  tab = open_tab(address)
+pub fn open_quietly(address: Str, browser: Str = "tab") -> BrowserTab {
+  tab = open_tab(address, browser: browser)
   tab.set_frame_rate(4)
   tab.click("Sound")
   tab
