@@ -39,6 +39,8 @@ Where SPEC.md is silent, the page decides:
 - After Restart or "Fly it again", Undo brings back all the drops at once, and saves them again.
   That offer lasts through hints, refused drops and further Restarts. A drop, a reload or a change
   of flight ends it. A hint's "Go back there" isn't a Restart, and can't be undone.
+- The sketch follows the pointer or the focus, whichever came last, but the pointer only takes or
+  clears the keyboard's sketch by really moving.
 - Balloons on one square are nudged apart, so that none is hidden. In the side view only their
   envelopes lean, with any neighbors that are in the way, and each basket stays straight above its
   square.
@@ -136,6 +138,7 @@ It's all in site/src.
 - scene/ turns a fleet or a move into poses, and poses into points in each picture.
 - attempt.stet keeps a puzzle, its flight and its hint together.
 - game.stet has the state. Both pictures are drawn from its one `scene`.
+- aim.stet knows which balloon the pointer or the keyboard is on.
 - views/ has the drawings and the controls, with their styles beside them.
 
 The page uses Stet's look, icons, dialog, shortcuts and tooltips. It leaves extra/undo, because a

@@ -3,6 +3,7 @@ import icons { Icon }
 import site
 import widgets/shortcuts
 import widgets/tooltips
+import ./aim
 import ./attempt { Attempt }
 import ./commands
 import ./game
@@ -46,7 +47,7 @@ fn hear_key(event: KeyEvent) {
 }
 
 view Page() {
-  <div class="page" on.keydown={hear_key(event)}>
+  <div class="page" on.keydown={hear_key(event)} on.pointermove={aim.follow_pointer(event)}>
     <Masthead/>
     <main>
       <Heading/>

@@ -63,7 +63,8 @@ pub fn Attempt.rewind_to(edit self, drops: Size) {
 // With no drops to take away, it leaves an earlier Restart to be undone.
 pub fn Attempt.restart(edit self) {
   claim @trip == old @trip and @flight.drops() == 0 and @hint is none
-  claim @before_restart == if old @flight.drops() > 0 { some(old @flight) } else { old @before_restart }
+  claim @before_restart
+    == if old @flight.drops() > 0 { some(old @flight) } else { old @before_restart }
 
   if @flight.drops() > 0 { @before_restart = @flight }
   @flight.rewind_to(0)

@@ -1,5 +1,6 @@
 // The game in progress, and everything that the player can do to it.
 import router
+import ./aim
 import ./progress
 import ./rules/fleet { catcher }
 import ./scene/motion { Move, latest_move, move_ms, next_move }
@@ -38,11 +39,8 @@ pub live has_arrived = @flight.status() == :home and @playback is none
 // How many moves the pictures show, counting one that's still being played or taken back.
 pub live moves_shown = @playback?.move.number else @flight.drops()
 
-// The balloon that the pointer or the keyboard is on.
-var aimed: Int? = none
-
 // The move that the aimed balloon would make, for the pictures to sketch.
-pub live preview = if @aimed is some(giver) and @playback is none and @flight.can_drop(giver) {
+pub live preview = if aim.giver is some(giver) and @playback is none and @flight.can_drop(giver) {
   some(next_move(@flight, giver))
 } else {
   none
@@ -70,18 +68,11 @@ fn open(requested: Trip) {
   @attempt = progress.resume(requested)
 }
 
-pub fn aim(giver: Int) { @aimed = giver }
-
-// Another balloon may have been aimed at since, as when the pointer and the focus are on two.
-pub fn stop_aiming(giver: Int) {
-  if @aimed == giver { @aimed = none }
-}
-
 // A button that's removed doesn't hear the pointer or the focus leave it.
 task forget_removed_aim {
-  run while @aimed is some(giver) and (@has_arrived or giver >= @flight.now().size)
+  run while aim.giver is some(giver) and (@has_arrived or giver >= @flight.now().size)
 
-  @aimed = none
+  aim.clear()
 }
 
 pub fn drop(giver: Int) {

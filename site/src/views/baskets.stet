@@ -1,4 +1,5 @@
 // The game's controls: one button for each balloon, which says what its drop would do.
+import ../aim
 import ../crew { crew }
 import ../game
 import ../rules/fleet { Balloon, max_bags }
@@ -18,10 +19,11 @@ view Basket(id: Int, balloon: Balloon) {
     class.hinted={game.hinted_giver == id}
     aria-disabled={not game.flight.can_drop(id)}
     on.click={game.drop(id)}
-    on.pointerenter={game.aim(id)}
-    on.pointerleave={game.stop_aiming(id)}
-    on.focus={game.aim(id)}
-    on.blur={game.stop_aiming(id)}
+    on.pointerenter={aim.pointer_enter(id, event)}
+    on.pointermove={aim.pointer_move(id, event)}
+    on.pointerleave={aim.pointer_leave(id, event)}
+    on.focus={aim.focus(id)}
+    on.blur={aim.release(id)}
   >
     <svg class="seal" viewBox="-16 -16 32 32" aria-hidden="true"><Emblem id={id}/></svg>
     <span class="name">{crew(id).title}</span>

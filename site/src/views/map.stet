@@ -1,4 +1,5 @@
 // The valley from above.
+import ../aim
 import ../crew { crew }
 import ../game
 import ../rules/fleet { Balloon, max_bags }
@@ -69,8 +70,9 @@ view Canopy(figure: Figure) {
     transform={on_map(figure.pose).translation()}
     role="presentation"
     on.click={game.drop(figure.id)}
-    on.pointerenter={game.aim(figure.id)}
-    on.pointerleave={game.stop_aiming(figure.id)}
+    on.pointerenter={aim.pointer_enter(figure.id, event)}
+    on.pointermove={aim.pointer_move(figure.id, event)}
+    on.pointerleave={aim.pointer_leave(figure.id, event)}
   >
     <g transform={placement(figure)}>
       if game.has_arrived { <Confetti/> }

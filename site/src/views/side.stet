@@ -1,4 +1,5 @@
 // The valley from the south, where the balloons' heights can be seen.
+import ../aim
 import ../crew { crew }
 import ../game
 import ../scene/motion { Move }
@@ -67,8 +68,9 @@ view Aloft(figure: Figure) {
     transform={in_side_view(figure.pose).translation()}
     role="presentation"
     on.click={game.drop(figure.id)}
-    on.pointerenter={game.aim(figure.id)}
-    on.pointerleave={game.stop_aiming(figure.id)}
+    on.pointerenter={aim.pointer_enter(figure.id, event)}
+    on.pointermove={aim.pointer_move(figure.id, event)}
+    on.pointerleave={aim.pointer_leave(figure.id, event)}
   >
     if game.has_arrived { <Confetti/> }
     <g class="swaying" style.transform-origin="{figure.side_nudge}px {crest_y}px">
