@@ -79,3 +79,19 @@ test "two tabs on different flights both keep their drops" {
   second.reload()
   expect first.texts(css("#drops")) == ["2"] and second.texts(css("#drops")) == ["1"]
 }
+
+const not_a_flight = "That address isn't a flight, so here's the tour."
+
+test "a mistyped address opens the tour and says so, until the first drop" {
+  tab = open_tab(each("/?flight=19", "/?wild=100000", "/?day=2027-02-30"))
+  expect tab.has_text(css("h2"), "First Light") and tab.texts(css(".notice")) == [not_a_flight]
+  tab.press("1")
+  expect tab.texts(css(".notice")) == ["Sol caught Ruby's bag. 0 of 2 over their fields."]
+}
+
+test "other addresses get no such message" {
+  (address, title) =
+    each(("/", "First Light"), ("/?from=mail", "First Light"), ("/?flight=19&wild=7", "Wild Sky 7"))
+  tab = open_tab(address)
+  expect tab.has_text(css("h2"), title) and not tab.is_visible(not_a_flight)
+}
