@@ -1,4 +1,4 @@
-import test_tabs { BrowserTab, css, open_blank_tab, open_tab }
+import test_tabs { BrowserTab, css, open_blank_tab, open_tab, wait }
 import ./helpers { follow_hints }
 
 with test_tabs
@@ -94,4 +94,33 @@ test "other addresses get no such message" {
     each(("/", "First Light"), ("/?from=mail", "First Light"), ("/?flight=19&wild=7", "Wild Sky 7"))
   tab = open_tab(address)
   expect tab.has_text(css("h2"), title) and not tab.is_visible(not_a_flight)
+}
+
+test "that message shows exactly when an address asks for a flight, and gets none" {
+  set_time_limit(120s)
+  flight = each("", "&flight", "&flight=0", "&flight=3")
+  wild = each("", "&wild=seven", "&wild=7")
+  day = each("", "&day=", "&day=2027-01-08")
+  tab = open_tab("/?from=mail{flight}{wild}{day}")
+  is_named = flight == "&flight=3" or wild == "&wild=7" or day == "&day=2027-01-08"
+  expect tab.is_visible(not_a_flight) == (flight + wild + day != "" and not is_named)
+}
+
+// The tour opens on a flight with one drop made, by Sol. Its balloons have no key 3.
+test "that message stays until a drop, Undo, Restart, hint or change of flight, and is then gone" {
+  tab = open_tab("/?flight=1")
+  tab.press("2")
+  tab.visit("/?flight=19")
+  for key in ["3", "?", "escape", "f"] { tab.press(key) }
+  tab.click(css(".ticket", showing: "First Light"))
+  tab.hover(css(".basket.ruby"))
+  wait(1m)
+  expect tab.texts(css("#drops")) == ["1"] and tab.is_visible(not_a_flight)
+
+  key = each("1", "u", "r", "h", "f")
+  tab.press(key)
+  if key == "f" { tab.click(css(".ticket", showing: "Rendezvous")) }
+  expect not tab.is_visible(not_a_flight)
+  if key == "f" { tab.back() } else { tab.press("u") }
+  expect tab.has_text(css("h2"), "First Light") and not tab.is_visible(not_a_flight)
 }
