@@ -34,6 +34,9 @@ Where SPEC.md is silent, the page decides:
 - Par is the fewest drops possible. It earns three stars, one or two more earn two, and any other
   way home earns one.
 - An address always gives the same puzzle, to everyone.
+- An address that has `flight`, `wild` or `day`, and names no flight by any of them, opens the tour
+  and says so. That stays until the next drop, Undo, Restart, hint or change of flight. A refused
+  drop doesn't end it, nor does U with nothing to undo.
 - An unfinished flight opens where it was left, and a finished one starts afresh. If two tabs fly
   the same one, the drops of the tab that moved last are the ones kept.
 - After Restart or "Fly it again", Undo brings back all the drops at once, and saves them again.

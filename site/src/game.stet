@@ -6,7 +6,7 @@ import ./rules/fleet { catcher }
 import ./scene/motion { Move, latest_move, move_ms, next_move }
 import ./scene/scene { at_rest }
 import ./sound
-import ./trip { Trip, trip_in_address }
+import ./trip { Trip, is_address_mistyped, trip_in_address }
 
 var attempt = progress.resume(requested_trip())
 
@@ -51,11 +51,15 @@ fn requested_trip() -> Trip {
   trip_in_address() else Trip.tour((progress.logbook.first_unflown() else 0) + 1)
 }
 
+// The address is put right at once, so this remembers until the player next does something.
+pub var was_address_mistyped = false
+
 task follow_address {
   restart on router.url
 
   requested = requested_trip()
   if requested != @trip { open(requested) }
+  if is_address_mistyped() { @was_address_mistyped = true }
   if trip_in_address() is none { router.replace(requested.address()) }
 }
 
@@ -66,6 +70,13 @@ pub fn choose(chosen: Trip) {
 fn open(requested: Trip) {
   stop_playing()
   @attempt = progress.resume(requested)
+  @was_address_mistyped = false
+}
+
+// This follows every change to the flight's drops.
+fn note_change() {
+  progress.record(@attempt)
+  @was_address_mistyped = false
 }
 
 // A button that's removed doesn't hear the pointer or the focus leave it.
@@ -77,7 +88,7 @@ task forget_removed_aim {
 
 pub fn drop(giver: Int) {
   if not @attempt.drop(giver) { return }
-  progress.record(@attempt)
+  note_change()
   move = latest_move(@flight)
   play(move, 0, :forward)
   sound.falling_bag(catcher(move.before, giver) is not none)
@@ -93,7 +104,7 @@ pub live can_undo = @flight.drops() > 0 or @attempt.before_restart is not none
 
 pub fn undo() {
   if @attempt.undo_restart() {
-    progress.record(@attempt)
+    note_change()
     return
   }
 
@@ -107,16 +118,19 @@ pub fn undo() {
 pub fn restart() {
   stop_playing()
   @attempt.restart()
-  progress.record(@attempt)
+  note_change()
 }
 
 pub fn go_back_to(drops: Size) {
   stop_playing()
   @attempt.rewind_to(drops)
-  progress.record(@attempt)
+  note_change()
 }
 
-pub fn ask_for_hint() { @attempt.ask_for_hint() }
+pub fn ask_for_hint() {
+  @attempt.ask_for_hint()
+  @was_address_mistyped = false
+}
 
 table Direction | end_ms: Int | speed: F64 {
   forward       | move_ms     | 1.0

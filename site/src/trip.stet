@@ -60,6 +60,12 @@ pub fn trip_in_address() -> Trip? {
   Trip.daily(try Date.parse(try router.query("day")))
 }
 
+// Whether the address asks for a flight, and names none.
+pub fn is_address_mistyped() -> Bool {
+  trip_in_address() is none
+    and ["flight", "wild", "day"].any(name => router.query(name) is not none)
+}
+
 fn number_in_address(name: Str, highest: Int) -> Int? {
   number = try router.query(name)?.to_int()
   if 1 <= number <= highest { number } else { none }

@@ -3,9 +3,14 @@ import ../game
 import ../words
 
 pub view Notice() {
-  <div class="notice" class.urgent={game.hint is not none or game.flight.status() == :stranded}>
+  live is_urgent =
+    game.was_address_mistyped or game.hint is not none or game.flight.status() == :stranded
+
+  <div class="notice" class.urgent={@is_urgent}>
     <p role="status">
-      if game.hint is some(advice) {
+      if game.was_address_mistyped {
+        "That address isn't a flight, so here's the tour."
+      } else if game.hint is some(advice) {
         {words.hint(advice, game.flight.drops())}
       } else {
         {words.news(game.flight)}
