@@ -94,9 +94,11 @@ These hold for every fleet and every set of winds.
 - **The nudges,** which are added to those places, keep resting balloons apart: on the map in a
   fleet of up to four, and in each layer of the side view, where they stay in the order of their
   squares. At rest, one with its square to itself isn't nudged on the map, and only a layer with a
-  crowd has any lean. In a fleet of up to four, at rest or moving, a balloon's center keeps to the
-  middle half of its place on the map, and an envelope leans under half a column. That baskets don't
-  move with their envelopes, and that no flight of the tour has more than four, are only tested.
+  crowd has any lean. In a fleet of up to four, a resting balloon doesn't lean unless another in its
+  layer is less than a column's width away. In such a fleet, at rest or moving, a balloon's center
+  keeps to the middle half of its place on the map, and an envelope leans under half a column. That
+  baskets don't move with their envelopes, and that no flight of the tour has more than four, are
+  only tested.
 - **Every frame of a move** belongs to a move that the rules allow. Each balloon is between where it
   was and where it's going, and starts and ends exactly there. Nobody drifts until the bag has
   landed, or while anyone is between layers, and in the drift every balloon is at the height for its

@@ -203,6 +203,16 @@ test "a level pair doesn't hide the balloon in the row behind it" {
   expect narrowest_envelope(tab) >= 15
 }
 
+// Sol and Luna are level over A2, and Ruby is in their layer over C2.
+test "a balloon across the valley from a crowd doesn't lean" {
+  tab = open_quietly("/?flight=9")
+  fly(tab, "luna luna ruby")
+  expect tab.texts(css(".whereabouts")).map(it => Text(it[..5])) == ["At C2", "At A2", "At A2"]
+  expect crew_names(tab).all(name => sight(tab, name).bags == 2)
+  ruby = sight(tab, "ruby")
+  expect ruby.aloft.x == ruby.foot.x and (ruby.basket.x - ruby.foot.x).abs() <= sway
+}
+
 // Some drops on a flight of the tour, as the keys that make them, and where they leave the fleet.
 data Visit { flight: Int, keys: List<Int>, fleet: Fleet }
 

@@ -1,6 +1,6 @@
 // How the envelopes of a crowd make room for each other in the side view.
-import ../rules/fleet { Bags, Balloon }
-import ./projection { in_side_view, pose_of, row_slant }
+import ../rules/fleet { Bags, Balloon, max_balloons }
+import ./projection { column_width, in_side_view, pose_of, row_slant }
 
 // How far to the right this balloon's envelope leans. Pushing a whole layer either way would keep
 // its envelopes apart, and so does the middle of the two.
@@ -47,6 +47,7 @@ fn pushed(fleet: [Balloon], id: Int, way: Way) -> Int {
   }
 
   claim if is_uncrowded(fleet, fleet[id].bags) { result == 0 }
+  claim if fleet.size <= max_balloons and has_room(fleet, id, way) { result == 0 }
   decreases passed(fleet, id, way, fleet.size)
 
   var push = 0
@@ -57,6 +58,13 @@ fn pushed(fleet: [Balloon], id: Int, way: Way) -> Int {
   }
 
   push
+}
+
+// All that this one is beyond are at least a column away.
+spec fn has_room(fleet: [Balloon], id: Int, way: Way) -> Bool {
+  every other in 0..fleet.size {
+    if is_beyond(fleet, id, other, way) { lead(fleet, id, other, way) >= column_width }
+  }
 }
 
 // How many of the fleet's first few balloons this one is beyond.
