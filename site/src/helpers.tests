@@ -63,3 +63,12 @@ pub fn layer_of(tab: BrowserTab, balloon: Str) -> Text {
   (_, y) = position(tab, "#side .balloon.{balloon}")
   tab.texts(css(`.layer[transform="translate(0 ` + "{y}" + `)"] .load`)).join("")
 }
+
+// Each stack that the side view marks, from the left, as in "D3: ruby sol".
+pub fn marked_stacks(tab: BrowserTab) -> List<Text> {
+  tab.texts(css(".stack-name")).map(square => {
+    mark = `.stack-mark[data-square="` + square + `"]`
+    names = ["ruby", "sol", "luna", "nova"].filter(name => tab.count(css("{mark} .{name}")) > 0)
+    "{square}: {names.join(" ")}"
+  })
+}

@@ -1,5 +1,5 @@
-import test_tabs { css, open_tab }
-import ../helpers { fly, layer_of, position, square_on_ground }
+import test_tabs { css, open_tab, wait }
+import ../helpers { fly, layer_of, marked_stacks, open_quietly, position, square_on_ground }
 
 with test_tabs
 
@@ -38,4 +38,22 @@ test "a plumb line reaches up to its balloon, from ground that's named as the ma
   expect tab.attribute(css(".plumb.ruby line"), "y2") == "-280"
   expect tab.texts(css(`#side .name[x="162"]`)) == ["A"]
   expect tab.texts(css(`#side .name[y="510"]`)) == ["3"]
+}
+
+test "a true stack is marked while the fleet rests, with no pointing" {
+  tab = open_quietly("/?flight=7")
+  expect marked_stacks(tab) == ["D3: ruby sol luna"]
+  expect tab.name_of(css("#side")).ends_with("Stacked over D3: Ruby, Sol, Luna.")
+  tab.press("3")
+  wait(500ms)
+  expect tab.count(css(".stack-mark, .stack-name")) == 0
+}
+
+test "balloons that are a row apart, or only level, aren't marked as a stack" {
+  tab = open_quietly("/?flight=18")
+  expect tab.count(css(".stack-mark, .stack-name")) == 0
+  fly(tab, "sol ruby nova")
+  expect marked_stacks(tab) == ["A2: ruby sol luna"]
+  fly(tab, "sol")
+  expect tab.count(css(".stack-mark, .stack-name")) == 0
 }
