@@ -64,7 +64,7 @@ pub fn layer_of(tab: BrowserTab, balloon: Str) -> Text {
   tab.texts(css(`.layer[transform="translate(0 ` + "{y}" + `)"] .load`)).join("")
 }
 
-// Each stack that the side view marks, from the left, as in "D3: ruby sol".
+// Each stack that the side view marks, as in "D3: ruby sol".
 pub fn marked_stacks(tab: BrowserTab) -> List<Text> {
   tab.texts(css(".stack-name")).map(square => {
     mark = `.stack-mark[data-square="` + square + `"]`

@@ -2,7 +2,7 @@
 // The model learns its puzzle from what the page says at the start, as a player would.
 import random { Rng }
 import test_tabs { BrowserTab, css, open_tab, wait }
-import ./helpers { layer_of, open_quietly, square_on_ground, square_on_map }
+import ./helpers { layer_of, marked_stacks, open_quietly, square_on_ground, square_on_map }
 
 with test_tabs
 
@@ -101,12 +101,26 @@ fn expect_buttons(tab: BrowserTab, model: Model) {
   }
 }
 
+// The squares that have balloons in more than one layer, with all who are on each.
+fn Model.stacks(self) -> List<Text> {
+  var stacks = List<Text>()
+  for flyer in @now() {
+    here = @now().filter(it => it.square == flyer.square)
+    if here[0] != flyer or here.all(it => it.bags == flyer.bags) { continue }
+    stacks.push("{flyer.square}: {here.map(it => it.name.lower_ascii()).join(" ")}")
+  }
+
+  stacks.sorted()
+}
+
 const compass: List<Text> = [
   "north", "northeast", "east", "southeast", "south", "southwest", "west", "northwest",
 ]
 
 fn expect_pictures(tab: BrowserTab, model: Model) {
   expect tab.count(css(".arrival")) == if model.is_home() { 1 } else { 0 }
+  expect marked_stacks(tab).sorted() == model.stacks()
+  expect tab.count(css(".stack-mark")) == model.stacks().size
   for id, flyer in model.now() {
     style = flyer.name.lower_ascii()
     expect square_on_map(tab, ".balloon.{style}") == flyer.square
