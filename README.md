@@ -47,6 +47,8 @@ Where SPEC.md is silent, the page decides:
 - Balloons on one square are nudged apart, so that none is hidden. In the side view only their
   envelopes lean, with any neighbors that are in the way, and each basket stays straight above its
   square.
+- While the fleet rests, the side view outlines each true stack, and names its square in the corner.
+  That's all the balloons on a square that has some in different layers.
 - A move is shown in stages: the bag falls, the giver rises, the catcher sinks, and all drift.
   Heights pass between layers only then, and have settled before anyone drifts. Undo plays it
   backward from wherever it has got to.
@@ -99,6 +101,8 @@ These hold for every fleet and every set of winds.
   keeps to the middle half of its place on the map, and an envelope leans under half a column. That
   baskets don't move with their envelopes, and that no flight of the tour has more than four, are
   only tested.
+- **The squares that count as stacks** are exactly those with balloons in different layers. Drawing
+  the marks, round the right balloons and only at rest, is only tested.
 - **Every frame of a move** belongs to a move that the rules allow. Each balloon is between where it
   was and where it's going, and starts and ends exactly there. Nobody drifts until the bag has
   landed, or while anyone is between layers, and in the drift every balloon is at the height for its
@@ -126,8 +130,8 @@ No proof says what a view draws, so page tests read it back.
 - **The two pictures' agreement.** Their places are compared after every move of the whole tour, and
   in each frame of moves on five flights, including ones that are undone or cut short.
 - **The game as a whole.** Every flight of the tour and some wild ones are played at random beside a
-  plain model of the rules, which checks the buttons, both pictures, the tracks and the sketches.
-  Four flights are also left and taken up again, by a reload, by Back and in a new tab.
+  plain model of the rules, which checks the buttons, both pictures, the tracks, the stacks and the
+  sketches. Four flights are also left and taken up again, by a reload, by Back and in a new tab.
 - **Shared addresses.** The titles, winds, starts, bags, fields and pars are pinned for the whole
   tour, 200 wild flights, every day of 2027 and a day in each century. Eight addresses are also read
   back from the page. See links.tests.

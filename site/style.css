@@ -30,6 +30,10 @@ h1, h2, h3 { font-family: var(--font-heading) }
   user-select: none;
 }
 
+@container picture (width < 380px) {
+  .picture { border-radius: 6px }
+}
+
 .at-dawn { --sky-top: #a5c1f0; --sky-bottom: #ffdcb8 }
 .at-noon { --sky-top: #66aeea; --sky-bottom: #dcf1f5 }
 .at-dusk { --sky-top: #9090d6; --sky-bottom: #ffc896 }

@@ -5,6 +5,7 @@ import ./progress
 import ./rules/fleet { catcher }
 import ./scene/motion { Move, latest_move, move_ms, next_move }
 import ./scene/scene { at_rest }
+import ./scene/stacks { stacked_squares }
 import ./sound
 import ./trip { Trip, is_address_mistyped, trip_in_address }
 
@@ -32,6 +33,9 @@ pub live scene = match @playback {
   some(playing) => playing.move.scene_at(playing.ms)
   none => at_rest(@flight.now())
 }
+
+// Stacks are only marked while the fleet rests.
+pub live stacks = if @playback is none { stacked_squares(@flight.now()) } else { [] }
 
 // The result waits for the pictures, so that the last move is seen first.
 pub live has_arrived = @flight.status() == :home and @playback is none

@@ -112,6 +112,19 @@ test "a balloon that's home is drawn in the middle of its field, in both picture
   }
 }
 
+// Sol is three layers above Ruby on flight 17.
+test "a stack's outline goes round its balloons, and joins them" {
+  tab = open_quietly("/?flight=17")
+  (ruby, sol) = (sight(tab, "ruby"), sight(tab, "sol"))
+  for (name, seen) in [("ruby", ruby), ("sol", sol)] {
+    expect middle_of(tab, "#side", ".glow .{name}")
+      == Point { x: seen.foot.x, y: seen.aloft.y - 12 }
+  }
+
+  expect middle_of(tab, "#side", ".glow polyline")
+    == Point { x: ruby.foot.x, y: (ruby.aloft.y + sol.aloft.y) / 2 }
+}
+
 // At the start of flight 7, Ruby's air is calm, Sol's blows north and Luna's blows west.
 test "each wind's arrow is at the edge of its own balloon, on the side that it blows to" {
   tab = open_quietly("/?flight=7")

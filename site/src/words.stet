@@ -2,7 +2,7 @@
 import ./crew { crew }
 import ./rules/fleet { Balloon, Winds, catcher, layers, max_bags, outcome }
 import ./rules/flight { Advice, Flight }
-import ./rules/valley { Wind }
+import ./rules/valley { Square, Wind }
 
 // What would come of this balloon's drop, or why it can't be made.
 pub fn forecast(fleet: [Balloon], giver: Int) -> Text {
@@ -29,6 +29,21 @@ pub fn wind(blowing: Wind) -> Text {
 pub fn winds(sky: Winds) -> Text {
   labels = List.filled_by(layers, height => "{load(height)}, {wind(sky[height])}")
   "Winds from the lowest up: {labels.join("; ")}."
+}
+
+// What the side view's marks say. It's empty if there are none, and otherwise starts with a space.
+pub fn stacks(fleet: [Balloon], squares: [Square]) -> Text {
+  var said = ""
+  for square in squares {
+    var names = List<Text>()
+    for id, balloon in fleet {
+      if balloon.square == square { names.push(crew(id).title) }
+    }
+
+    said.add(" Stacked over {square.name()}: {names.join(", ")}.")
+  }
+
+  said
 }
 
 pub fn news(flight: Flight) -> Text {

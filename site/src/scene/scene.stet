@@ -70,7 +70,9 @@ pub fn at_rest(fleet: [Balloon]) -> Scene {
   // Even then, it stays straight above its basket unless another is less than a column away.
   claim every i, a in result.figures {
     is_far_from_all = every j, b in result.figures {
-      i == j or a.bags != b.bags or (in_side_view(a.pose).x - in_side_view(b.pose).x).abs() >= column_width
+      i == j
+        or a.bags != b.bags
+        or (in_side_view(a.pose).x - in_side_view(b.pose).x).abs() >= column_width
     }
 
     if is_far_from_all and fleet.size <= max_balloons { a.side_nudge == 0 }

@@ -40,6 +40,9 @@ view SmallPrint() {
     <li>"The mountains stop any drift that would leave the valley."</li>
     <li>"A fifth bag would ground a balloon, so that drop isn't allowed."</li>
     <li>"If two balloons below are level, the one whose button comes first catches the bag."</li>
+    <li>
+      "The side view outlines each true stack. Others that look stacked are in different rows."
+    </li>
     <li>"Point at a balloon, or Tab to its button, to see its drop before you make it."</li>
     <li>
       "Par is the fewest drops possible, and earns three stars. One or two over par earns two."

@@ -6,9 +6,10 @@ import ../scene/motion { Move }
 import ../scene/projection { in_side_view, on_ground, picture_height, picture_width, pose_over }
 import ../scene/scene { FallingBag, Figure, at_rest }
 import ../words
-import ./art { Emblem, Sandbag }
+import ./art { Emblem, Sandbag, basket_y, crest_y, envelope, leaning }
 import ./confetti { Confetti }
 import ./sky { Sky, plot_outline }
+import ./stacks { Stacks }
 
 pub view SideView() {
   <svg
@@ -16,7 +17,7 @@ pub view SideView() {
     class="picture"
     viewBox="0 0 {picture_width} {picture_height}"
     role="img"
-    aria-label="Side view. {words.winds(game.flight.winds)}"
+    aria-label="Side view. {words.winds(game.flight.winds)}{words.stacks(game.flight.now(), game.stacks)}"
   >
     <Sky winds={game.flight.winds}/>
     for id, balloon in game.flight.now() key id {
@@ -29,6 +30,7 @@ pub view SideView() {
       </g>
     }
     for figure in game.scene.figures { <PlumbLine figure={figure}/> }
+    <Stacks/>
     if game.preview is some(move) { <Sketch move={move}/> }
 
     // They're drawn from right to left, so that none is covered from both sides.
@@ -45,17 +47,6 @@ view PlumbLine(figure: Figure) {
     <line y2={in_side_view(figure.pose).y - @foot.y}/>
     <ellipse rx="13" ry="5"/>
   </g>
-}
-
-const envelope = "M-7 18C-12 8-28 0-28-16a28 26 0 0 1 56 0C28 0 12 8 7 18Z"
-const crest_y = -15
-const basket_y = 27
-
-// Moves the envelope's crest sideways by the nudge, and leaves the basket where it is. The rows are
-// so close that a basket which moved would be over another square.
-fn leaning(nudge: Int) -> Text {
-  slope = F64(nudge) / F64(crest_y - basket_y)
-  "matrix(1 0 {slope.to_fixed(3)} 1 {(-slope * F64(basket_y)).to_fixed(2)} 0)"
 }
 
 // Where each bag hangs on the basket.

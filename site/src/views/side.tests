@@ -57,3 +57,10 @@ test "balloons that are a row apart, or only level, aren't marked as a stack" {
   fly(tab, "sol")
   expect tab.count(css(".stack-mark, .stack-name")) == 0
 }
+
+test "two stacks are marked apart from each other" {
+  tab = open_quietly("/?flight=17")
+  fly(tab, "ruby ruby luna ruby ruby sol nova")
+  expect marked_stacks(tab) == ["F4: ruby nova", "D1: sol luna"]
+  expect tab.texts(css(".second .stack-name")) == ["D1"]
+}
