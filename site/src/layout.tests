@@ -226,6 +226,36 @@ test "a balloon across the valley from a crowd doesn't lean" {
   expect ruby.aloft.x == ruby.foot.x and (ruby.basket.x - ruby.foot.x).abs() <= sway
 }
 
+// Whether anything that's painted later comes over the middle of a round badge, where its emblem
+// is. Each of the `covers` is taken to be round too, and the page lists them from back to front.
+fn is_covered(tab: BrowserTab, picture: Str, badge: Str, covers: Str) -> Bool {
+  target = tab.bounding_box(css("{picture} {badge}"))
+  boxes = tab.bounding_boxes(css("{picture}, {picture} :is({badge}, {covers})"))
+  center = middle(target, boxes[0])
+  painted = boxes.find(target) else panic("{badge} isn't painted")
+  boxes[painted + 1..].any(box => {
+    spot = middle(box, boxes[0])
+    distance = F64((spot.x - center.x).pow(2) + (spot.y - center.y).pow(2)).sqrt()
+    distance < min(box.width, box.height) / 2.0 * 680.0 / boxes[0].width + emblem_radius
+  })
+}
+
+// An emblem's points reach a little further than this.
+const emblem_radius = 7.0
+
+fn expect_emblems_in_sight(tab: BrowserTab) {
+  for name in crew_names(tab) {
+    expect not is_covered(tab, "#side", ".{name} .crest", ".silk, .crest")
+    expect not is_covered(tab, "#map", ".{name} .crown", ".silk, .heading")
+  }
+}
+
+test "four level balloons all show their emblems" {
+  tab = open_quietly("/?flight=18")
+  fly(tab, "sol ruby nova sol")
+  expect_emblems_in_sight(tab)
+}
+
 // Some drops on a flight of the tour, as the keys that make them, and where they leave the fleet.
 data Visit { flight: Int, keys: List<Int>, fleet: Fleet }
 
