@@ -308,3 +308,8 @@ test "in every shape of crowd, each basket is straight above its square and no e
     expect (basket_of(tab, name).x - 176 - 78 * square.column - 15 * square.row).abs() <= sway
   }
 }
+
+test "in every shape of crowd, both pictures show each balloon's emblem" {
+  set_time_limit(120s)
+  expect_emblems_in_sight(open_at(crowds[each(0..crowds.size)]))
+}

@@ -18,6 +18,9 @@ pub spec fn is_barely_nudged(figure: Figure) -> Bool {
 // Where the middle of the envelope is, across the side view.
 pub fn Figure.envelope_x(self) -> Int { in_side_view(@pose).x + @side_nudge }
 
+// Where the crest is in the side view, measured as the balloon's own place is.
+pub fn Figure.crest(self) -> Point { Point { x: @envelope_x(), y: in_side_view(@pose).y } }
+
 // A bag on its way into another basket, or else to the ground. `fallen` runs from 0 to 1, and then
 // `dust` does, as the puff from its landing spreads.
 pub data FallingBag { from: Pose, into: Pose?, fallen: F64, dust: F64 }
@@ -51,6 +54,16 @@ pub fn at_rest(fleet: [Balloon]) -> Scene {
           and (if in_side_view(a.pose).x < in_side_view(b.pose).x {
             a.envelope_x() < b.envelope_x()
           })
+      }
+    }
+  }
+
+  // From the side, the crests that hold the emblems never overlap. They're circles, 24 across.
+  claim every i, a in result.figures {
+    every j, b in result.figures {
+      if i != j {
+        (across, down) = ((a.crest().x - b.crest().x).abs(), (a.crest().y - b.crest().y).abs())
+        across >= 24 or down >= 24 or (across >= 15 and down >= 19)
       }
     }
   }
