@@ -46,7 +46,8 @@ Where SPEC.md is silent, the page decides:
   clears the keyboard's sketch by really moving.
 - Balloons on one square are nudged apart, so that none is hidden. In the side view only their
   envelopes lean, with any neighbors that are in the way, and each basket stays straight above its
-  square.
+  square. Their emblems go over all the envelopes, up and down by turns if they're close. On the
+  map, a wind's arrow that would cover another's emblem is tucked inside its own balloon.
 - While the fleet rests, the side view outlines each true stack, and names its square in the corner.
   That's all the balloons on a square that has some in different layers.
 - A move is shown in stages: the bag falls, the giver rises, the catcher sinks, and all drift.
@@ -95,7 +96,7 @@ These hold for every fleet and every set of winds.
   middle of the layer for its bags.
 - **The nudges,** which are added to those places, keep resting balloons apart: on the map in a
   fleet of up to four, and in each layer of the side view, where they stay in the order of their
-  squares. At rest, one with its square to itself isn't nudged on the map, and only a layer with a
+  squares, and no two of the crests that hold their emblems overlap. At rest, one with its square to itself isn't nudged on the map, and only a layer with a
   crowd has any lean. In a fleet of up to four, a resting balloon doesn't lean unless another in its
   layer is less than a column's width away. In such a fleet, at rest or moving, a balloon's center
   keeps to the middle half of its place on the map, and an envelope leans under half a column. That
@@ -124,7 +125,8 @@ No proof says what a view draws, so page tests read it back.
   and style applied, ten times a second through moves of three flights. Those have crowds, level
   balloons, slanting winds, mountains and four balloons. Fields, sketches, arrows and the falling
   bag are each measured on one flight. In every shape of crowd that five drops can make on the tour,
-  each basket is over its square and part of each envelope shows. See layout.tests.
+  each basket is over its square and part of each envelope shows, as does each
+  emblem in both pictures. See layout.tests.
 - **Fitting the window.** Five flights are measured in 22 windows, with a mouse and with a touch
   screen. That's with this browser's fonts, and not on a real phone. See fit.tests.
 - **The two pictures' agreement.** Their places are compared after every move of the whole tour, and

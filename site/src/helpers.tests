@@ -69,6 +69,7 @@ pub fn marked_stacks(tab: BrowserTab) -> List<Text> {
   tab.texts(css(".stack-name")).map(square => {
     mark = `.stack-mark[data-square="` + square + `"]`
     names = ["ruby", "sol", "luna", "nova"].filter(name => tab.count(css("{mark} .{name}")) > 0)
+    expect names.all(name => tab.count(css(".{name} .stacked")) == 1)
     "{square}: {names.join(" ")}"
   })
 }

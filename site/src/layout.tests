@@ -25,15 +25,17 @@ const sway = 3
 data Sighting { on_map: Point, aloft: Point, basket: Point, foot: Point, bags: Int }
 
 fn sight(tab: BrowserTab, name: Str) -> Sighting {
-  parts = "#map, #map .{name} .silk, #side, .plumb.{name} ellipse, #side .{name} .crest"
-  boxes = tab.bounding_boxes(css("{parts}, .{name} .wicker"))
-  [map, canopy, side, foot, crest, basket] = boxes else panic("{name} is hidden")
+  parts = "#map, #side, .{name} .silk, .plumb.{name} ellipse, .{name} .wicker, .{name} .crest"
+  boxes = tab.bounding_boxes(css(parts))
+  [map, canopy, side, foot, silk, basket, crest] = boxes else panic("{name} is hidden")
 
-  // The crest stays still as the balloon sways, and is 15 above the balloon's middle.
-  above = middle(crest, side)
+  // The envelope's middle all but stays still as it sways, and is 12 above the balloon's. It's a
+  // little below the crest, so it leans 39 parts in 42 as far.
+  (above, crest_x, foot_x) = (middle(silk, side), middle(crest, side).x, middle(foot, side).x)
+  expect (42 * (above.x - foot_x) - 39 * (crest_x - foot_x)).abs() <= 30
   Sighting {
     on_map: middle(canopy, map),
-    aloft: Point { x: above.x, y: above.y + 15 },
+    aloft: Point { x: crest_x, y: above.y + 12 },
     basket: middle(basket, side),
     foot: middle(foot, side),
     bags: tab.count(css("#side .{name} .sandbag")),
@@ -197,12 +199,12 @@ test "a bag leaves its giver's basket, even in a level crowd" {
 // How much shows of the most hidden envelope in the side view, across its widest part, which is 56.
 // The page lists them from back to front.
 fn narrowest_envelope(tab: BrowserTab) -> Int {
-  boxes = tab.bounding_boxes(css("#side, #side .crest"))
-  crests = boxes[1..].map(box => middle(box, boxes[0]))
+  names = crew_names(tab).sorted_by(name => -tab.count(css("#side .balloon.{name} ~ .balloon")))
+  envelopes = names.map(name => sight(tab, name).aloft)
   var narrowest = 56
-  for i, crest in crests {
-    in_front = crests[i + 1..].filter(it => it.y == crest.y)
-    across = List.filled_by(56, step => crest.x - 28 + step)
+  for i, envelope in envelopes {
+    in_front = envelopes[i + 1..].filter(it => it.y == envelope.y)
+    across = List.filled_by(56, step => envelope.x - 28 + step)
     narrowest = min(narrowest, across.count(x => not in_front.any(it => -28 <= x - it.x < 28)))
   }
 
@@ -254,6 +256,14 @@ test "four level balloons all show their emblems" {
   tab = open_quietly("/?flight=18")
   fly(tab, "sol ruby nova sol")
   expect_emblems_in_sight(tab)
+}
+
+// Ruby's crest is over Nova's envelope.
+test "pressing an emblem in a crowd drops that balloon's bag" {
+  tab = open_quietly("/?flight=18")
+  fly(tab, "sol ruby nova sol")
+  tab.click(css(".insignia.ruby"))
+  expect tab.has_text(css(".notice"), "Ruby's bag is gone for good.")
 }
 
 // Some drops on a flight of the tour, as the keys that make them, and where they leave the fleet.

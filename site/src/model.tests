@@ -121,6 +121,7 @@ fn expect_pictures(tab: BrowserTab, model: Model) {
   expect tab.count(css(".arrival")) == if model.is_home() { 1 } else { 0 }
   expect marked_stacks(tab).sorted() == model.stacks()
   expect tab.count(css(".stack-mark")) == model.stacks().size
+  expect tab.count(css(".stacked")) == tab.count(css(".stack-mark .glow path"))
   for id, flyer in model.now() {
     style = flyer.name.lower_ascii()
     expect square_on_map(tab, ".balloon.{style}") == flyer.square

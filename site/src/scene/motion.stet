@@ -159,6 +159,7 @@ fn between(from: Figure, to: Figure, ms: Int) -> Figure {
       y: drift.ease(ms, from.map_nudge.y, to.map_nudge.y),
     },
     side_nudge: drift.ease(ms, from.side_nudge, to.side_nudge),
+    crest_nudge: drift.ease(ms, from.crest_nudge, to.crest_nudge),
   }
 }
 

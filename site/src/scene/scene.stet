@@ -1,25 +1,40 @@
 // What there is to draw at one instant.
 import ../rules/fleet { Bags, Balloon, max_balloons }
+import ./crests { stagger }
 import ./leaning { is_uncrowded, lean }
-import ./projection { Point, Pose, column_width, in_side_view, pose_of, whole }
+import ./projection { Point, Pose, column_width, in_side_view, on_map, pose_of, whole }
 
 // A balloon as it's drawn. The nudges only keep balloons from hiding each other. In the side view,
-// it's just the envelope that's nudged.
-pub data Figure { key id: Int, pose: Pose, bags: Bags, map_nudge: Point, side_nudge: Int }
+// it's just the envelope that's nudged, sideways, and the crest on it, up or down.
+pub data Figure {
+  key id: Int,
+  pose: Pose,
+  bags: Bags,
+  map_nudge: Point,
+  side_nudge: Int,
+  crest_nudge: Int,
+}
 
 // On the map the balloon's center keeps to the middle half of its square, and from the side its
-// envelope is still above its own plot of ground.
+// envelope is still above its own plot of ground, with its crest on it.
 pub spec fn is_barely_nudged(figure: Figure) -> Bool {
   figure.map_nudge.x.abs() <= whole / 4
     and figure.map_nudge.y.abs() <= whole / 4
     and figure.side_nudge.abs() < column_width / 2
+    and figure.crest_nudge.abs() <= 10
+}
+
+pub fn Figure.map_spot(self) -> Point {
+  Point { x: on_map(@pose).x + @map_nudge.x, y: on_map(@pose).y + @map_nudge.y }
 }
 
 // Where the middle of the envelope is, across the side view.
 pub fn Figure.envelope_x(self) -> Int { in_side_view(@pose).x + @side_nudge }
 
 // Where the crest is in the side view, measured as the balloon's own place is.
-pub fn Figure.crest(self) -> Point { Point { x: @envelope_x(), y: in_side_view(@pose).y } }
+pub fn Figure.crest(self) -> Point {
+  Point { x: @envelope_x(), y: in_side_view(@pose).y + @crest_nudge }
+}
 
 // A bag on its way into another basket, or else to the ground. `fallen` runs from 0 to 1, and then
 // `dust` does, as the puff from its landing spreads.
@@ -91,10 +106,16 @@ pub fn at_rest(fleet: [Balloon]) -> Scene {
     if is_far_from_all and fleet.size <= max_balloons { a.side_nudge == 0 }
   }
 
-  Scene { figures: List.filled_by(fleet.size, id => resting_figure(fleet, id)) }
+  crest_nudges = stagger(List.filled_by(fleet.size, id => envelope_spot(fleet, id)))
+  Scene { figures: List.filled_by(fleet.size, id => resting_figure(fleet, id, crest_nudges[id])) }
 }
 
-fn resting_figure(fleet: [Balloon], id: Int) -> Figure {
+fn envelope_spot(fleet: [Balloon], id: Int) -> Point {
+  upright = in_side_view(pose_of(fleet[id]))
+  Point { x: upright.x + lean(fleet, id), y: upright.y }
+}
+
+fn resting_figure(fleet: [Balloon], id: Int, crest_nudge: Int) -> Figure {
   balloon = fleet[id]
   on_square = fleet.count(it => it.square == balloon.square)
   earlier_on_square = fleet[..id].count(it => it.square == balloon.square)
@@ -104,6 +125,7 @@ fn resting_figure(fleet: [Balloon], id: Int) -> Figure {
     bags: balloon.bags,
     map_nudge: huddle(on_square, earlier_on_square),
     side_nudge: lean(fleet, id),
+    crest_nudge,
   }
 }
 

@@ -13,3 +13,9 @@ test "balloons one above the other stay in line in the side view" {
   figures = at_rest([bound("C3", 2, "A1"), bound("C3", 3, "A1")]).figures
   expect figures.all(it => it.side_nudge == 0)
 }
+
+test "close crests go up and down by turns, and any other stays in the middle of its envelope" {
+  squares: List<Text> = ["A2", "A1", "A2", "A5"]
+  figures = at_rest(squares.map(square => bound(square, 2, "F1"))).figures
+  expect figures.map(it => it.crest_nudge) == [10, -10, -10, 0]
+}

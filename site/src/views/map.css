@@ -21,6 +21,7 @@
 .balloon { cursor: pointer }
 .shadow { fill: #27351f40; pointer-events: none }
 .heading { pointer-events: none; fill: var(--tint); stroke: var(--shade); stroke-width: 2; stroke-linejoin: round }
+.heading.tucked { fill: var(--shade); stroke: var(--cream); stroke-width: 1.5 }
 .silk { fill: var(--tint) }
 
 /* A dashed stroke as wide as the balloon makes its wedges. */

@@ -3,6 +3,7 @@ import ../aim
 import ../crew { crew }
 import ../game
 import ../rules/fleet { Balloon, max_bags }
+import ../rules/valley { Wind }
 import ../scene/projection { on_map, picture_height, picture_width, pose_over, whole }
 import ../scene/scene { Figure, at_rest }
 import ./art { Emblem, bearing }
@@ -57,9 +58,10 @@ view Field(id: Int, balloon: Balloon) {
 }
 
 // A higher balloon is nearer the eye, so it's larger.
+fn size(figure: Figure) -> F64 { 0.85 + 0.08 * F64(figure.pose.up) / F64(whole) }
+
 fn placement(figure: Figure) -> Text {
-  size = 0.85 + 0.08 * F64(figure.pose.up) / F64(whole)
-  "{figure.map_nudge.translation()} scale({size.to_fixed(3)})"
+  "{figure.map_nudge.translation()} scale({size(figure).to_fixed(3)})"
 }
 
 view Canopy(figure: Figure) {
@@ -86,10 +88,23 @@ view Canopy(figure: Figure) {
   </g>
 }
 
+// Whether this balloon's arrow would land on another's emblem. It's 34 out from the middle.
+fn is_arrow_blocked(figure: Figure, wind: Wind) -> Bool {
+  reach = size(figure) * (if wind.eastward * wind.northward == 0 { 34.0 } else { 24.0 })
+  from = figure.map_spot()
+  game.scene.figures.any(other => {
+    x = F64(from.x - other.map_spot().x) + reach * F64(wind.eastward)
+    y = F64(from.y - other.map_spot().y) - reach * F64(wind.northward)
+    x * x + y * y < 20.5 * 20.5
+  })
+}
+
 // Points the way that the wind blows at a balloon's height. These are drawn over all the balloons,
-// so that one which is partly hidden still shows its wind.
+// so that one which is partly hidden still shows its wind. One that's blocked is tucked inside its
+// rim.
 view Pointer(figure: Figure) {
   live wind = game.flight.winds[max_bags - figure.bags]
+  live is_tucked = is_arrow_blocked(figure, @wind)
 
   if @wind != :calm {
     <g
@@ -98,7 +113,8 @@ view Pointer(figure: Figure) {
     >
       <path
         class="heading"
-        d="M-10-28 0-41 10-28Q0-31-10-28Z"
+        class.tucked={@is_tucked}
+        d={if @is_tucked { "M-8-14 0-24 8-14Z" } else { "M-10-28 0-41 10-28Q0-31-10-28Z" }}
         transform="rotate({bearing(@wind)})"
       />
     </g>

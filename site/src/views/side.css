@@ -4,11 +4,12 @@
 .plumb line { stroke: var(--shade); stroke-width: 2; stroke-dasharray: 2 6; stroke-linecap: round; opacity: 0.75 }
 .plumb ellipse { fill: var(--shade); stroke: var(--cream); stroke-width: 1.5 }
 
-.balloon { cursor: pointer }
+.balloon, .insignia { cursor: pointer }
 .silk, .stripe { fill: var(--tint) }
 .gores { fill: #ffffff66 }
 .rim, .ropes { fill: none; stroke: var(--shade); stroke-width: 1.6 }
 .crest { fill: var(--cream); stroke: var(--shade) }
+.crest.stacked { stroke: var(--ink); stroke-width: 4 }
 .wicker { fill: #a9713a; stroke: #5d4020; stroke-width: 1.2 }
 
 .ghost-of { fill: color-mix(in srgb, var(--tint) 30%, white); fill-opacity: 0.6; stroke: var(--shade); stroke-width: 2; stroke-dasharray: 6 4 }

@@ -35,6 +35,9 @@ pub view SideView() {
 
     // They're drawn from right to left, so that none is covered from both sides.
     for figure in game.scene.figures.sorted_by(it => -it.envelope_x()) { <Aloft figure={figure}/> }
+
+    // The crests go over all the envelopes, so that no emblem is hidden.
+    for figure in game.scene.figures { <Crest figure={figure}/> }
     if game.scene.bag is some(bag) { <Falling bag={bag}/> }
   </svg>
 }
@@ -53,9 +56,10 @@ view PlumbLine(figure: Figure) {
 const hook_y = 35
 const hooks = [-12, 12, -22, 22]
 
-view Aloft(figure: Figure) {
+// A part of a balloon, which can be pointed at and pressed.
+view Part(figure: Figure, children: view(), ...g) {
   <g
-    class="balloon {crew(figure.id).style}"
+    ...
     transform={in_side_view(figure.pose).translation()}
     role="presentation"
     on.click={game.drop(figure.id)}
@@ -63,6 +67,12 @@ view Aloft(figure: Figure) {
     on.pointermove={aim.pointer_move(figure.id, event)}
     on.pointerleave={aim.pointer_leave(figure.id, event)}
   >
+    children()
+  </g>
+}
+
+view Aloft(figure: Figure) {
+  <Part figure={figure} class="balloon {crew(figure.id).style}">
     if game.has_arrived { <Confetti/> }
     <g class="swaying" style.transform-origin="{figure.side_nudge}px {crest_y}px">
       <g transform={leaning(figure.side_nudge)}>
@@ -71,15 +81,25 @@ view Aloft(figure: Figure) {
         <path class="gores" d={envelope} transform="scale(0.68 1)"/>
         <path class="stripe" d={envelope} transform="scale(0.3 1)"/>
         <path class="rim" d={envelope}/>
-        <circle class="crest" cy={crest_y} r="12"/>
-        <g transform="translate(0 {crest_y}) scale(0.85)"><Emblem id={figure.id}/></g>
       </g>
       <rect class="wicker" x="-9" y={basket_y} width="18" height="13" rx="3"/>
       for bag in 0..figure.bags {
         <g transform="translate({hooks[bag]} {hook_y})"><Sandbag/></g>
       }
     </g>
-  </g>
+  </Part>
+}
+
+// In a crowd, a stack's outline can be partly hidden, so its balloons' crests are ringed too.
+view Crest(figure: Figure) {
+  live is_stacked = game.stacks.has(game.flight.now()[figure.id].square)
+
+  <Part figure={figure} class="insignia {crew(figure.id).style}">
+    <g transform="translate({figure.side_nudge} {crest_y + figure.crest_nudge})">
+      <circle class="crest" class.stacked={@is_stacked} r="12"/>
+      <g transform="scale(0.85)"><Emblem id={figure.id}/></g>
+    </g>
+  </Part>
 }
 
 // The drop that's being considered: the bag's path, and where each balloon would end up.
