@@ -1,7 +1,7 @@
 // Where the balloons really are on the screen, as Chromium lays them out. Unlike an attribute, that
 // takes in every transform and style. The numbers were worked out by hand from the drawings.
 import test_tabs { BoundingBox, BrowserTab, css, wait }
-import ./helpers { crew_names, fly, open_quietly }
+import ./helpers { crew_names, fly, open_quietly, square_on_map }
 import ./rules/fleet { Fleet, after_drop, can_drop, is_home }
 import ./rules/tour { tour }
 import ./scene/projection { Point, in_side_view, on_map, pose_of }
@@ -228,17 +228,18 @@ test "a balloon across the valley from a crowd doesn't lean" {
   expect ruby.aloft.x == ruby.foot.x and (ruby.basket.x - ruby.foot.x).abs() <= sway
 }
 
-// Whether anything that's painted later comes over the middle of a round badge, where its emblem
-// is. Each of the `covers` is taken to be round too, and the page lists them from back to front.
-fn is_covered(tab: BrowserTab, picture: Str, badge: Str, covers: Str) -> Bool {
-  target = tab.bounding_box(css("{picture} {badge}"))
-  boxes = tab.bounding_boxes(css("{picture}, {picture} :is({badge}, {covers})"))
-  center = middle(target, boxes[0])
-  painted = boxes.find(target) else panic("{badge} isn't painted")
-  boxes[painted + 1..].any(box => {
-    spot = middle(box, boxes[0])
-    distance = F64((spot.x - center.x).pow(2) + (spot.y - center.y).pow(2)).sqrt()
-    distance < min(box.width, box.height) / 2.0 * 680.0 / boxes[0].width + emblem_radius
+// Whether an emblem shows, with nothing that's painted later over its middle. If it's drawn twice,
+// either will do. The `covers` are taken to be round, and the page lists them from back to front.
+fn shows(tab: BrowserTab, picture: Str, emblem: Str, covers: Str) -> Bool {
+  boxes = tab.bounding_boxes(css("{picture}, {picture} :is({emblem}, {covers})"))
+  tab.bounding_boxes(css("{picture} :is({emblem})")).any(target => {
+    center = middle(target, boxes[0])
+    painted = boxes.find(target) else panic("{emblem} isn't painted")
+    boxes[painted + 1..].all(box => {
+      spot = middle(box, boxes[0])
+      distance = F64((spot.x - center.x).pow(2) + (spot.y - center.y).pow(2)).sqrt()
+      distance >= min(box.width, box.height) / 2.0 * 680.0 / boxes[0].width + emblem_radius
+    })
   })
 }
 
@@ -247,8 +248,8 @@ const emblem_radius = 7.0
 
 fn expect_emblems_in_sight(tab: BrowserTab) {
   for name in crew_names(tab) {
-    expect not is_covered(tab, "#side", ".{name} .crest", ".silk, .crest")
-    expect not is_covered(tab, "#map", ".{name} .crown", ".silk, .heading")
+    expect shows(tab, "#side", ".{name} .crest", ".silk, .crest")
+    expect shows(tab, "#map", ".{name} .crown", ".silk, .heading")
   }
 }
 
@@ -264,6 +265,32 @@ test "pressing an emblem in a crowd drops that balloon's bag" {
   fly(tab, "sol ruby nova sol")
   tab.click(css(".insignia.ruby"))
   expect tab.has_text(css(".notice"), "Ruby's bag is gone for good.")
+}
+
+// All that's opaque on the map, besides the land and the fields.
+const map_covers = ".silk, .heading, .ghost-of .disc, .pennant rect"
+
+fn shows_field(tab: BrowserTab, name: Str) -> Bool {
+  shows(tab, "#map", ".field.{name} .emblem, .pennant.{name} .emblem", map_covers)
+}
+
+fn shows_sketch(tab: BrowserTab, name: Str) -> Bool {
+  shows(tab, "#map", ".ghost-of.{name} .emblem", map_covers)
+}
+
+test "a field's emblem shows when another's balloon is over it" {
+  tab = open_quietly("/?flight=3")
+  fly(tab, "sol")
+  expect square_on_map(tab, ".balloon.sol") == "D1" and square_on_map(tab, ".field.ruby") == "D1"
+  expect shows_field(tab, "ruby")
+}
+
+test "a balloon that would stay on its square has a sketch that shows" {
+  tab = open_quietly("/?flight=3")
+  fly(tab, "sol")
+  tab.hover(css(".basket.sol"))
+  expect square_on_map(tab, ".ghost-of.sol") == "E1" and shows_sketch(tab, "sol")
+  expect square_on_map(tab, ".ghost-of.ruby") == "A2" and shows_sketch(tab, "ruby")
 }
 
 // Some drops on a flight of the tour, as the keys that make them, and where they leave the fleet.
