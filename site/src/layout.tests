@@ -303,24 +303,39 @@ fn crowd_around(fleet: Fleet, id: Int) -> List<Int> {
   level.filter(across => across.abs() < 56).sorted()
 }
 
-// One visit for each shape of crowd that up to five drops can make, anywhere on the tour.
-fn crowded_visits() -> List<Visit> {
-  var found = Map<List<Int>, Visit>()
+// Every position that up to this many drops can reach, anywhere on the tour, with the nearest
+// first.
+fn tour_visits(drops: Int) -> List<Visit> {
   var visits =
     List.filled_by(tour.size, i => Visit { flight: i + 1, keys: [], fleet: tour[i].start })
-  for _ in 0..=5 {
-    var next = List<Visit>()
-    for visit in visits {
-      for id in 0..visit.fleet.size {
-        crowd = crowd_around(visit.fleet, id)
-        if crowd.size > 1 and crowd[0] == 0 and not found.has(crowd) { found[crowd] = visit }
-        if is_home(visit.fleet) or not can_drop(visit.fleet, id) { continue }
-        fleet = after_drop(tour[visit.flight - 1].winds, visit.fleet, id)
-        next.push(Visit { ..visit, keys: visit.keys + [id + 1], fleet })
-      }
-    }
+  var at = 0
+  while visits[at].keys.size < drops {
+    visits.append(visits[at].sequels())
+    at += 1
+  }
 
-    visits = next
+  visits
+}
+
+fn Visit.sequels(self) -> List<Visit> {
+  var next = List<Visit>()
+  for id in 0..@fleet.size {
+    if is_home(@fleet) or not can_drop(@fleet, id) { continue }
+    fleet = after_drop(tour[@flight - 1].winds, @fleet, id)
+    next.push(Visit { ..self, keys: @keys + [id + 1], fleet })
+  }
+
+  next
+}
+
+// One visit for each shape of crowd that five drops can make.
+fn crowded_visits() -> List<Visit> {
+  var found = Map<List<Int>, Visit>()
+  for visit in tour_visits(5) {
+    for id in 0..visit.fleet.size {
+      crowd = crowd_around(visit.fleet, id)
+      if crowd.size > 1 and crowd[0] == 0 and not found.has(crowd) { found[crowd] = visit }
+    }
   }
 
   found.values()
@@ -349,4 +364,53 @@ test "in every shape of crowd, each basket is straight above its square and no e
 test "in every shape of crowd, both pictures show each balloon's emblem" {
   set_time_limit(120s)
   expect_emblems_in_sight(open_at(crowds[each(0..crowds.size)]))
+}
+
+// A visit and a drop for each way that things can meet on a square: how many balloons are there,
+// how many the drop would put there, whether any of those would stay as it is, and whether it's a
+// field.
+fn meeting_visits() -> List<(Visit, Visit)> {
+  var found = Map<(Int, Int, Bool, Bool), (Visit, Visit)>()
+  for visit in tour_visits(4) {
+    for next in visit.sequels() {
+      for square in (visit.fleet + next.fleet).map(it => it.square) {
+        meeting = (
+          visit.fleet.count(it => it.square == square),
+          next.fleet.count(it => it.square == square),
+          next.fleet.any(it => it.square == square and visit.fleet.has(it)),
+          visit.fleet.any(it => it.field == square),
+        )
+        if not found.has(meeting) { found[meeting] = (visit, next) }
+      }
+    }
+  }
+
+  found.values()
+}
+
+const meetings = meeting_visits()
+
+// A sketch in the side view has no emblem, so its outline has to reach out from behind the others.
+fn shows_outline(tab: BrowserTab, name: Str) -> Bool {
+  boxes = tab.bounding_boxes(css("#side, #side .ghost-of.{name} path, #side .silk"))
+  outline = middle(boxes[1], boxes[0])
+  boxes[2..].all(silk => {
+    envelope = middle(silk, boxes[0])
+    (envelope.x - outline.x).abs() > 3
+      or envelope.y != outline.y
+      or boxes[1].height > 1.2 * silk.height
+  })
+}
+
+test "however balloons, fields and sketches meet on a square, each of them can be seen" {
+  set_time_limit(120s)
+  (visit, next) = meetings[each(0..meetings.size)]
+  tab = open_at(visit)
+  tab.focus(css(".basket:nth-child({next.keys[visit.keys.size]})"))
+  for name in crew_names(tab) {
+    expect shows_field(tab, name) and shows_sketch(tab, name)
+    expect shows(tab, "#map", ".{name} .crown", map_covers)
+    expect shows(tab, "#side", ".field.{name} .emblem", ".plumb ellipse")
+      and shows_outline(tab, name)
+  }
 }
