@@ -50,6 +50,8 @@ Where SPEC.md is silent, the page decides:
   map, a wind's arrow that would cover another's emblem is tucked inside its own balloon.
 - While the fleet rests, the side view outlines each true stack, and names its square in the corner.
   That's all the balloons on a square that has some in different layers.
+- A field has its emblem in a corner too, which shows when a balloon is over it. A sketch on a
+  square that has a balloon is a ring, with its emblem to one side.
 - A move is shown in stages: the bag falls, the giver rises, the catcher sinks, and all drift.
   Heights pass between layers only then, and have settled before anyone drifts. Undo plays it
   backward from wherever it has got to.
@@ -96,12 +98,12 @@ These hold for every fleet and every set of winds.
   middle of the layer for its bags.
 - **The nudges,** which are added to those places, keep resting balloons apart: on the map in a
   fleet of up to four, and in each layer of the side view, where they stay in the order of their
-  squares, and no two of the crests that hold their emblems overlap. At rest, one with its square to itself isn't nudged on the map, and only a layer with a
-  crowd has any lean. In a fleet of up to four, a resting balloon doesn't lean unless another in its
-  layer is less than a column's width away. In such a fleet, at rest or moving, a balloon's center
-  keeps to the middle half of its place on the map, and an envelope leans under half a column. That
-  baskets don't move with their envelopes, and that no flight of the tour has more than four, are
-  only tested.
+  squares, and no two of the crests that hold their emblems overlap. At rest, one with its square to
+  itself isn't nudged on the map, and only a layer with a crowd has any lean. In a fleet of up to
+  four, a resting balloon doesn't lean unless another in its layer is less than a column's width
+  away. In such a fleet, at rest or moving, a balloon's center keeps to the middle half of its place
+  on the map, and an envelope leans under half a column. That baskets don't move with their
+  envelopes, and that no flight of the tour has more than four, are only tested.
 - **The squares that count as stacks** are exactly those with balloons in different layers. Drawing
   the marks, round the right balloons and only at rest, is only tested.
 - **Every frame of a move** belongs to a move that the rules allow. Each balloon is between where it
@@ -125,8 +127,9 @@ No proof says what a view draws, so page tests read it back.
   and style applied, ten times a second through moves of three flights. Those have crowds, level
   balloons, slanting winds, mountains and four balloons. Fields, sketches, arrows and the falling
   bag are each measured on one flight. In every shape of crowd that five drops can make on the tour,
-  each basket is over its square and part of each envelope shows, as does each
-  emblem in both pictures. See layout.tests.
+  each basket is over its square and part of each envelope shows, as does each emblem in both
+  pictures. So does each field and sketch, in every way that they meet on a square in those drops.
+  See layout.tests.
 - **Fitting the window.** Five flights are measured in 22 windows, with a mouse and with a touch
   screen. That's with this browser's fonts, and not on a real phone. See fit.tests.
 - **The two pictures' agreement.** Their places are compared after every move of the whole tour, and
@@ -138,8 +141,9 @@ No proof says what a view draws, so page tests read it back.
   tour, 200 wild flights, every day of 2027 and a day in each century. Eight addresses are also read
   back from the page. See links.tests.
 
-Tests also cover hints, stars, saving, two tabs, the keyboard and random presses. The colors and the
-confetti were only looked at, and nobody has listened to the sounds.
+Tests also cover hints, stars, saving, two tabs, the keyboard, a resting pointer, mistyped addresses
+and random presses. The colors and the confetti were only looked at, and nobody has listened to the
+sounds.
 
 ## The code
 
@@ -147,7 +151,7 @@ It's all in site/src.
 
 - rules/ has the game, with no vars or views. Start with fleet.stet.
 - scene/ turns a fleet or a move into poses, and poses into points in each picture.
-- attempt.stet keeps a puzzle, its flight and its hint together.
+- attempt.stet keeps a puzzle, its flight, its hint and what a Restart took together.
 - game.stet has the state. Both pictures are drawn from its one `scene`.
 - aim.stet knows which balloon the pointer or the keyboard is on.
 - views/ has the drawings and the controls, with their styles beside them.

@@ -291,6 +291,9 @@ test "a balloon that would stay on its square has a sketch that shows" {
   tab.hover(css(".basket.sol"))
   expect square_on_map(tab, ".ghost-of.sol") == "E1" and shows_sketch(tab, "sol")
   expect square_on_map(tab, ".ghost-of.ruby") == "A2" and shows_sketch(tab, "ruby")
+  expect middle_of(tab, "#map", ".course.ruby .disc") == sight(tab, "ruby").on_map
+  expect tab.bounding_box(css(".course.ruby .disc")).width
+    > 1.3 * tab.bounding_box(css("#map .ruby .silk")).width
 }
 
 // Some drops on a flight of the tour, as the keys that make them, and where they leave the fleet.

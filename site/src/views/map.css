@@ -9,6 +9,9 @@
 .field circle { fill: none; stroke: var(--tint); stroke-width: 2; opacity: 0.5 }
 .field.reached rect { fill: color-mix(in srgb, var(--tint) 45%, var(--cream)); stroke-dasharray: none }
 
+.pennant { --emblem: var(--cream); pointer-events: none }
+.pennant rect { fill: var(--shade); stroke: var(--cream); stroke-width: 1.5 }
+
 .track {
   fill: none;
   stroke: var(--shade);
@@ -30,5 +33,7 @@
 .crown { fill: var(--cream); stroke: var(--shade) }
 
 .ghost-of { --emblem: var(--tint); pointer-events: none }
-.ghost-of line { stroke: var(--tint); stroke-width: 6; opacity: 0.8 }
-.ghost-of circle { fill: var(--cream); stroke: var(--shade); stroke-width: 2.5; stroke-dasharray: 6 4 }
+.course { pointer-events: none }
+.course line { stroke: var(--tint); stroke-width: 6; opacity: 0.8 }
+.disc { fill: var(--cream); stroke: var(--shade); stroke-width: 2.5; stroke-dasharray: 6 4 }
+.course .disc { fill-opacity: 0.6 }

@@ -3,8 +3,8 @@ import ../aim
 import ../crew { crew }
 import ../game
 import ../rules/fleet { Balloon, max_bags }
-import ../rules/valley { Wind }
-import ../scene/projection { on_map, picture_height, picture_width, pose_over, whole }
+import ../rules/valley { Square, Wind }
+import ../scene/projection { Point, on_map, picture_height, picture_width, pose_over, whole }
 import ../scene/scene { Figure, at_rest }
 import ./art { Emblem, bearing }
 import ./confetti { Confetti }
@@ -24,12 +24,16 @@ pub view MapView() {
       <polyline class="track {crew(id).style}" points={track_points(id)}/>
     }
     if game.preview is some(move) {
-      for to in at_rest(move.after).figures { <Ghost from={game.scene.figures[to.id]} to={to}/> }
+      for to in at_rest(move.after).figures { <Course from={game.scene.figures[to.id]} to={to}/> }
     }
 
     // The lowest is drawn first, so that the others pass over it.
     for figure in game.scene.figures.sorted_by(it => it.pose.up) { <Canopy figure={figure}/> }
     for figure in game.scene.figures { <Pointer figure={figure}/> }
+    if game.preview is some(move) {
+      for to in at_rest(move.after).figures { <Ghost to={to}/> }
+    }
+    for id, balloon in game.flight.now() key id { <Pennant id={id} field={balloon.field}/> }
   </svg>
 }
 
@@ -54,6 +58,17 @@ view Field(id: Int, balloon: Balloon) {
     <rect x="-45" y="-45" width="90" height="90" rx="7"/>
     <circle r="29"/>
     <g transform="scale(1.7)"><Emblem id={id}/></g>
+  </g>
+}
+
+// A field's emblem again, in its corner, where it shows whatever is over the middle.
+view Pennant(id: Int, field: Square) {
+  <g
+    class="pennant {crew(id).style}"
+    transform="{on_map(pose_over(field)).translation()} translate(37 -37)"
+  >
+    <rect x="-12" y="-12" width="24" height="24" rx="5"/>
+    <Emblem id={id}/>
   </g>
 }
 
@@ -121,18 +136,38 @@ view Pointer(figure: Figure) {
   }
 }
 
-// Where a balloon would be after the drop that's being considered.
-view Ghost(from: Figure, to: Figure) {
-  live start = on_map(from.pose)
-  live end = on_map(to.pose)
+// Whether there's a balloon now on the square where this one would end up.
+fn is_taken(to: Figure) -> Bool {
+  game.scene.figures.any(it => on_map(it.pose) == on_map(to.pose))
+}
 
-  <g class="ghost-of {crew(to.id).style}" transform={@end.translation()}>
-    <line
-      x1={@start.x - @end.x + from.map_nudge.x}
-      y1={@start.y - @end.y + from.map_nudge.y}
-      x2={to.map_nudge.x}
-      y2={to.map_nudge.y}
-    />
-    <g transform={to.map_nudge.translation()}><circle r="19"/><Emblem id={to.id}/></g>
+// The way that a balloon would go in the drop that's being considered. This is under the balloons,
+// so on a square that's taken, it ends in a ring that's wide enough to show round one.
+view Course(from: Figure, to: Figure) {
+  live start = from.map_spot()
+  live end = to.map_spot()
+
+  <g class="course {crew(to.id).style}">
+    <line x1={@start.x} y1={@start.y} x2={@end.x} y2={@end.y}/>
+    if is_taken(to) { <circle class="disc" cx={@end.x} cy={@end.y} r="40"/> }
   </g>
+}
+
+// Where it would end up. This is over the balloons, so on a square that's taken, it stands aside.
+view Ghost(to: Figure) {
+  live is_aside = is_taken(to)
+  live spot = if @is_aside { aside(to.map_nudge) } else { to.map_nudge }
+
+  <g class="ghost-of {crew(to.id).style}" transform={on_map(to.pose).translation()}>
+    <g transform={@spot.translation()}>
+      <circle class="disc" r={if @is_aside { 14 } else { 19 }}/>
+      <Emblem id={to.id}/>
+    </g>
+  </g>
+}
+
+// The corner of the square that a nudge is toward. The top right one is kept for a field's pennant.
+fn aside(nudge: Point) -> Point {
+  if nudge.x > 0 and nudge.y < 0 { return Point { x: 11, y: -44 } }
+  Point { x: if nudge.x > 0 { 37 } else { -37 }, y: if nudge.y > 0 { 37 } else { -37 } }
 }

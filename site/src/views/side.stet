@@ -26,7 +26,9 @@ pub view SideView() {
         transform={on_ground(pose_over(balloon.field)).translation()}
       >
         <path d={plot_outline}/>
-        <g transform="scale(1 0.7)"><Emblem id={id}/></g>
+
+        // The middle of the plot is left for the foot of a plumb line.
+        <g transform="translate(24 0) scale(1 0.7)"><Emblem id={id}/></g>
       </g>
     }
     for figure in game.scene.figures { <PlumbLine figure={figure}/> }
@@ -110,9 +112,15 @@ view Sketch(move: Move) {
   }
   for figure in at_rest(move.after).figures {
     <g class="ghost-of {crew(figure.id).style}" transform={in_side_view(figure.pose).translation()}>
-      <path d={envelope} transform="translate({figure.side_nudge} 0)"/>
+      <path d={envelope} transform="translate({figure.side_nudge} 0) {swelling(figure)}"/>
     </g>
   }
+}
+
+// A sketch would be hidden by a balloon that's in its very place, so it swells about its middle.
+fn swelling(sketched: Figure) -> Text {
+  is_taken = game.scene.figures.any(it => it.pose == sketched.pose)
+  if is_taken { "translate(0 -12) scale(1.35) translate(0 12)" } else { "" }
 }
 
 fn start_y(bag: FallingBag) -> Int { in_side_view(bag.from).y + hook_y }
