@@ -7,7 +7,7 @@ them all over their own fields at the same time, in as few drops as you can.
 Press a balloon or its button to drop a bag, or use the keys 1 to 4. Point at one to see its drop
 first. Undo, Restart and Hint are free. There's a tour of 18 flights, a flight for each day, and
 99,999 wild ones, and each has an address to share. Your best results stay in your browser, and so
-do the drops of any flight that you leave unfinished.
+do your tries, and the drops of any flight that you leave unfinished.
 
 It's written in Stet, whose pages are experimental, and has only been tried in Chromium.
 
@@ -35,13 +35,14 @@ Where SPEC.md is silent, the page decides:
   way home earns one.
 - An address always gives the same puzzle, to everyone.
 - An address that has `flight`, `wild` or `day`, and names no flight by any of them, opens the tour
-  and says so. That stays until the next drop, Undo, Restart, hint or change of flight. A refused
-  drop doesn't end it, nor does U with nothing to undo.
+  and says so. That stays until the next drop, Undo, Restart, hint, chosen try or change of flight.
+  A refused drop doesn't end it, nor does U with nothing to undo.
 - An unfinished flight opens where it was left, and a finished one starts afresh. If two tabs fly
   the same one, the drops of the tab that moved last are the ones kept.
 - After Restart or "Fly it again", Undo brings back all the drops at once, and saves them again.
-  That offer lasts through hints, refused drops and further Restarts. A drop, a reload or a change
-  of flight ends it. A hint's "Go back there" isn't a Restart, and can't be undone.
+  That offer lasts through hints, refused drops and further Restarts. A drop, a chosen try, a
+  reload or a change of flight ends it. A hint's "Go back there" isn't a Restart, and can't be
+  undone.
 - The sketch follows the pointer or the focus, whichever came last, but the pointer only takes or
   clears the keyboard's sketch by really moving.
 - Balloons on one square are nudged apart, so that none is hidden. In the side view only their
@@ -55,10 +56,43 @@ Where SPEC.md is silent, the page decides:
 - A move is shown in stages: the bag falls, the giver rises, the catcher sinks, and all drift.
   Heights pass between layers only then, and have settled before anyone drifts. Undo plays it
   backward from wherever it has got to.
-- In a window of at least 320 by 568, or 844 by 390, both pictures, the score, the message and every
-  button are in sight at once, and the labels of rows, columns and bags have type of 9 pixels or
-  more. In a small one the flight's note moves to How to play, and a wind shows only its arrow. One
-  that's too small for those labels scrolls.
+- In a window of at least 320 by 568, or 844 by 390, both pictures, the score, the message, every
+  mark and every button are in sight at once, and the labels of rows, columns and bags have type of
+  9 pixels or more. In a small one the flight's note moves to How to play, and a wind shows only its
+  arrow. One that's too small for those labels scrolls.
+
+## Tries, marks and hints
+
+**Tries.** Each flight remembers every run of drops made from its start, and the dead ends that
+hints showed. Undo, Restart, arriving, changing flight and reloading erase nothing, and two tabs'
+tries add up. A flight that was left unfinished has its drops as a try.
+
+- **The limits** are the last 300 tries of each of the 120 flights last flown. A run that's only the
+  beginning of another doesn't count, and flying a whole try again makes it the newest. A hint's
+  dead end is saved for as long as some try reaches it.
+- Damaged saved data loses only the damaged part: the rest of one try, or one flight's result or
+  unfinished drops. A saved dead end that has a way home is damage, and is left out.
+
+**Marks.** A position is everyone's squares and bags, whatever drops led there. One that the player
+has reached is a known dead end if it isn't home, and a hint showed that it has no way home, or
+every drop allowed there leads to a known dead end, or a drop from a known dead end leads to it.
+Each allowed drop's button has the first of these that applies:
+
+1. "Dead end", if it's from or to a known dead end. It's still allowed.
+2. "Home in N", if it starts a way home through reached positions alone. N is the fewest such drops.
+3. "Tried", if it leads to a reached position.
+
+**The chart** (Tries, or T) shows each drop of the flight's tries once, with its mark. Branches are
+in the order of the balloons' buttons. Choosing a drop puts the flight just after it, at once.
+
+- "Forget these tries" asks first, and keeps only the present run. It ends a hint too, since what
+  that showed is forgotten. The chart stays open, and the offer to undo a Restart stays.
+- Forgetting reaches other tabs, but each keeps its own present run and the hint that it's showing,
+  and saves those again when it's next played.
+
+**Hint** says at once if there's no way home, and how far back there was one. Otherwise the first
+press says only whether par is in reach, or how far back it was, and the second names the drop. Any
+change to the drops returns it to the first step.
 
 ## What's proved
 
