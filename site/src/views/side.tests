@@ -64,3 +64,20 @@ test "two stacks are marked apart from each other" {
   expect marked_stacks(tab) == ["F4: ruby nova", "D1: sol luna"]
   expect tab.texts(css(".second .stack-name")) == ["D1"]
 }
+
+test "the key to the stacks keeps clear of the picture's edges, and of the ground's labels" {
+  (width, height) = each((320, 568), (1280, 800))
+  tab = open_quietly("/?flight=17")
+  tab.resize(width, height)
+  fly(tab, "ruby ruby luna ruby ruby sol nova")
+  picture = tab.bounding_box(css("#side"))
+  margin = picture.width / 50.0
+  labels = tab.bounding_boxes(css("#side .name"))
+  parts = tab.bounding_boxes(css("#side .title, .marked rect"))
+  expect parts.size == 3
+  for part in parts {
+    expect part.x >= picture.x + margin
+    expect part.y + part.height <= picture.y + picture.height - margin
+    expect not labels.any(label => label.overlaps(part))
+  }
+}

@@ -57,8 +57,8 @@ view Ground() {
       d="M132 2V-12l40-14 36 13 52-20 60 23 46-14 50 12 62-22 58 21 52-13 46 12 46-15V2Z"
     />
     <rect class="earth" width={picture_width} height={picture_height - horizon}/>
-    <text class="caption" x="12" y="22">"Side view,"</text>
-    <text class="caption" x="12" y="42">"facing north"</text>
+    <text class="caption" x="15" y="13">"Side view,"</text>
+    <text class="caption" x="15" y="30">"facing north"</text>
   </g>
   for column in 0..columns {
     for row in 0..rows {

@@ -13,7 +13,7 @@ pub view Stacks() {
     </g>
   }
   if not game.stacks.is_empty() {
-    <text class="title" x="6" y={horizon + 66}>
+    <text class="title" x="15" y={horizon + 55}>
       if game.stacks.size == 1 { "Stack" } else { "Stacks" }
     </text>
   }
@@ -46,8 +46,8 @@ table Coat | style: Literal {
 
 // The key to the marks, in the corner of the ground.
 view Name(square: Square, place: Int) {
-  <g transform="translate({29 + 49 * place} {horizon + 98})">
-    <rect x="-23" y="-16" width="46" height="32" rx="9"/>
+  <g transform="translate({36 + 46 * place} {horizon + 88})">
+    <rect x="-21" y="-15" width="42" height="30" rx="9"/>
     <text class="stack-name">{square.name()}</text>
   </g>
 }
