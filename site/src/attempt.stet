@@ -1,6 +1,7 @@
 // A puzzle being flown. Its parts are kept in one value, so that they can't get out of step.
 import ./rules/fleet { is_home }
-import ./rules/flight { Advice, Flight, rest_leads_home }
+import ./rules/flight { Flight, rest_leads_home }
+import ./rules/hint { Hint, hint_for }
 import ./rules/logbook { Logbook }
 import ./rules/puzzle { Puzzle, has_true_par }
 import ./rules/unfinished { Unfinished }
@@ -10,7 +11,7 @@ pub type Attempt {
   pub readonly trip: Trip,
   pub readonly puzzle: Puzzle,
   pub readonly flight: Flight,
-  pub readonly hint: Advice?,
+  pub readonly hint: Hint?,
   pub readonly before_restart: Flight?,  // What Undo would bring back.
 }
   // The title and the par that are shown are those of the puzzle that the flight started from.
@@ -18,7 +19,7 @@ pub type Attempt {
   claim @flight.winds == @puzzle.winds and @flight.positions[0] == @puzzle.start
 
   // A hint is never left over from another position.
-  claim @hint is none or (@hint == @flight.advice() and @flight.status() != :home)
+  claim if @hint is some(said) { said.is_true_of(@flight, @puzzle.par) and not is_home(@flight.now()) }
 
   // Undoing a Restart never brings back a flight of another puzzle, and never costs a newer drop.
   claim if @before_restart is some(earlier) {
@@ -88,9 +89,9 @@ pub fn Attempt.undo_restart(edit self) -> Bool {
 
 pub fn Attempt.ask_for_hint(edit self) {
   claim identical(self, Attempt { ..old self, hint: @hint })
-  claim if @flight.status() != :home { @hint == @flight.advice() }
+  claim if @flight.status() != :home { @hint == hint_for(@flight, @puzzle.par, old @hint is none) }
 
-  if @flight.status() != :home { @hint = @flight.advice() }
+  if @flight.status() != :home { @hint = hint_for(@flight, @puzzle.par, @hint is none) }
 }
 
 // Enters the result in the logbook, if there is one yet.

@@ -6,7 +6,7 @@ test "a flight can be flown from the keyboard alone" {
   tab = open_tab("/")
   for key in ["2", "2", "u"] { tab.press(key) }
   expect tab.texts(css("#drops")) == ["1"] and tab.count(css(".basket.sol .sandbag")) == 2
-  for key in ["r", "h"] { tab.press(key) }
+  for key in ["r", "h", "h"] { tab.press(key) }
   expect tab.texts(css(".hinted .name")) == ["Ruby"]
   for key in ["1", "1"] { tab.press(key) }
   wait(2s)

@@ -18,11 +18,7 @@ pub live flight = @attempt.flight
 // A hint lasts until the flight next changes.
 pub live hint = @attempt.hint
 
-pub live hinted_giver = if @hint is some(advice) and advice.keep == @flight.drops() {
-  advice.route.first()
-} else {
-  none
-}
+pub live hinted_giver = if @hint is some(:next_drop(route)) { route.first() } else { none }
 
 // A move is made at once, and the pictures then catch up. So cutting one short loses nothing.
 data Playback { move: Move, ms: Int }

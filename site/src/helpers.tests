@@ -23,11 +23,11 @@ pub fn fly(tab: BrowserTab, givers: Str) {
   }
 }
 
-// Asks for a hint and takes it, as many times as par says should be enough.
+// Asks for the next drop and takes it, as many times as par says should be enough.
 pub fn follow_hints(tab: BrowserTab) {
   par = tab.texts(css("#par"))[0].to_int() else panic("par isn't a number")
   for _ in 0..par {
-    tab.click("Hint")
+    tab.double_click("Hint")
     tab.click(css(".hinted"))
   }
 
@@ -72,4 +72,8 @@ pub fn marked_stacks(tab: BrowserTab) -> List<Text> {
     expect names.all(name => tab.count(css(".{name} .stacked")) == 1)
     "{square}: {names.join(" ")}"
   })
+}
+
+pub fn press_all(tab: BrowserTab, keys: Str) {
+  for key in keys.words() { tab.press(key) }
 }

@@ -1,12 +1,8 @@
 // Undoing a Restart.
 import test_tabs { BrowserTab, css, open_tab, wait }
-import ./helpers { open_quietly }
+import ./helpers { open_quietly, press_all }
 
 with test_tabs
-
-fn press_all(tab: BrowserTab, keys: Str) {
-  for key in keys.words() { tab.press(key) }
-}
 
 fn fleet_on_cards(tab: BrowserTab) -> List<Text> {
   List.filled_by(tab.count(css(".basket")), i => {

@@ -1,7 +1,8 @@
 // The sentences that describe the game.
 import ./crew { crew }
 import ./rules/fleet { Balloon, Winds, catcher, layers, max_bags, outcome }
-import ./rules/flight { Advice, Flight }
+import ./rules/flight { Flight }
+import ./rules/hint { Hint }
 import ./rules/valley { Square, Wind }
 
 // What would come of this balloon's drop, or why it can't be made.
@@ -69,10 +70,13 @@ fn latest_drop(flight: Flight) -> Text {
   }
 }
 
-pub fn hint(advice: Advice, drops: Int) -> Text {
-  if advice.keep < drops {
-    return "There's no way home from here. There was one {(drops - advice.keep).with_noun("drop", "drops")} ago."
+pub fn hint(said: Hint, drops: Int) -> Text {
+  match said {
+    :no_way_home(keep) => "There's no way home from here. There was one {in_drops(drops - keep)} ago."
+    :par_in_reach => "Par is still in reach."
+    :par_lost(keep) => "Home is in reach, but par isn't. It was {in_drops(drops - keep)} ago."
+    :next_drop(route) => "Try a drop from {crew(route[0]).title}. Home is {in_drops(route.size)} away."
   }
-
-  "Try a drop from {crew(advice.route[0]).title}. Home is {advice.route.size.with_noun("drop", "drops")} away."
 }
+
+fn in_drops(count: Int) -> Text { count.with_noun("drop", "drops") }

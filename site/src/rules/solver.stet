@@ -9,6 +9,10 @@ pub spec fn leads_home(winds: Winds, balloons: [Balloon], route: [Int]) -> Bool 
   can_drop(balloons, giver) and leads_home(winds, after_drop(winds, balloons, giver), route[1..])
 }
 
+pub spec fn has_way_home(winds: Winds, balloons: [Balloon]) -> Bool {
+  any route: Route { leads_home(winds, balloons, route) }
+}
+
 // The answer leads home and nothing shorter does, or it's none and nothing leads home at all.
 pub spec fn is_shortest(winds: Winds, balloons: [Balloon], answer: Route?) -> Bool {
   (if answer is some(found) { leads_home(winds, balloons, found) }) and every route: Route {

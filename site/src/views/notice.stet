@@ -10,14 +10,14 @@ pub view Notice() {
     <p role="status">
       if game.was_address_mistyped {
         "That address isn't a flight, so here's the tour."
-      } else if game.hint is some(advice) {
-        {words.hint(advice, game.flight.drops())}
+      } else if game.hint is some(hint) {
+        {words.hint(hint, game.flight.drops())}
       } else {
         {words.news(game.flight)}
       }
     </p>
-    if game.hint is some(advice) and advice.keep < game.flight.drops() {
-      <button class="small" on.click={game.go_back_to(advice.keep)}>"Go back there"</button>
+    if game.hint?.way_back() is some(keep) {
+      <button class="small" on.click={game.go_back_to(keep)}>"Go back there"</button>
     }
   </div>
 }

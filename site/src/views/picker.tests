@@ -17,7 +17,7 @@ test "the list shows every flight, and the stars that each has earned" {
 test "choosing a flight in the middle of a move opens it fresh, with another size of fleet" {
   tab = open_tab("/?flight=17")
   tab.click(css(".basket.nova"))
-  tab.click("Hint")
+  tab.double_click("Hint")
   tab.click("Flights")
   tab.click(css(".ticket", showing: "Rendezvous"))
   expect not tab.is_visible(role(:dialog)) and tab.address() == "/?flight=3"
