@@ -4,6 +4,7 @@ import ./rules/flight { Flight, rest_leads_home }
 import ./rules/hint { Hint, hint_for }
 import ./rules/logbook { Logbook }
 import ./rules/puzzle { Puzzle, has_true_par }
+import ./rules/tries { Tries }
 import ./rules/unfinished { Unfinished }
 import ./trip { Trip }
 
@@ -13,10 +14,15 @@ pub type Attempt {
   pub readonly flight: Flight,
   pub readonly hint: Hint?,
   pub readonly before_restart: Flight?,  // What Undo would bring back.
+  pub readonly tries: Tries,
 }
   // The title and the par that are shown are those of the puzzle that the flight started from.
   claim @puzzle == @trip.puzzle()
   claim @flight.winds == @puzzle.winds and @flight.positions[0] == @puzzle.start
+
+  // The tries are of this puzzle and no other, and the present run is always among them.
+  claim @tries.winds == @puzzle.winds and @tries.start == @puzzle.start
+  claim @tries.has(@flight.givers)
 
   // A hint is never left over from another position.
   claim if @hint is some(said) { said.is_true_of(@flight, @puzzle.par) and not is_home(@flight.now()) }
@@ -35,7 +41,8 @@ pub fn Attempt.new(trip: Trip) -> Attempt {
 
   puzzle = trip.puzzle()
   flight = Flight(puzzle.winds, puzzle.start)
-  Attempt { trip, puzzle, flight, hint: none, before_restart: none }
+  tries = Tries(puzzle.winds, puzzle.start)
+  Attempt { trip, puzzle, flight, hint: none, before_restart: none, tries }
 }
 
 // Returns false, and changes nothing, if the drop isn't allowed.
@@ -48,6 +55,7 @@ pub fn Attempt.drop(edit self, giver: Int) -> Bool {
   }
 
   if not @flight.drop(giver) { return false }
+  @tries.add(@flight)
   @hint = none
   @before_restart = none
   true
@@ -82,16 +90,19 @@ pub fn Attempt.undo_restart(edit self) -> Bool {
   }
 
   @flight = @before_restart else return false
+  @tries.add(@flight)
   @before_restart = none
   @hint = none
   true
 }
 
 pub fn Attempt.ask_for_hint(edit self) {
-  claim identical(self, Attempt { ..old self, hint: @hint })
+  claim identical(self, Attempt { ..old self, hint: @hint, tries: @tries })
   claim if @flight.status() != :home { @hint == hint_for(@flight, @puzzle.par, old @hint is none) }
 
-  if @flight.status() != :home { @hint = hint_for(@flight, @puzzle.par, @hint is none) }
+  if @flight.status() == :home { return }
+  @hint = hint_for(@flight, @puzzle.par, @hint is none)
+  if @hint is some(said) { @tries.add_dead_ends(said.dead_ends(@flight)) }
 }
 
 // Enters the result in the logbook, if there is one yet.

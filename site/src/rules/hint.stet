@@ -1,4 +1,5 @@
 // What a press of Hint says. The first tells how the flight stands, and the second names a drop.
+import ./fleet { Fleet }
 import ./flight { Flight }
 import ./solver { Route, has_way_home, is_shortest, leads_home, shortest_route }
 
@@ -63,4 +64,9 @@ pub fn Hint.way_back(self) -> Size? {
     :no_way_home(keep) | :par_lost(keep) => keep
     :par_in_reach | :next_drop(_) => none
   }
+}
+
+// The positions of this flight that the hint shows to have no way home.
+pub fn Hint.dead_ends(self, flight: Flight) -> List<Fleet> {
+  if self is :no_way_home(keep) { flight.positions[keep + 1..] } else { [] }
 }

@@ -1,0 +1,69 @@
+// What the player has seen of one puzzle: each run of drops, and the dead ends that hints showed.
+import ./fleet { Fleet, Winds }
+import ./flight { Flight }
+import ./solver { has_way_home }
+
+pub const max_tries = 300
+
+pub type Tries {
+  pub readonly winds: Winds,
+  pub readonly start: Fleet,
+  pub readonly runs: List<Flight>,  // The oldest is first, and none is the beginning of another.
+  pub readonly hinted: Set<Fleet>,
+}
+  claim every run in @runs { run.winds == @winds and run.positions[0] == @start }
+  claim every position in @hinted { not has_way_home(@winds, position) }
+  claim @runs.size <= max_tries
+
+pub fn Tries.new(winds: Winds, start: Fleet) -> Tries {
+  claim result.winds == winds and result.start == start
+  claim result.runs.is_empty() and result.hinted.is_empty()
+
+  Tries { winds, start, runs: [], hinted: Set() }
+}
+
+// Whether some try begins with these drops.
+pub fn Tries.has(self, givers: [Int]) -> Bool {
+  givers.is_empty() or @runs.any(run => run.givers.starts_with(givers))
+}
+
+pub fn Tries.add(edit self, flight: Flight) {
+  proved require flight.winds == @winds and flight.positions[0] == @start
+  claim identical(self, Tries { ..old self, runs: @runs })
+  claim @has(flight.givers)
+
+  // No try is made up, and none is lost, but for the oldest when a new one finds no room.
+  claim every run in @runs { run == flight or (old @runs).has(run) }
+  claim every age, run in old @runs {
+    @has(run.givers) or (age == 0 and old @runs.size == 300 and not (old self).has(flight.givers))
+  }
+
+  if flight.drops() == 0 { return }
+  if @runs.any(run => run.drops() > flight.drops() and run.givers.starts_with(flight.givers)) {
+    return
+  }
+
+  @runs.retain(run => not flight.givers.starts_with(run.givers))
+  if @runs.size == max_tries { @runs.remove(0) }
+  @runs.push(flight)
+}
+
+pub fn Tries.add_dead_ends(edit self, positions: [Fleet]) {
+  proved require every position in positions { not has_way_home(@winds, position) }
+  claim identical(self, Tries { ..old self, hinted: @hinted })
+  claim every position: Fleet {
+    @hinted.has(position) == ((old @hinted).has(position) or positions.has(position))
+  }
+
+  @hinted.extend(positions)
+}
+
+pub fn Tries.reached(self) -> Set<Fleet> {
+  claim every position: Fleet {
+    result.has(position) == (position == @start or any run in @runs { run.positions.has(position) })
+  }
+
+  var reached = Set.of([@start])
+  for run in @runs { reached.extend(run.positions) }
+  reached
+}
