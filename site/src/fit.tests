@@ -1,6 +1,6 @@
 // Whether a whole flight can be seen at once, as Chromium lays it out in windows of many sizes.
 import test_tabs { BoundingBox, BrowserTab, css, open_blank_tab, wait }
-import ./helpers { open_quietly }
+import ./helpers { marks, open_quietly }
 
 with test_tabs
 
@@ -15,7 +15,7 @@ fn is_inside(inner: BoundingBox, outer: BoundingBox) -> Bool {
 fn expect_all_in_sight(tab: BrowserTab, width: Int, height: Int) {
   screen = BoundingBox { x: 0.0, y: 0.0, width: F64(width), height: F64(height) }
   expect is_inside(tab.bounding_box(css("html")), screen)
-  expect not tab.overflows_horizontally(css("html, .basket, .forecast"))
+  expect not tab.overflows_horizontally(css("html, .basket, .plate, .forecast"))
 
   // Those that are hidden have no box: there are 2 titles, 2 scores, 2 pictures, the message, and 6
   // buttons, besides those for the drops and the result.
@@ -30,6 +30,15 @@ fn expect_all_in_sight(tab: BrowserTab, width: Int, height: Int) {
   for card in tab.bounding_boxes(css(".basket, .basket > :not(.whereabouts)")).chunks(5) {
     expect card.size == 5 and card.all(part => is_inside(part, card[0]))
   }
+
+  // A button's words and its mark are both on its plate, and neither covers the other.
+  plates = tab.bounding_boxes(css(".plate"))
+  lines = tab.bounding_boxes(css(".forecast, .basket .mark"))
+  expect lines.size == plates.size + tab.count(css(".basket .mark"))
+  for i, line in lines {
+    expect plates.any(plate => is_inside(line, plate))
+    expect not lines[..i].any(other => other.overlaps(line))
+  }
 }
 
 test "a phone shows all of flight 18 at once, held either way" {
@@ -39,6 +48,7 @@ test "a phone shows all of flight 18 at once, held either way" {
   expect_all_in_sight(tab, width, height)
   for key in ["2", "1", "4", "h"] { tab.press(key) }
   wait(2s)
+  expect marks(tab) == ["Dead end", "Dead end", "Dead end", "Dead end"]
   expect_all_in_sight(tab, width, height)
 }
 
@@ -90,12 +100,12 @@ test "in any window from a small phone's up, all of a flight is in sight and can
   }
 }
 
-test "the pictures hold still while the message changes" {
-  (width, height) = each((320, 568), (390, 664), (844, 390))
+test "the pictures hold still while the message and the marks change" {
+  (width, height) = each((320, 568), (390, 664), (844, 390), (721, 568), (1001, 621))
   tab = open_quietly("/?flight=18")
   tab.resize(width, height)
   pictures = tab.bounding_boxes(css(".picture"))
-  for key in ["h", "2", "1", "4", "h"] {
+  for key in ["h", "h", "2", "1", "4", "h", "r"] {
     tab.press(key)
     expect tab.bounding_boxes(css(".picture")) == pictures
   }

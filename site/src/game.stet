@@ -3,6 +3,7 @@ import router
 import ./aim
 import ./progress
 import ./rules/fleet { catcher }
+import ./rules/marks { Marks }
 import ./scene/motion { Move, latest_move, move_ms, next_move }
 import ./scene/scene { at_rest }
 import ./scene/stacks { stacked_squares }
@@ -14,6 +15,9 @@ var attempt = progress.resume(requested_trip())
 pub live trip = @attempt.trip
 pub live puzzle = @attempt.puzzle
 pub live flight = @attempt.flight
+
+live tries = @attempt.tries
+pub live marks = Marks(@tries)
 
 // A hint lasts until the flight next changes.
 pub live hint = @attempt.hint

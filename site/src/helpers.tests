@@ -77,3 +77,8 @@ pub fn marked_stacks(tab: BrowserTab) -> List<Text> {
 pub fn press_all(tab: BrowserTab, keys: Str) {
   for key in keys.words() { tab.press(key) }
 }
+
+// The mark on each balloon's button, or "" if it has none.
+pub fn marks(tab: BrowserTab) -> List<Text> {
+  crew_names(tab).map(name => tab.texts(css(".basket.{name} .mark")).join(""))
+}

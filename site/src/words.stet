@@ -3,6 +3,7 @@ import ./crew { crew }
 import ./rules/fleet { Balloon, Winds, catcher, layers, max_bags, outcome }
 import ./rules/flight { Flight }
 import ./rules/hint { Hint }
+import ./rules/marks { Mark }
 import ./rules/valley { Square, Wind }
 
 // What would come of this balloon's drop, or why it can't be made.
@@ -12,6 +13,14 @@ pub fn forecast(fleet: [Balloon], giver: Int) -> Text {
     :lost => "Drop overboard"
     :no_bags => "No bags left"
     :would_ground(catcher) => "Would ground {crew(catcher).title}"
+  }
+}
+
+pub fn mark(known: Mark) -> Text {
+  match known {
+    :dead_end => "Dead end"
+    :home_in(drops) => "Home in {drops}"
+    :tried => "Tried"
   }
 }
 

@@ -3,7 +3,7 @@
 .basket {
   flex: 0 1 290px;
   display: grid;
-  grid-template: "seal name bags" auto "seal where where" auto "forecast forecast forecast" auto / auto 1fr auto;
+  grid-template: "seal name bags" auto "seal where where" auto "plate plate plate" auto / auto 1fr auto;
   align-items: center;
   gap: 0 10px;
   min-width: 0;
@@ -34,27 +34,33 @@
 .hook { fill: var(--border) }
 .whereabouts { grid-area: where; color: var(--muted-foreground); font-size: 0.82rem }
 
-.forecast {
-  grid-area: forecast;
-  margin-top: 8px;
-  padding: 6px 4px;
-  border-radius: 8px;
+/* A plate always has room for a mark, so that the pictures hold still when one appears. */
+.plate {
+  --corner: 8px;
+  grid-area: plate;
+  display: grid;
+  grid-template-rows: 1fr;
+  align-items: center;
+  min-height: 38px;
+  margin-top: 4px;
+  border-radius: var(--corner);
   background: color-mix(in srgb, var(--tint) 45%, var(--shade));
   color: white;
   font-weight: 600;
   text-align: center;
 }
-.sol .forecast { background: var(--tint); color: var(--ink) }
-[aria-disabled="true"] .forecast { background: var(--muted); color: var(--muted-foreground) }
+.plate .band { padding: 0; border-radius: 0 0 var(--corner) var(--corner); font-size: 0.9em; line-height: 16px }
+.sol .plate { background: var(--tint); color: var(--ink) }
+[aria-disabled="true"] .plate { background: var(--muted); color: var(--muted-foreground) }
 
 @media (max-width: 1000px), (max-height: 620px) {
   .baskets { gap: 5px }
-  .basket { grid-template: "seal name" auto "seal bags" auto "forecast forecast" 1fr / auto 1fr; gap: 0 4px; padding: 4px; border-radius: 11px }
+  .basket { grid-template: "seal name" auto "seal bags" auto "plate plate" 1fr / auto 1fr; gap: 0 4px; padding: 4px; border-radius: 11px }
   .seal { width: 26px; height: 26px; border-width: 3px }
   .name { font-size: 0.95rem }
   .bags { width: 46px; height: 14px }
   .whereabouts { position: absolute; width: 1px; height: 1px; overflow: hidden; clip-path: inset(50%) }
-  .forecast { display: grid; align-items: center; min-height: 36px; margin-top: 3px; padding: 0 2px; font-size: 0.8rem; line-height: 1.1 }
+  .plate { min-height: 36px; margin-top: 3px; font-size: 0.8rem; line-height: 1.1 }
 }
 
 @media (max-width: 720px), (max-height: 620px) {
@@ -63,11 +69,12 @@
   .seal { width: 22px; height: 22px; border-width: 2px }
   .name { font-size: 0.8rem; line-height: 1 }
   .bags { width: 38px; height: 11px }
-  .forecast { min-height: 28px; margin-top: 2px; padding: 0; border-radius: 6px; font-size: clamp(0.625rem, 3vw, 0.8rem) }
+  .plate { --corner: 6px; min-height: 36px; margin-top: 1px; font-size: clamp(0.625rem, 2.8vw, 0.8rem) }
+  .plate .band { font-size: 1em; line-height: 13px }
 }
 
 /* In a window that's wide and low, each card is a single row. */
 @media (min-width: 721px) and (max-height: 620px) {
-  .basket { grid-template: "seal name forecast" auto "seal bags forecast" auto / auto auto 1fr; padding: 3px }
-  .forecast { min-height: 32px; margin: 0 0 0 3px }
+  .basket { grid-template: "seal name plate" auto "seal bags plate" auto / auto auto 1fr; padding: 3px }
+  .plate { min-height: 32px; margin: 0 0 0 3px }
 }

@@ -5,6 +5,7 @@ import ../game
 import ../rules/fleet { Balloon, max_bags }
 import ../words
 import ./art { Emblem, Sandbag }
+import ./mark { MarkTag }
 
 pub view Baskets() {
   <div class="baskets">
@@ -40,6 +41,9 @@ view Basket(id: Int, balloon: Balloon) {
       }
     </svg>
     <span class="whereabouts">{words.whereabouts(balloon)}</span>
-    <span class="forecast">{words.forecast(game.flight.now(), id)}</span>
+    <span class="plate">
+      <span class="forecast">{words.forecast(game.flight.now(), id)}</span>
+      if game.marks.for_drop(game.flight.now(), id) is some(mark) { <MarkTag class="band" mark={mark}/> }
+    </span>
   </button>
 }
