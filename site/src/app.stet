@@ -25,7 +25,7 @@ const config = site.Config { base: "./" }
 
 // Handlers record a result by way of the attempt that earned it, and save nothing on the side.
 claim never uses Logbook.record except [Attempt.enter_in]
-claim never uses Storage.set except [progress.record, sound.toggle]
+claim never uses Storage.set except [progress.record, progress.keep_tries, sound.toggle]
 
 type OpenPanel = flights | help
 

@@ -3,6 +3,7 @@ import ./rules/fleet { is_home }
 import ./rules/flight { Flight, rest_leads_home }
 import ./rules/hint { Hint, hint_for }
 import ./rules/logbook { Logbook }
+import ./rules/notation { read_tries }
 import ./rules/puzzle { Puzzle, has_true_par }
 import ./rules/tries { Tries }
 import ./rules/unfinished { Unfinished }
@@ -103,6 +104,17 @@ pub fn Attempt.ask_for_hint(edit self) {
   if @flight.status() == :home { return }
   @hint = hint_for(@flight, @puzzle.par, @hint is none)
   if @hint is some(said) { @tries.add_dead_ends(said.dead_ends(@flight)) }
+}
+
+// Takes the saved tries in place of its own, since another tab may have added to them or forgotten
+// them. What's on the screen is kept as well.
+pub fn Attempt.take_up_tries(edit self, saved: Str) {
+  claim identical(self, Attempt { ..old self, tries: @tries })
+
+  var tries = read_tries(@puzzle.winds, @puzzle.start, saved)
+  tries.add(@flight)
+  if @hint is some(said) { tries.add_dead_ends(said.dead_ends(@flight)) }
+  @tries = tries
 }
 
 // Enters the result in the logbook, if there is one yet.

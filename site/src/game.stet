@@ -1,5 +1,6 @@
 // The game in progress, and everything that the player can do to it.
 import router
+import storage
 import ./aim
 import ./progress
 import ./rules/fleet { catcher }
@@ -74,13 +75,38 @@ pub fn choose(chosen: Trip) {
 fn open(requested: Trip) {
   stop_playing()
   @attempt = progress.resume(requested)
+  @tries_seen = saved_tries()
   @was_address_mistyped = false
 }
 
 // This follows every change to the flight's drops.
 fn note_change() {
   progress.record(@attempt)
+  add_to_saved_tries()
   @was_address_mistyped = false
+}
+
+fn saved_tries() -> Text { progress.saved_tries(@attempt.puzzle.title) }
+
+// What was saved when this tab last looked. Any difference is another tab's doing.
+var tries_seen = saved_tries()
+live other_tabs = storage.watch(progress.tries_prefix, on.outside_change: catch_up())
+
+fn catch_up() {
+  saved = saved_tries()
+  if saved != @tries_seen { @attempt.take_up_tries(saved) }
+  @tries_seen = saved
+}
+
+// A tab that was asleep may not have heard of another's tries, so it looks before it writes.
+fn add_to_saved_tries() {
+  catch_up()
+  save_tries()
+}
+
+fn save_tries() {
+  progress.keep_tries(@attempt)
+  @tries_seen = saved_tries()
 }
 
 // A button that's removed doesn't hear the pointer or the focus leave it.
@@ -133,6 +159,7 @@ pub fn go_back_to(drops: Size) {
 
 pub fn ask_for_hint() {
   @attempt.ask_for_hint()
+  add_to_saved_tries()
   @was_address_mistyped = false
 }
 

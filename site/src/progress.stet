@@ -2,6 +2,7 @@
 import storage
 import ./attempt { Attempt }
 import ./rules/logbook { Logbook }
+import ./rules/notation { write_tries }
 import ./rules/unfinished { Unfinished }
 import ./trip { Trip }
 
@@ -16,4 +17,18 @@ pub fn record(attempt: Attempt) {
   @unfinished.change(it => attempt.keep_in(edit it))
 }
 
-pub fn resume(trip: Trip) -> Attempt { Attempt.resume(trip, @unfinished.value) }
+pub fn resume(trip: Trip) -> Attempt {
+  var attempt = Attempt.resume(trip, @unfinished.value)
+  attempt.take_up_tries(saved_tries(attempt.puzzle.title))
+  attempt
+}
+
+// Each flight's tries have a key of their own, so a drop rewrites only those, and damage stays there.
+pub const tries_prefix = "sandbags.tries/"
+
+pub fn saved_tries(title: Str) -> Text { Storage.get(:local, tries_prefix + title) else "" }
+
+pub fn keep_tries(attempt: Attempt) {
+  text = write_tries(attempt.tries)
+  _ = Storage.set(:local, tries_prefix + attempt.puzzle.title, if text != "" { some(text) } else { none })
+}

@@ -28,6 +28,20 @@ pub fn shortest_route(winds: Winds, balloons: Fleet) -> Route? {
   search(winds, balloons, edit known)
 }
 
+// Those of the positions that have no way home. They share one search.
+pub fn without_way_home(winds: Winds, positions: [Fleet]) -> List<Fleet> {
+  claim every position: Fleet {
+    result.has(position) == (positions.has(position) and not has_way_home(winds, position))
+  }
+
+  var known = Map<Fleet, Route?>(), found = List<Fleet>()
+  for position in positions {
+    if search(winds, position, edit known) is none { found.push(position) }
+  }
+
+  found
+}
+
 // Bags only ever go down, so no position comes round again and the search ends. Many orders of
 // drops reach the same position, so each one's answer is kept in `known`.
 fn search(winds: Winds, balloons: Fleet, edit known: Map<Fleet, Route?>) -> Route? {

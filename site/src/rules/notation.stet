@@ -1,0 +1,43 @@
+// A flight's tries as the text that's saved, such as ">212 >1!1!". Each try begins with ">", a
+// digit is a drop by the balloon with that key, and "!" says that a hint showed a dead end there.
+// Each try can be read without the others, so damage costs only the rest of the one that it's in.
+import ./fleet { Fleet, Winds }
+import ./flight { Flight }
+import ./solver { without_way_home }
+import ./tries { Tries }
+
+pub fn write_tries(tries: Tries) -> Text {
+  tries.runs.map(run => write_run(run, tries.hinted)).join(" ")
+}
+
+fn write_run(run: Flight, hinted: Set<Fleet>) -> Text {
+  var text = ">"
+  for i, giver in run.givers {
+    text.add("{giver + 1}")
+    if hinted.has(run.positions[i + 1]) { text.add("!") }
+  }
+
+  text
+}
+
+// The text isn't trusted: each drop is made again, and the solver checks each dead end.
+pub fn read_tries(winds: Winds, start: Fleet, text: Str) -> Tries {
+  claim result.winds == winds and result.start == start
+
+  var tries = Tries(winds, start), hinted = List<Fleet>()
+  for written in text.split('>').list()[1..] {
+    var run = Flight(winds, start)
+    for letter in written.bytes {
+      if letter == '!' {
+        hinted.push(run.now())
+      } else if not run.drop(Int(letter) - Int('1')) {
+        break
+      }
+    }
+
+    tries.add(run)
+  }
+
+  tries.add_dead_ends(without_way_home(winds, hinted))
+  tries
+}

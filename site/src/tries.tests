@@ -1,0 +1,110 @@
+// How the browser keeps each flight's tries.
+import test_tabs { css, open_blank_tab, open_tab }
+import ./helpers { marks, open_quietly, press_all }
+
+with test_tabs
+
+const key = "sandbags.tries/Taking Turns"
+
+test "a reload keeps the tries, and the dead ends that a hint showed" {
+  tab = open_quietly("/?flight=2")
+  press_all(tab, each("1 1 h u u", "1 1 h r"))
+  tab.reload()
+  expect marks(tab) == ["Dead end", ""] and tab.stored(:local, key) == ">1!1!"
+  tab.press("1")
+  expect tab.texts(css("#drops")) == ["1"]
+}
+
+test "a hint's dead ends are saved at once" {
+  tab = open_quietly("/?flight=2")
+  press_all(tab, "1 h")
+  tab.reload()
+  expect marks(tab) == ["Dead end", "Dead end"]
+}
+
+test "every kind of flight keeps its own tries, through a change of flight" {
+  tab = open_quietly(each("/?flight=7", "/?wild=7", "/?day=2027-01-08"))
+  press_all(tab, "1 r f")
+  tab.click(css(".ticket", showing: "Market Day"))
+  expect marks(tab) == ["", "", ""]
+  press_all(tab, "3 r")
+  tab.back()
+  expect marks(tab) == ["Tried", "", ""]
+  tab.forward()
+  expect marks(tab) == ["", "", "Tried"]
+}
+
+test "a way home is still known when a finished flight starts afresh" {
+  tab = open_quietly("/?flight=2")
+  press_all(tab, "2 1 2")
+  tab.reload()
+  expect marks(tab) == ["", "Home in 3"]
+}
+
+test "two tabs' tries add up" {
+  (first, second) = (open_tab("/?flight=2"), open_tab("/?flight=2"))
+  press_all(first, "1 u")
+  press_all(second, "2 u")
+  for tab in [first, second] {
+    expect marks(tab) == ["Tried", "Tried"]
+    tab.reload()
+    expect marks(tab) == ["Tried", "Tried"]
+  }
+
+  first.visit("/?flight=3")
+  expect marks(first) == ["", ""]
+}
+
+test "two tabs that take turns in the middle of their runs lose neither's drops or hints" {
+  (first, second) = (open_tab("/?flight=2"), open_tab("/?flight=2"))
+  for (mine, theirs) in [("1", "2"), ("1", "1"), ("h", "2")] {
+    first.press(mine)
+    second.press(theirs)
+  }
+
+  expect first.stored(:local, key) == ">1!1! >212" and first.texts(css("#drops")) == ["2"]
+}
+
+test "a tab that slept through another's tries doesn't write over them" {
+  tab = open_quietly("/?flight=2")
+  tab.press("1")
+  tab.store(:local, key, ">1 >212", is_heard: false)
+  press_all(tab, each("h u", "1 h r"))
+  tab.reload()
+  expect marks(tab) == ["Dead end", "Home in 3"]
+}
+
+test "a flight that was left unfinished before there were tries has its drops as one" {
+  tab = open_blank_tab()
+  tab.store(:local, "sandbags.unfinished", `{"givers":{"Taking Turns":[1,1]}}`)
+  tab.visit("/?flight=2")
+  expect tab.texts(css("#drops")) == ["2"]
+  tab.press("u")
+  expect marks(tab) == ["", "Tried"]
+  tab.reload()
+  expect marks(tab) == ["", "Tried"]
+}
+
+test "damage to one try leaves the others, and makes no mark false" {
+  tab = open_blank_tab()
+  tab.store(:local, key, ">2!#?2 >1!9 >2212")
+  tab.store(:local, "sandbags.tries/Rendezvous", "nonsense")
+  tab.visit("/?flight=2")
+  expect marks(tab) == ["Dead end", "Home in 4"]
+  tab.visit("/?flight=3")
+  expect marks(tab) == ["", ""]
+  press_all(tab, "1 u")
+  tab.reload()
+  expect marks(tab) == ["Tried", ""]
+}
+
+test "tries that can't be saved still give their marks, and are saved once there's room" {
+  tab = open_quietly("/?flight=2")
+  press_all(tab, "2 r")
+  tab.set_storage_full(true)
+  press_all(tab, "1 h r")
+  expect marks(tab) == ["Dead end", "Tried"] and tab.stored(:local, key) == ">2"
+  tab.set_storage_full(false)
+  tab.press("2")
+  expect tab.stored(:local, key) == ">1! >2"
+}
