@@ -1,6 +1,7 @@
 // What the browser remembers between visits.
 import storage
 import ./attempt { Attempt }
+import ./rules/flown { Flown }
 import ./rules/logbook { Logbook }
 import ./rules/notation { write_tries }
 import ./rules/unfinished { Unfinished }
@@ -8,6 +9,7 @@ import ./trip { Trip }
 
 live saved = storage.slot("sandbags.logbook", Logbook {})
 live unfinished = storage.slot("sandbags.unfinished", Unfinished {})
+live flown = storage.slot("sandbags.flown", Flown {})
 
 pub live logbook = @saved.value
 
@@ -29,6 +31,15 @@ pub const tries_prefix = "sandbags.tries/"
 pub fn saved_tries(title: Str) -> Text { Storage.get(:local, tries_prefix + title) else "" }
 
 pub fn keep_tries(attempt: Attempt) {
-  text = write_tries(attempt.tries)
-  _ = Storage.set(:local, tries_prefix + attempt.puzzle.title, if text != "" { some(text) } else { none })
+  title = attempt.puzzle.title
+  if attempt.tries.runs.is_empty() {
+    _ = set_tries(title, none)
+    return
+  }
+
+  titles = Storage.keys(:local).filter_map(key => key.strip_prefix(tries_prefix).map(it => Text(it)))
+  for stale in @flown.change(it => it.note(title, titles)) { _ = set_tries(stale, none) }
+  _ = set_tries(title, write_tries(attempt.tries))
 }
+
+fn set_tries(title: Str, text: Str?) -> Bool { Storage.set(:local, tries_prefix + title, text) }

@@ -1,6 +1,8 @@
 // How the browser keeps each flight's tries.
-import test_tabs { css, open_blank_tab, open_tab }
+import json
+import test_tabs { BrowserTab, css, open_blank_tab, open_tab }
 import ./helpers { marks, open_quietly, press_all }
+import ./rules/flown { Flown }
 
 with test_tabs
 
@@ -107,4 +109,35 @@ test "tries that can't be saved still give their marks, and are saved once there
   tab.set_storage_full(false)
   tab.press("2")
   expect tab.stored(:local, key) == ">1! >2"
+}
+
+// Saves a try for each of these wild flights, which were flown in that order.
+fn with_wild_flights(count: Int) -> BrowserTab {
+  tab = open_blank_tab()
+  titles = List.filled_by(count, i => "Wild Sky {i + 1}")
+  for title in titles { tab.store(:local, "sandbags.tries/{title}", ">1") }
+  tab.store(:local, "sandbags.flown", json.encode(Flown { titles }))
+  tab
+}
+
+test "the tries of the 120 flights last flown are kept, and only looking at another costs none" {
+  tab = with_wild_flights(120)
+  tab.store(:local, "sandbags.logbook", `{"best":{"Wild Sky 2":9}}`)
+  tab.visit("/?wild=1")
+  tab.press("1")
+  tab.visit("/?flight=2")
+  press_all(tab, "h r u")
+  expect tab.stored(:local, "sandbags.tries/Wild Sky 2") == ">1"
+  tab.press("1")
+  kept = tab.stored_keys(:local).filter(it => it.starts_with("sandbags.tries/"))
+  expect kept.size == 120 and not kept.has("sandbags.tries/Wild Sky 2")
+  expect tab.stored(:local, "sandbags.logbook") == `{"best":{"Wild Sky 2":9}}`
+}
+
+test "damage to the list of flights flown loses no tries" {
+  tab = with_wild_flights(119)
+  tab.store(:local, "sandbags.flown", "[nonsense")
+  tab.visit("/?flight=2")
+  tab.press("1")
+  expect tab.stored_keys(:local).count(it => it.starts_with("sandbags.tries/")) == 120
 }
