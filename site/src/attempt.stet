@@ -26,7 +26,9 @@ pub type Attempt {
   claim @tries.has(@flight.givers)
 
   // A hint is never left over from another position.
-  claim if @hint is some(said) { said.is_true_of(@flight, @puzzle.par) and not is_home(@flight.now()) }
+  claim if @hint is some(said) {
+    said.is_true_of(@flight, @puzzle.par) and not is_home(@flight.now())
+  }
 
   // Undoing a Restart never brings back a flight of another puzzle, and never costs a newer drop.
   claim if @before_restart is some(earlier) {

@@ -1,4 +1,5 @@
 // What the browser remembers between visits.
+import json { Json }
 import storage
 import ./attempt { Attempt }
 import ./rules/flown { Flown }
@@ -7,9 +8,29 @@ import ./rules/notation { write_tries }
 import ./rules/unfinished { Unfinished }
 import ./trip { Trip }
 
-live saved = storage.slot("sandbags.logbook", Logbook {})
-live unfinished = storage.slot("sandbags.unfinished", Unfinished {})
+live saved = storage.slot("sandbags.logbook", Logbook {}, from_text: read_logbook)
+live unfinished = storage.slot("sandbags.unfinished", Unfinished {}, from_text: read_unfinished)
 live flown = storage.slot("sandbags.flown", Flown {})
+
+fn read_logbook(text: Str) -> Logbook? {
+  json.try_decode<Logbook>(text) else Logbook { best: try intact_entries<Size>(text, "best") }
+}
+
+fn read_unfinished(text: Str) -> Unfinished? {
+  json.try_decode<Unfinished>(text)
+    else Unfinished { givers: try intact_entries<List<Int>>(text, "givers") }
+}
+
+// One flight's damaged entry doesn't cost the others theirs.
+fn intact_entries<T: Json + Owned>(text: Str, field: Str) -> Map<Text, T>? {
+  document = json.parse(text) catch _ { return none }
+  var intact = Map<Text, T>()
+  for entry in try document.at(field).as_object() {
+    intact[entry.name] = entry.value.decode<T>() catch _ { continue }
+  }
+
+  intact
+}
 
 pub live logbook = @saved.value
 
@@ -25,7 +46,8 @@ pub fn resume(trip: Trip) -> Attempt {
   attempt
 }
 
-// Each flight's tries have a key of their own, so a drop rewrites only those, and damage stays there.
+// Each flight's tries have a key of their own, so a drop rewrites only those, and damage stays
+// there.
 pub const tries_prefix = "sandbags.tries/"
 
 pub fn saved_tries(title: Str) -> Text { Storage.get(:local, tries_prefix + title) else "" }
@@ -37,7 +59,8 @@ pub fn keep_tries(attempt: Attempt) {
     return
   }
 
-  titles = Storage.keys(:local).filter_map(key => key.strip_prefix(tries_prefix).map(it => Text(it)))
+  titles =
+    Storage.keys(:local).filter_map(key => key.strip_prefix(tries_prefix).map(it => Text(it)))
   for stale in @flown.change(it => it.note(title, titles)) { _ = set_tries(stale, none) }
   _ = set_tries(title, write_tries(attempt.tries))
 }

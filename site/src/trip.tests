@@ -124,3 +124,13 @@ test "that message stays until a drop, Undo, Restart, hint or change of flight, 
   if key == "f" { tab.back() } else { tab.press("u") }
   expect tab.has_text(css("h2"), "First Light") and not tab.is_visible(not_a_flight)
 }
+
+test "damage to one flight's saved drops or result doesn't cost another flight its own" {
+  tab = open_blank_tab()
+  tab.store(:local, "sandbags.unfinished", `{"givers":{"Rendezvous":true,"First Light":[0]}}`)
+  tab.store(:local, "sandbags.logbook", `{"best":{"Rendezvous":-4,"Taking Turns":3}}`)
+  tab.visit("/?flight=1")
+  expect tab.texts(css("#drops")) == ["1"] and tab.texts(css("#tour-stars")) == ["★ 3 of 54"]
+  tab.press("1")
+  expect tab.stored(:local, "sandbags.logbook") == `{"best":{"Taking Turns":3,"First Light":2}}`
+}

@@ -81,10 +81,12 @@ fn latest_drop(flight: Flight) -> Text {
 
 pub fn hint(said: Hint, drops: Int) -> Text {
   match said {
-    :no_way_home(keep) => "There's no way home from here. There was one {in_drops(drops - keep)} ago."
+    :no_way_home(keep) =>
+      "There's no way home from here. There was one {in_drops(drops - keep)} ago."
     :par_in_reach => "Par is still in reach."
     :par_lost(keep) => "Home is in reach, but par isn't. It was {in_drops(drops - keep)} ago."
-    :next_drop(route) => "Try a drop from {crew(route[0]).title}. Home is {in_drops(route.size)} away."
+    :next_drop(route) =>
+      "Try a drop from {crew(route[0]).title}. Home is {in_drops(route.size)} away."
   }
 }
 

@@ -23,16 +23,14 @@ spec fn had_par_in_reach(flight: Flight, drops: Int, par: Size) -> Bool {
 pub spec fn Hint.is_true_of(self, flight: Flight, par: Size) -> Bool {
   now = flight.drops()
   match self {
-    :no_way_home(keep) =>
-      keep < now
-        and had_way_home(flight, keep)
-        and every later in keep + 1..=now { not had_way_home(flight, later) }
+    :no_way_home(keep) => keep < now
+      and had_way_home(flight, keep)
+      and every later in keep + 1..=now { not had_way_home(flight, later) }
     :par_in_reach => had_par_in_reach(flight, now, par)
-    :par_lost(keep) =>
-      keep < now
-        and had_way_home(flight, now)
-        and had_par_in_reach(flight, keep, par)
-        and every later in keep + 1..=now { not had_par_in_reach(flight, later, par) }
+    :par_lost(keep) => keep < now
+      and had_way_home(flight, now)
+      and had_par_in_reach(flight, keep, par)
+      and every later in keep + 1..=now { not had_par_in_reach(flight, later, par) }
     :next_drop(route) => is_shortest(flight.winds, flight.now(), route)
   }
 }

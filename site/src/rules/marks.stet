@@ -37,11 +37,16 @@ fn Seen.doomed_by(self, hinted: Set<Fleet>) -> Set<Fleet> {
 
 // A dead end that's found by trying all its drops leads only to others that are known already, so
 // nothing more follows from it. Each reached position's answer is kept in `known`.
-fn Seen.is_dead_end(self, doomed: Set<Fleet>, position: Fleet, edit known: Map<Fleet, Bool>) -> Bool {
+fn Seen.is_dead_end(
+  self,
+  doomed: Set<Fleet>,
+  position: Fleet,
+  edit known: Map<Fleet, Bool>,
+) -> Bool {
   if known.get(position) is some(answer) { return answer }
   if not @reached.has(position) or is_home(position) { return false }
-  answer =
-    doomed.has(position) or @next_positions(position).all(next => @is_dead_end(doomed, next, edit known))
+  answer = doomed.has(position)
+    or @next_positions(position).all(next => @is_dead_end(doomed, next, edit known))
   known[position] = answer
   answer
 }

@@ -43,7 +43,9 @@ view Basket(id: Int, balloon: Balloon) {
     <span class="whereabouts">{words.whereabouts(balloon)}</span>
     <span class="plate">
       <span class="forecast">{words.forecast(game.flight.now(), id)}</span>
-      if game.marks.for_drop(game.flight.now(), id) is some(mark) { <MarkTag class="band" mark={mark}/> }
+      if game.marks.for_drop(game.flight.now(), id) is some(mark) {
+        <MarkTag class="band" mark={mark}/>
+      }
     </span>
   </button>
 }
