@@ -14,6 +14,7 @@ import ./rules/tour { tour }
 import ./sound
 import ./views/arrival { Arrival }
 import ./views/baskets { Baskets }
+import ./views/chart { TriesChart }
 import ./views/heading { Heading }
 import ./views/help { Help }
 import ./views/map { MapView }
@@ -27,7 +28,7 @@ const config = site.Config { base: "./" }
 claim never uses Logbook.record except [Attempt.enter_in]
 claim never uses Storage.set except [progress.record, progress.keep_tries, sound.toggle]
 
-type OpenPanel = flights | help
+type OpenPanel = tries | flights | help
 
 var panel: OpenPanel? = none
 var listener = shortcuts.Listener()
@@ -41,6 +42,7 @@ fn hear_key(event: KeyEvent) {
     :undo => game.undo()
     :restart => game.restart()
     :hint => game.ask_for_hint()
+    :tries => @panel = :tries
     :flights => @panel = :flights
     :help => @panel = :help
   }
@@ -50,7 +52,7 @@ view Page() {
   <div class="page" on.keydown={hear_key(event)} on.pointermove={aim.follow_pointer(event)}>
     <Masthead/>
     <main>
-      <Heading/>
+      <Heading on.show_tries={@panel = :tries}/>
       <div class="pictures at-{game.puzzle.light.name}">
         <div class="frame"><MapView/></div>
         <div class="frame"><SideView/></div>
@@ -60,6 +62,7 @@ view Page() {
         if game.has_arrived { <Arrival/> } else { <Baskets/> }
       </div>
     </main>
+    if @panel == :tries { <TriesChart on.close={@panel = none}/> }
     if @panel == :flights { <Picker on.close={@panel = none}/> }
     if @panel == :help { <Help on.close={@panel = none}/> }
     <tooltips.Tooltips/>

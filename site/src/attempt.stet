@@ -99,6 +99,26 @@ pub fn Attempt.undo_restart(edit self) -> Bool {
   true
 }
 
+// Goes to just after these drops. Returns false, and changes nothing, if no try begins with them.
+pub fn Attempt.choose(edit self, givers: [Int]) -> Bool {
+  claim result == (givers.size > 0 and (old @tries).has(givers))
+  claim if result {
+    @trip == old @trip and @flight.givers == givers and @hint is none and @before_restart is none
+  } else {
+    identical(self, old self)
+  }
+
+  claim identical(@tries, old @tries)
+
+  if givers.is_empty() { return false }
+  var run = @tries.runs.first_where(it => it.givers.starts_with(givers)) else return false
+  run.rewind_to(givers.size)
+  @flight = run
+  @hint = none
+  @before_restart = none
+  true
+}
+
 pub fn Attempt.ask_for_hint(edit self) {
   claim identical(self, Attempt { ..old self, hint: @hint, tries: @tries })
   claim if @flight.status() != :home { @hint == hint_for(@flight, @puzzle.par, old @hint is none) }

@@ -3,7 +3,7 @@ import widgets/shortcuts { Command, Keys }
 import ./crew { crew }
 import ./game
 
-pub type Order = drop(giver: Int) | undo | restart | hint | flights | help
+pub type Order = drop(giver: Int) | undo | restart | hint | tries | flights | help
 
 const drop_keys: List<Keys> = ["1", "2", "3", "4"]
 
@@ -11,6 +11,7 @@ pub live commands = List.filled_by(game.flight.now().size, id => drop_command(id
   Command { id: Order.undo, label: "Undo", keys: "u" },
   Command { id: Order.restart, label: "Restart", keys: "r" },
   Command { id: Order.hint, label: "Hint", keys: "h" },
+  Command { id: Order.tries, label: "Chart of tries", keys: "t" },
   Command { id: Order.flights, label: "Choose a flight", keys: "f" },
   Command { id: Order.help, label: "Show this help", keys: "?" },
 ]

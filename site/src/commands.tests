@@ -26,7 +26,7 @@ test "a held key drops one bag, and the key of a balloon that isn't flying drops
 
 test "keys don't reach the game while a dialog is open" {
   tab = open_tab("/")
-  tab.press(each("?", "f"))
+  tab.press(each("?", "f", "t"))
   expect tab.is_visible(role(:dialog))
   tab.press("1")
   tab.press("escape")

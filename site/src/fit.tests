@@ -17,10 +17,10 @@ fn expect_all_in_sight(tab: BrowserTab, width: Int, height: Int) {
   expect is_inside(tab.bounding_box(css("html")), screen)
   expect not tab.overflows_horizontally(css("html, .basket, .plate, .forecast"))
 
-  // Those that are hidden have no box: there are 2 titles, 2 scores, 2 pictures, the message, and 6
+  // Those that are hidden have no box: there are 2 titles, 2 scores, 2 pictures, the message, and 7
   // buttons, besides those for the drops and the result.
   always_shown = "h1, h2, .score > div, .picture, .notice p, header button"
-  expect tab.bounding_boxes(css(always_shown)).size == 13
+  expect tab.bounding_boxes(css(always_shown)).size == 14
   boxes = tab.bounding_boxes(css("{always_shown}, button, .button"))
   for i, box in boxes {
     expect is_inside(box, screen) and not boxes[..i].any(other => other.overlaps(box))

@@ -17,7 +17,7 @@ pub live trip = @attempt.trip
 pub live puzzle = @attempt.puzzle
 pub live flight = @attempt.flight
 
-live tries = @attempt.tries
+pub live tries = @attempt.tries
 pub live marks = Marks(@tries)
 
 // A hint lasts until the flight next changes.
@@ -154,6 +154,12 @@ pub fn restart() {
 pub fn go_back_to(drops: Size) {
   stop_playing()
   @attempt.rewind_to(drops)
+  note_change()
+}
+
+pub fn choose_try(givers: [Int]) {
+  if not @attempt.choose(givers) { return }
+  stop_playing()
   note_change()
 }
 

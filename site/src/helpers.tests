@@ -1,6 +1,6 @@
 // Ways for page tests to play the game, and to read the pictures back. The numbers here were worked
 // out by hand from the drawings, so that they don't share the projection's mistakes.
-import test_tabs { BrowserTab, css, open_tab, wait }
+import test_tabs { BrowserTab, css, open_tab, role, wait }
 
 // With no sound and few frames, a test is quicker.
 pub fn open_quietly(address: Str, browser: Str = "tab") -> BrowserTab {
@@ -82,3 +82,15 @@ pub fn press_all(tab: BrowserTab, keys: Str) {
 pub fn marks(tab: BrowserTab) -> List<Text> {
   crew_names(tab).map(name => tab.texts(css(".basket.{name} .mark")).join(""))
 }
+
+// Each drop that the chart shows, set in by a dash for each drop before it.
+pub fn chart_rows(tab: BrowserTab) -> List<Text> {
+  List.filled_by(tab.count(role(:treeitem)), i => {
+    row = chart_row(i + 1)
+    level = tab.attribute(row, "aria-level")?.to_int() else panic("a row has no level")
+    "-".repeat(level - 1) + tab.name_of(row)
+  })
+}
+
+// The chart's row at this place, counting from 1.
+pub fn chart_row(place: Int) -> Text { css(".line:nth-child({place} of .line)") }

@@ -2,7 +2,7 @@
 import icons { Icon }
 import ../game
 
-pub view Heading() {
+pub view Heading(on.show_tries) {
   <header>
     <hgroup>
       <h2>{game.puzzle.title}" "<small>{game.trip.label()}</small></h2>
@@ -26,6 +26,9 @@ pub view Heading() {
       </button>
       <button disabled={game.flight.status() == :home} on.click={game.ask_for_hint()}>
         <Icon name={icons.lightbulb}/><span class="label">"Hint"</span>
+      </button>
+      <button on.click={on.show_tries()}>
+        <Icon name={icons.git_branch}/><span class="label">"Tries"</span>
       </button>
     </div>
   </header>

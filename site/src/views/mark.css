@@ -1,7 +1,7 @@
 .mark {
   padding: 0 0.6em;
   border-radius: 1em;
-  background: #e4dccb;
+  background: #dcd2bc;
   color: var(--ink);
   font-weight: 700;
   text-align: center;

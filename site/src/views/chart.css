@@ -1,0 +1,19 @@
+p { margin: 0 0 8px }
+
+/* Only the chart scrolls, so the dialog's buttons stay in sight. */
+.chart { max-height: max(100dvh - 270px, 108px); overflow: auto; border: 1px solid var(--border); border-radius: var(--radius); background: var(--paper) }
+
+/* A row draws its own indent, as lines. The arrow that folds its branch goes at the far end. */
+.chart .line { gap: 0; height: 36px; min-width: max-content; padding: 0 4px 0 8px; border-radius: 0; cursor: pointer }
+.chart .line :global(.tree-arrow) { order: 1; width: 32px; height: 100%; margin-inline-start: auto; padding: 0 }
+.chart .line :global(.tree-text) { overflow: visible }
+.chart .line:has(.present) { background: color-mix(in srgb, var(--primary) 12%, transparent) }
+
+.drop { display: flex; align-items: center; gap: 6px; font-size: 0.8rem; line-height: 1.6 }
+svg { flex: none }
+.lines { fill: none; stroke: var(--input); stroke-width: 1.5 }
+.lines.run { stroke: var(--primary-text); stroke-width: 4 }
+circle { fill: var(--cream); stroke: var(--tint); stroke-width: 2.5 }
+.name { font: 1rem var(--font-heading) }
+.present .name { font-weight: 700 }
+.here { color: var(--primary-text); font-weight: 700 }

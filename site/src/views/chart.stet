@@ -1,0 +1,116 @@
+// The chart of this flight's tries, from which any drop can be chosen.
+import extra/tree_view
+import extra/viewers/trees
+import ../crew { crew }
+import ../game
+import ../rules/chart { Chart, chart_of }
+import ../rules/fleet { max_balloons }
+import ../rules/solver { Route }
+import ./art { Emblem }
+import ./mark { MarkTag }
+import ./panel { Panel }
+
+pub view TriesChart(on.close) {
+  live chart = chart_of(game.tries, game.marks)
+  live outline = outline_of(@chart)
+  live tree = tree_view.tree(
+    @outline,
+    selected: id_of(game.flight.givers),
+    selects_branches: true,
+    on.select: choose(value),
+  )
+
+  fn choose(id: Str) {
+    game.choose_try(givers_in(id))
+    on.close()
+  }
+
+  <Panel title="Tries" on.close={on.close()}>
+    if @chart.is_empty() {
+      <p class="empty">"There are no tries yet. Each drop that you make will show here."</p>
+    } else {
+      <p class="muted">"Choose a drop, and fly on from there."</p>
+      <tree_view.Rows tree={@tree} label="Tries, from the start" class="chart" autofocus>
+        view row(it) {
+          <tree_view.TreeRow tree={@tree} row={it} class="line">
+            <Drop chart={@chart} givers={givers_in(it.id)} is_open={it.is_open == true}/>
+          </tree_view.TreeRow>
+        }
+      </tree_view.Rows>
+    }
+  </Panel>
+}
+
+// A drop's id is the keys that lead to it, such as "212".
+fn id_of(givers: [Int]) -> Text? {
+  if givers.is_empty() { none } else { givers.map(giver => "{giver + 1}").join("") }
+}
+
+fn givers_in(id: Str) -> Route { id.bytes.map(key => Int(key) - Int('1')) }
+
+fn outline_of(chart: Chart) -> trees.Tree {
+  trees.from_records(
+    chart.keys().sorted(),
+    givers => trees.Item {
+      id: id_of(givers) else "",
+      label: crew(givers[givers.size - 1]).title,
+      starts_open: true,
+    },
+    givers => id_of(givers[..givers.size - 1]),
+  )
+}
+
+// In pixels: a row's height, how far each drop is set in from the last, and an emblem's radius.
+const row_height = 36
+const step = 18
+const radius = 11
+
+// Where the line that leads to a drop at this depth runs down.
+fn line_x(depth: Int) -> Int { 6 + step * depth }
+
+view Drop(chart: Chart, givers: Route, is_open: Bool) {
+  live giver = givers[givers.size - 1]
+  live run = game.flight.givers
+  live is_present = @run.starts_with(givers)
+
+  <span class="drop {crew(@giver).style}" class.present={@is_present}>
+    <svg width={line_x(givers.size) + radius + 2} height={row_height} aria-hidden="true">
+      <path class="lines" d={lines(givers, is_open, it => chart.has(it))}/>
+      <path class="lines run" d={lines(givers, is_open, it => @run.starts_with(it))}/>
+      <g transform="translate({line_x(givers.size)} {row_height / 2})">
+        <circle r={radius}/>
+        <g transform="scale(0.72)"><Emblem id={@giver}/></g>
+      </g>
+    </svg>
+    <span class="name">"{crew(@giver).title} "</span>
+    if chart.get(givers) is some(some(mark)) { <MarkTag mark={mark}/> }
+    if @run == givers {
+      <span class="here">" You're here"</span>
+    } else if @is_present {
+      <span class="sr-only">" In this run"</span>
+    }
+  </span>
+}
+
+// This row's piece of the lines that join each of the shown drops to the one before it.
+fn lines(givers: [Int], is_open: Bool, is_shown: fn([Int]) -> Bool) -> Text {
+  var path = ""
+  for depth, giver in givers {
+    for later in giver + 1..max_balloons {
+      if is_shown(givers[..depth] + [later]) { path.add("M{line_x(depth)} 0V{row_height}") }
+    }
+  }
+
+  middle = row_height / 2
+  if is_shown(givers) {
+    path.add("M{line_x(givers.size - 1)} 0V{middle - 6}q0 6 6 6h{step - 6}")
+  }
+
+  for next in 0..max_balloons {
+    if is_open and is_shown(givers + [next]) {
+      path.add("M{line_x(givers.size)} {middle}V{row_height}")
+    }
+  }
+
+  path
+}
