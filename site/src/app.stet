@@ -1,6 +1,7 @@
 // The page: a heading, the two pictures and the controls.
 import icons { Icon }
 import site
+import widgets/dialog
 import widgets/shortcuts
 import widgets/tooltips
 import ./aim
@@ -27,6 +28,9 @@ const config = site.Config { base: "./" }
 // Handlers record a result by way of the attempt that earned it, and save nothing on the side.
 claim never uses Logbook.record except [Attempt.enter_in]
 claim never uses Storage.set except [progress.record, progress.keep_tries, sound.toggle]
+
+// Tries are only forgotten once the player has said yes.
+claim before Attempt.forget_tries() { dialog.confirm returned true }
 
 type OpenPanel = tries | flights | help
 
@@ -65,6 +69,7 @@ view Page() {
     if @panel == :tries { <TriesChart on.close={@panel = none}/> }
     if @panel == :flights { <Picker on.close={@panel = none}/> }
     if @panel == :help { <Help on.close={@panel = none}/> }
+    <dialog.ConfirmDialog/>
     <tooltips.Tooltips/>
   </div>
 }

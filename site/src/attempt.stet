@@ -128,6 +128,16 @@ pub fn Attempt.ask_for_hint(edit self) {
   if @hint is some(said) { @tries.add_dead_ends(said.dead_ends(@flight)) }
 }
 
+// Keeps only the present run. A hint goes too, since what it showed is forgotten.
+pub fn Attempt.forget_tries(edit self) {
+  claim identical(self, Attempt { ..old self, hint: none, tries: @tries })
+  claim @tries.hinted.is_empty() and every run in @tries.runs { run == @flight }
+
+  @hint = none
+  @tries = Tries(@puzzle.winds, @puzzle.start)
+  @tries.add(@flight)
+}
+
 // Takes the saved tries in place of its own, since another tab may have added to them or forgotten
 // them. What's on the screen is kept as well.
 pub fn Attempt.take_up_tries(edit self, saved: Str) {

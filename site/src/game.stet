@@ -76,6 +76,7 @@ fn open(requested: Trip) {
   stop_playing()
   @attempt = progress.resume(requested)
   @tries_seen = saved_tries()
+  @are_tries_saved = true
   @was_address_mistyped = false
 }
 
@@ -104,8 +105,10 @@ fn add_to_saved_tries() {
   save_tries()
 }
 
+pub var are_tries_saved = true
+
 fn save_tries() {
-  progress.keep_tries(@attempt)
+  @are_tries_saved = progress.keep_tries(@attempt)
   @tries_seen = saved_tries()
 }
 
@@ -161,6 +164,11 @@ pub fn choose_try(givers: [Int]) {
   if not @attempt.choose(givers) { return }
   stop_playing()
   note_change()
+}
+
+pub fn forget_tries() {
+  @attempt.forget_tries()
+  save_tries()
 }
 
 pub fn ask_for_hint() {

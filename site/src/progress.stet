@@ -52,17 +52,15 @@ pub const tries_prefix = "sandbags.tries/"
 
 pub fn saved_tries(title: Str) -> Text { Storage.get(:local, tries_prefix + title) else "" }
 
-pub fn keep_tries(attempt: Attempt) {
+// Returns false if the browser wouldn't take them.
+pub fn keep_tries(attempt: Attempt) -> Bool {
   title = attempt.puzzle.title
-  if attempt.tries.runs.is_empty() {
-    _ = set_tries(title, none)
-    return
-  }
+  if attempt.tries.runs.is_empty() { return set_tries(title, none) }
 
   titles =
     Storage.keys(:local).filter_map(key => key.strip_prefix(tries_prefix).map(it => Text(it)))
   for stale in @flown.change(it => it.note(title, titles)) { _ = set_tries(stale, none) }
-  _ = set_tries(title, write_tries(attempt.tries))
+  set_tries(title, write_tries(attempt.tries))
 }
 
 fn set_tries(title: Str, text: Str?) -> Bool { Storage.set(:local, tries_prefix + title, text) }

@@ -1,4 +1,7 @@
 p { margin: 0 0 8px }
+footer { align-items: center; margin-top: 12px }
+footer p { margin: 0 auto 0 0 }
+footer button { border: 1px solid var(--input); background: none }
 
 /* Only the chart scrolls, so the dialog's buttons stay in sight. */
 .chart { max-height: max(100dvh - 270px, 108px); overflow: auto; border: 1px solid var(--border); border-radius: var(--radius); background: var(--paper) }

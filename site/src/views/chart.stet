@@ -1,6 +1,7 @@
 // The chart of this flight's tries, from which any drop can be chosen.
 import extra/tree_view
 import extra/viewers/trees
+import widgets/dialog
 import ../crew { crew }
 import ../game
 import ../rules/chart { Chart, chart_of }
@@ -25,6 +26,18 @@ pub view TriesChart(on.close) {
     on.close()
   }
 
+  action ask_to_forget() {
+    skip if running
+
+    is_sure = await dialog.confirm(
+      "Forget these tries?",
+      detail: "Only the present run is kept, and what hints showed is forgotten. Your results and your other flights stay.",
+      accept: "Forget",
+      is_destructive: true,
+    )
+    if is_sure { game.forget_tries() }
+  }
+
   <Panel title="Tries" on.close={on.close()}>
     if @chart.is_empty() {
       <p class="empty">"There are no tries yet. Each drop that you make will show here."</p>
@@ -37,6 +50,10 @@ pub view TriesChart(on.close) {
           </tree_view.TreeRow>
         }
       </tree_view.Rows>
+      <footer>
+        if not game.are_tries_saved { <p class="danger">"This browser couldn't save these."</p> }
+        <button on.click={ask_to_forget()}>"Forget these tries"</button>
+      </footer>
     }
   </Panel>
 }

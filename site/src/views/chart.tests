@@ -1,4 +1,4 @@
-import test_tabs { BrowserTab, css, open_blank_tab, role, wait }
+import test_tabs { BrowserTab, css, open_blank_tab, open_tab, role, wait }
 import ../crew { Crew }
 import ../helpers { chart_row, chart_rows, marks, open_quietly, press_all, square_on_map }
 import ../rules/tries { runs_of }
@@ -118,8 +118,80 @@ test "a full chart opens at the present drop, and still has the oldest try" {
   wait(1s)
   (chart, here) = (tab.bounding_box(css(".chart")), tab.bounding_box(css("[aria-selected=true]")))
   expect chart.y <= here.y and here.y + here.height <= chart.y + chart.height
-  expect chart.y + chart.height <= F64(height)
+  forget = tab.bounding_box("Forget these tries")
+  expect chart.y + chart.height <= forget.y and forget.y + forget.height <= F64(height)
   press_all(tab, "home down down down down down down enter")
   kept = runs[0].map(giver => "{giver}").join(",")
   expect tab.stored(:local, "sandbags.unfinished") == `{"givers":{"Last Light":[` + kept + "]\}\}"
+}
+
+fn forget(tab: BrowserTab) {
+  tab.press("t")
+  tab.click("Forget these tries")
+  tab.click("Forget")
+}
+
+test "forgetting keeps only the present run, and leaves results and other flights alone" {
+  tab = with_five_drops()
+  tab.store(:local, "sandbags.tries/Rendezvous", ">1")
+  tab.press("t")
+  tab.click(chart_row(5))
+  tab.press("u")
+  forget(tab)
+  for _ in 0..2 {
+    expect chart_rows(tab) == ["Sol Tried You're here"]
+    tab.press("escape")
+    expect tab.texts(css("#drops")) == ["1"] and marks(tab) == ["", ""]
+    expect tab.stored(:local, "sandbags.logbook") == `{"best":{"Taking Turns":3}}`
+    tab.reload()
+    tab.press("t")
+  }
+
+  tab.visit("/?flight=3")
+  expect marks(tab) == ["Tried", ""]
+}
+
+test "forgetting asks first, and a no changes nothing" {
+  tab = with_five_drops()
+  tab.press("t")
+  tab.click("Forget these tries")
+  expect tab.is_visible("Forget these tries?")
+  if each(true, false) { tab.click("Cancel") } else { tab.press("escape") }
+  expect chart_rows(tab).size == 5
+}
+
+test "forgetting takes what a hint showed, even of the present run" {
+  tab = open_quietly("/?flight=2")
+  press_all(tab, "1 1 h")
+  forget(tab)
+  tab.press("escape")
+  expect marks(tab) == ["", ""] and not tab.is_visible("Go back there")
+  tab.press("r")
+  tab.reload()
+  expect marks(tab) == ["Tried", ""]
+}
+
+test "a Restart can still be undone after forgetting, and its run is a try again" {
+  tab = with_five_drops()
+  forget(tab)
+  expect chart_rows(tab) == [] and tab.stored(:local, "sandbags.tries/Taking Turns") is none
+  press_all(tab, "escape u u")
+  expect marks(tab) == ["Tried", ""]
+}
+
+test "another tab doesn't bring forgotten tries back" {
+  first = with_five_drops()
+  second = open_tab("/?flight=2")
+  forget(first)
+  expect marks(second) == ["", ""]
+  second.press("1")
+  expect chart_rows(first) == ["Ruby Tried"]
+}
+
+test "the chart says so if the tries couldn't be saved" {
+  tab = open_quietly("/?flight=2")
+  is_full = each(false, true)
+  tab.set_storage_full(is_full)
+  press_all(tab, "1 t")
+  expect tab.is_visible("This browser couldn't save these.") == is_full
 }
