@@ -12,7 +12,7 @@ footer button { border: 1px solid var(--input); background: none }
 .chart .line :global(.tree-text) { overflow: visible }
 .chart .line:has(.present) { background: color-mix(in srgb, var(--primary) 12%, transparent) }
 
-.drop { display: flex; align-items: center; gap: 6px; font-size: 0.8rem; line-height: 1.6 }
+.drop { position: relative; display: flex; align-items: center; gap: 6px; font-size: 0.8rem; line-height: 1.6 }
 svg { flex: none }
 .lines { fill: none; stroke: var(--input); stroke-width: 1.5 }
 .lines.run { stroke: var(--primary-text); stroke-width: 4 }
@@ -20,3 +20,14 @@ circle { fill: var(--cream); stroke: var(--tint); stroke-width: 2.5 }
 .name { font: 1rem var(--font-heading) }
 .present .name { font-weight: 700 }
 .here { color: var(--primary-text); font-weight: 700 }
+
+/* On a phone the chart takes all the room that it can, and the emblems stand for the names. */
+@media (max-width: 497px) {
+  .chart { margin-inline: -20px }
+  .name { position: absolute; width: 1px; height: 1px; overflow: hidden; clip-path: inset(50%) }
+}
+
+@media (max-height: 500px) {
+  .chart { max-height: max(100dvh - 215px, 108px) }
+  .muted { display: none }
+}
