@@ -46,3 +46,11 @@ test "the keys still work after a click has left the focus on a disabled button"
   tab.press("1")
   expect tab.texts(css("#drops")) == ["1"]
 }
+
+test "the help explains the marks, the chart and the two hints" {
+  tab = open_tab("/")
+  tab.press("?")
+  expect tab.texts(css("dialog .mark")) == ["Dead end", "Home in 3", "Tried"]
+  expect tab.is_visible("Chart of tries") and tab.has_text(role(:dialog), "Tries opens a chart")
+  expect tab.has_text(role(:dialog), "Press it again to be told the next drop.")
+}

@@ -2,6 +2,7 @@
 import widgets/shortcuts
 import ../commands
 import ../game
+import ./mark { MarkTag }
 import ./panel { Panel }
 
 pub view Help(on.close) {
@@ -11,7 +12,7 @@ pub view Help(on.close) {
     </p>
     <p class="note"><strong>"{game.puzzle.title}: "</strong>{game.puzzle.note}</p>
     <div class="sheets">
-      <div class="stack"><Steps/><SmallPrint/></div>
+      <div class="stack"><Steps/><TriesAndHints/><SmallPrint/></div>
       <shortcuts.Sheet commands={commands.commands}/>
     </div>
   </Panel>
@@ -32,6 +33,25 @@ view Steps() {
       "The side view's arrows point as they would on the map."
     </li>
   </ol>
+}
+
+view TriesAndHints() {
+  <h3>"Tries and hints"</h3>
+  <ul>
+    <li>"Each flight remembers your tries, and marks a drop with what they've shown."</li>
+    <li><MarkTag mark={:dead_end}/>" You've found that it has no way home. It's still allowed."</li>
+    <li><MarkTag mark={:home_in(3)}/>" It starts a way home that you know, of that many drops."</li>
+    <li><MarkTag mark={:tried}/>" It leads to squares and bags that you've had before."</li>
+    <li>
+      <strong>"Tries "</strong>
+      "opens a chart of them all. Choose a drop to fly on from there, or forget the tries."
+    </li>
+    <li>
+      <strong>"Hint "</strong>
+      "first says whether par, or home, is still in reach, and if not, when it was. "
+      "Press it again to be told the next drop."
+    </li>
+  </ul>
 }
 
 view SmallPrint() {
