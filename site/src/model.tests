@@ -2,7 +2,10 @@
 // The model learns its puzzle from what the page says at the start, as a player would.
 import random { Rng }
 import test_tabs { BrowserTab, css, open_tab, wait }
-import ./helpers { layer_of, marked_stacks, open_quietly, square_on_ground, square_on_map }
+import ./helpers {
+  chart_row, chart_rows, layer_of, marked_stacks, marks, open_quietly, square_on_ground,
+  square_on_map,
+}
 
 with test_tabs
 
@@ -10,7 +13,18 @@ data Flyer { name: Text, square: Text, bags: Int, field: Text }
 
 // The winds are words such as "to northeast", by the bags that put a balloon in them.
 // `restarted` is the history that a Restart took away, for as long as Undo can bring it back.
-data Model { winds: List<Text>, history: List<List<Flyer>>, restarted: List<List<Flyer>>? = none }
+// `tried` has every history that there has been, and `hints` counts the presses since the last
+// change.
+data Model {
+  winds: List<Text>,
+  history: List<Position>,
+  restarted: List<Position>? = none,
+  tried: Set<List<Position>> = Set(),
+  hinted: Set<Position> = Set(),
+  hints: Int = 0,
+}
+
+type Position = List<Flyer>
 
 fn read_model(tab: BrowserTab) -> Model {
   var fleet = List<Flyer>()
@@ -71,28 +85,114 @@ fn Model.after(self, giver: Int) -> List<Flyer>? {
 
 fn Model.press(edit self, key: Str) {
   match key {
-    "h" => return
+    "h" => return @ask_for_hint()
     "r" => {
       if @history.size > 1 { @restarted = @history }
       @history.truncate(1)
     }
-    "u" => @history = @restarted.take() else @history[..max(1, @history.size - 1)]
+    "u" => {
+      if @history.size == 1 and @restarted is none { return }
+      @history = @restarted.take() else @history[..@history.size - 1]
+    }
     else => {
       @history.push(@after((key.to_int() else panic("that's no key")) - 1) else return)
       @restarted = none
     }
   }
+
+  @note_change()
+}
+
+fn Model.note_change(edit self) {
+  for size in 1..=@history.size { @tried.add(@history[..size]) }
+  @hints = 0
+}
+
+fn Model.at(self, position: Position) -> Model { Model { winds: @winds, history: [position] } }
+
+fn Model.next_positions(self, position: Position) -> List<Position> {
+  [0, 1, 2, 3].filter_map(giver => @at(position).after(giver))
+}
+
+// The fewest drops that lead home, keeping to some positions if they're given.
+fn Model.drops_home(self, from: Position, within: Set<Position>? = none) -> Int? {
+  var positions = Set.of([from]), drops = 0
+  while not positions.is_empty() {
+    if within is some(allowed) { positions.retain_all(allowed) }
+    if positions.any(it => @at(it).is_home()) { return drops }
+    positions = Set.of(positions.keys().flat_map(it => @next_positions(it)))
+    drops += 1
+  }
+
+  none
+}
+
+fn Model.ask_for_hint(edit self) {
+  if @is_home() { return }
+  @hints += 1
+  lost = @history.filter(it => @drops_home(it) is none)
+  @hinted.extend(lost)
+}
+
+fn Model.reached(self) -> Set<Position> { Set.of(@tried.keys().flatten() + @history) }
+
+// Applies the three rules until they find no more.
+fn Model.dead_ends(self) -> Set<Position> {
+  var dead = Set<Position>()
+  loop {
+    found = @reached().filter(position => {
+      not @at(position).is_home()
+        and (@hinted.has(position)
+          or @next_positions(position).all(next => dead.has(next))
+          or dead.any(earlier => @next_positions(earlier).has(position)))
+    })
+
+    if found.size == dead.size { return dead }
+    dead = found
+  }
+}
+
+fn Model.mark(self, from: Position, giver: Int) -> Text {
+  to = @at(from).after(giver) else return ""
+  dead = @dead_ends()
+  if dead.has(from) or dead.has(to) { return "Dead end" }
+  if @drops_home(to, within: @reached()) is some(drops) { return "Home in {drops + 1}" }
+  if @reached().has(to) { "Tried" } else { "" }
+}
+
+// The chart's rows below this history, each with the history that choosing it gives.
+fn Model.chart(self, so_far: List<Position>) -> List<(Text, List<Position>)> {
+  var rows = List<(Text, List<Position>)>()
+  from = so_far[so_far.size - 1]
+  for giver, flyer in from {
+    run = copy so_far + [@at(from).after(giver) else continue]
+    if not @tried.has(run) { continue }
+    whose = if run == @history {
+      " You're here"
+    } else if @history.starts_with(run) {
+      " In this run"
+    } else {
+      ""
+    }
+
+    rows.push(("{"-".repeat(run.size - 2)}{flyer.name} {@mark(from, giver)}{whose}", run))
+    rows.append(@chart(run))
+  }
+
+  rows
 }
 
 fn Model.reopen(edit self) {
   if @is_home() { @history.truncate(1) }
   @restarted = none
+  @hints = 0
 }
 
 fn expect_buttons(tab: BrowserTab, model: Model) {
   expect tab.is_disabled("Undo") == (model.history.size == 1 and model.restarted is none)
   expect tab.texts(css("#drops")) == ["{model.history.size - 1}"]
   if model.is_home() { return }
+  expect marks(tab) == List.filled_by(model.now().size, id => model.mark(model.now(), id))
   for id, flyer in model.now() {
     basket = ".basket.{flyer.name.lower_ascii()}"
     expect tab.texts(css("{basket} .forecast")) == [model.forecast(id)]
@@ -245,5 +345,84 @@ test "among Restarts, Undos, hints and drops in any order, no drop is lost or ma
     tab = leave_and_return(tab, rng.below(3))
     model.reopen()
     expect_buttons(tab, model)
+  }
+}
+
+fn expect_hint(tab: BrowserTab, model: Model) {
+  if model.hints == 0 {
+    expect tab.count(css(".hinted, .notice button")) == 0
+    return
+  }
+
+  message = tab.texts(css(".notice p"))[0]
+  par = model.drops_home(model.history[0]) else panic("the start has no way home")
+  totals =
+    List.filled_by(model.history.size, i => model.drops_home(model.history[i]).map(it => it + i))
+  since_home = totals.reversed().find_where(it => it is not none) else 0
+  since_par = totals.reversed().find(par) else 0
+  if since_home > 0 {
+    ago = since_home.with_noun("drop", "drops")
+    expect message == "There's no way home from here. There was one {ago} ago."
+  } else if model.hints > 1 {
+    name = tab.texts(css(".hinted .name"))[0]
+    next = model.after(model.now().find_where(it => it.name == name) else 9) else []
+    away = ((model.drops_home(next) else 99) + 1).with_noun("drop", "drops")
+    expect message == "Try a drop from {name}. Home is {away} away."
+    expect model.drops_home(model.now()) == model.drops_home(next).map(it => it + 1)
+  } else if since_par > 0 {
+    ago = since_par.with_noun("drop", "drops")
+    expect message == "Home is in reach, but par isn't. It was {ago} ago."
+  } else {
+    expect message == "Par is still in reach."
+  }
+}
+
+// Reads the chart, and then chooses one of its drops or forgets them.
+fn use_chart(tab: BrowserTab, edit model: Model, edit rng: Rng) {
+  tab.press("t")
+  rows = model.chart(model.history[..1])
+  expect chart_rows(tab) == rows.map(row => row.0)
+  if rows.is_empty() { return tab.press("escape") }
+  if rng.below(6) > 0 {
+    place = rng.below(rows.size)
+    tab.click(chart_row(place + 1))
+    model.history = rows[place].1
+    model.restarted = none
+  } else {
+    tab.click("Forget these tries")
+    tab.click("Forget")
+    tab.press("escape")
+    model.tried.clear()
+    model.hinted.clear()
+  }
+
+  model.note_change()
+}
+
+// These flights are small, so chance finds their ways home and uses up their dead ends. The window
+// is tall enough for the chart to draw all its rows.
+test "the marks, the hints and the chart agree with the model, through choices and reloads" {
+  set_time_limit(120s)
+  seed = each(0..9)
+  var rng = random.new(seed)
+  var tab = open_quietly(["/?flight=2", "/?flight=3", "/?flight=7"][seed % 3])
+  var model = read_model(tab)
+  for _ in 0..3 {
+    for _ in 0..12 {
+      key = ["1", "1", "2", "2", "2", "3", "r", "u", "u", "h", "h"][rng.below(11)]
+      tab.press(key)
+      model.press(key)
+      expect_buttons(tab, model)
+      expect_hint(tab, model)
+    }
+
+    tab.resize(1280, 1600)
+    use_chart(tab, edit model, edit rng)
+    expect_buttons(tab, model)
+    expect_hint(tab, model)
+    wait(2s)
+    expect_pictures(tab, model)
+    tab = leave_and_return(tab, rng.below(3))
+    model.reopen()
   }
 }
