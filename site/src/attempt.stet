@@ -1,5 +1,5 @@
 // A puzzle being flown. Its parts are kept in one value, so that they can't get out of step.
-import ./rules/fleet { is_home }
+import ./rules/fleet { Fleet, is_home }
 import ./rules/flight { Flight, rest_leads_home }
 import ./rules/hint { Hint, hint_for }
 import ./rules/logbook { Logbook }
@@ -57,6 +57,8 @@ pub fn Attempt.drop(edit self, giver: Int) -> Bool {
     identical(self, old self)
   }
 
+  claim @tries.is_with(old @tries, @flight)
+
   if not @flight.drop(giver) { return false }
   @tries.add(@flight)
   @hint = none
@@ -67,6 +69,7 @@ pub fn Attempt.drop(edit self, giver: Int) -> Bool {
 pub fn Attempt.rewind_to(edit self, drops: Size) {
   require drops <= @flight.drops()
   claim @trip == old @trip and @flight.givers == (old @flight.givers)[..drops] and @hint is none
+  claim identical(@tries, old @tries)
 
   @hint = none
   @flight.rewind_to(drops)
@@ -77,6 +80,7 @@ pub fn Attempt.restart(edit self) {
   claim @trip == old @trip and @flight.drops() == 0 and @hint is none
   claim @before_restart
     == if old @flight.drops() > 0 { some(old @flight) } else { old @before_restart }
+  claim identical(@tries, old @tries)
 
   if @flight.drops() > 0 { @before_restart = @flight }
   @flight.rewind_to(0)
@@ -91,6 +95,8 @@ pub fn Attempt.undo_restart(edit self) -> Bool {
   } else {
     identical(self, old self)
   }
+
+  claim @tries.is_with(old @tries, @flight)
 
   @flight = @before_restart else return false
   @tries.add(@flight)
@@ -122,6 +128,14 @@ pub fn Attempt.choose(edit self, givers: [Int]) -> Bool {
 pub fn Attempt.ask_for_hint(edit self) {
   claim identical(self, Attempt { ..old self, hint: @hint, tries: @tries })
   claim if @flight.status() != :home { @hint == hint_for(@flight, @puzzle.par, old @hint is none) }
+
+  // Just the dead ends that it shows are remembered.
+  claim @tries.runs == old @tries.runs
+  claim every position: Fleet {
+    @tries.hinted.has(position)
+      == ((old @tries.hinted).has(position)
+        or (@hint is some(:no_way_home(keep)) and @flight.positions[keep + 1..].has(position)))
+  }
 
   if @flight.status() == :home { return }
   @hint = hint_for(@flight, @puzzle.par, @hint is none)

@@ -11,9 +11,29 @@ pub fn chart_of(tries: Tries, marks: Marks) -> Chart {
     result.has(givers) == (givers.size > 0 and tries.has(givers))
   }
 
+  // Each drop has the mark that its button has, where that run makes it.
+  claim every givers, mark in result {
+    any run in tries.runs {
+      run.givers.starts_with(givers)
+        and mark == marks.for_drop(run.positions[givers.size - 1], givers[givers.size - 1])
+    }
+  }
+
   var chart = Chart()
-  for run in tries.runs {
+  for done, run in tries.runs {
+    invariant every givers: Route {
+      chart.has(givers)
+        == (givers.size > 0
+          and any earlier in 0..done { tries.runs[earlier].givers.starts_with(givers) })
+    }
+
+    spec before = chart
     for i, giver in run.givers {
+      invariant every givers: Route {
+        chart.has(givers)
+          == (before.has(givers) or (0 < givers.size <= i and run.givers.starts_with(givers)))
+      }
+
       chart[run.givers[..i + 1]] = marks.for_drop(run.positions[i], giver)
     }
   }

@@ -1,6 +1,6 @@
 // One attempt at a puzzle: every move so far, so that any of them can be taken back.
 import ./fleet { Fleet, Winds, after_drop, can_drop, is_home }
-import ./solver { Route, is_shortest, leads_home, shortest_route }
+import ./solver { Route, has_way_home, is_shortest, leads_home, shortest_route }
 import ./valley { Square }
 
 pub type Flight {
@@ -110,6 +110,11 @@ pub fn Flight.advice(self) -> Advice? {
     if (result?.keep else -1) < i {
       every route: Route { not leads_home(@winds, @positions[i], route) }
     }
+  }
+
+  claim if result is some(advice) { has_way_home(@winds, @positions[advice.keep]) }
+  claim every i in 0..=@drops() {
+    if (result?.keep else -1) < i { not has_way_home(@winds, @positions[i]) }
   }
 
   for keep in reverse 0..=@drops() {

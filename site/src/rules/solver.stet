@@ -5,12 +5,18 @@ import ./fleet { Balloon, Fleet, Winds, after_drop, can_drop, fall_left, is_home
 pub type Route = List<Int>
 
 pub spec fn leads_home(winds: Winds, balloons: [Balloon], route: [Int]) -> Bool {
+  claim if result { has_way_home(winds, balloons) }
+
   giver = route.first() else return is_home(balloons)
   can_drop(balloons, giver) and leads_home(winds, after_drop(winds, balloons, giver), route[1..])
 }
 
 pub spec fn has_way_home(winds: Winds, balloons: [Balloon]) -> Bool {
-  any route: Route { leads_home(winds, balloons, route) }
+  decreases fall_left(balloons)
+
+  is_home(balloons) or any giver in 0..balloons.size {
+    can_drop(balloons, giver) and has_way_home(winds, after_drop(winds, balloons, giver))
+  }
 }
 
 // The answer leads home and nothing shorter does, or it's none and nothing leads home at all.
@@ -22,6 +28,7 @@ pub spec fn is_shortest(winds: Winds, balloons: [Balloon], answer: Route?) -> Bo
 
 pub fn shortest_route(winds: Winds, balloons: Fleet) -> Route? {
   claim is_shortest(winds, balloons, result)
+  claim (result is not none) == has_way_home(winds, balloons)
   claim terminates
 
   var known = Map<Fleet, Route?>()
@@ -46,8 +53,14 @@ pub fn without_way_home(winds: Winds, positions: [Fleet]) -> List<Fleet> {
 // drops reach the same position, so each one's answer is kept in `known`.
 fn search(winds: Winds, balloons: Fleet, edit known: Map<Fleet, Route?>) -> Route? {
   proved require every position, answer in known { is_shortest(winds, position, answer) }
+  proved require every position, answer in known {
+    (answer is not none) == has_way_home(winds, position)
+  }
+
   claim every position, answer in known { is_shortest(winds, position, answer) }
+  claim every position, answer in known { (answer is not none) == has_way_home(winds, position) }
   claim is_shortest(winds, balloons, result)
+  claim (result is not none) == has_way_home(winds, balloons)
   decreases fall_left(balloons)
 
   if is_home(balloons) { return Route() }
@@ -56,6 +69,10 @@ fn search(winds: Winds, balloons: Fleet, edit known: Map<Fleet, Route?>) -> Rout
   var best: Route? = none
   for giver in 0..balloons.size {
     invariant if best is some(found) { leads_home(winds, balloons, found) }
+    invariant (best is not none) == any earlier in 0..giver {
+      can_drop(balloons, earlier) and has_way_home(winds, after_drop(winds, balloons, earlier))
+    }
+
     invariant every route: Route {
       if leads_home(winds, balloons, route) and route[0] < giver {
         best is some(found) and found.size <= route.size

@@ -27,16 +27,20 @@ pub fn Tries.has(self, givers: [Int]) -> Bool {
   givers.is_empty() or @runs.any(run => run.givers.starts_with(givers))
 }
 
+// These are the earlier tries and the flight. No try is made up, and none is lost, but for the
+// oldest when a new one finds no room.
+pub spec fn Tries.is_with(self, earlier: Tries, flight: Flight) -> Bool {
+  is_crowded_out = earlier.runs.size == 300 and not earlier.has(flight.givers)
+  @has(flight.givers)
+    and identical(@hinted, earlier.hinted)
+    and (every run in @runs { run == flight or earlier.runs.has(run) })
+    and every age, run in earlier.runs { @has(run.givers) or (age == 0 and is_crowded_out) }
+}
+
 pub fn Tries.add(edit self, flight: Flight) {
   proved require flight.winds == @winds and flight.positions[0] == @start
   claim identical(self, Tries { ..old self, runs: @runs })
-  claim @has(flight.givers)
-
-  // No try is made up, and none is lost, but for the oldest when a new one finds no room.
-  claim every run in @runs { run == flight or (old @runs).has(run) }
-  claim every age, run in old @runs {
-    @has(run.givers) or (age == 0 and old @runs.size == 300 and not (old self).has(flight.givers))
-  }
+  claim @is_with(old self, flight)
 
   if flight.drops() == 0 { return }
   if @runs.any(run => run.drops() > flight.drops() and run.givers.starts_with(flight.givers)) {
