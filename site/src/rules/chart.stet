@@ -20,13 +20,7 @@ pub fn chart_of(tries: Tries, marks: Marks) -> Chart {
   }
 
   var chart = Chart()
-  for done, run in tries.runs {
-    invariant every givers: Route {
-      chart.has(givers)
-        == (givers.size > 0
-          and any earlier in 0..done { tries.runs[earlier].givers.starts_with(givers) })
-    }
-
+  for run in tries.runs {
     spec before = chart
     for i, giver in run.givers {
       invariant every givers: Route {
