@@ -70,8 +70,12 @@ tries add up. A flight that was left unfinished has its drops as a try.
 - **The limits** are the last 300 tries of each of the 120 flights last flown. A run that's only the
   beginning of another doesn't count, and flying a whole try again makes it the newest. A hint's
   dead end is saved for as long as some try reaches it.
-- Damaged saved data loses only the damaged part: the rest of one try, or one flight's result or
-  unfinished drops. A saved dead end that has a way home is damage, and is left out.
+- Damaged saved data loses only the damaged part. That's the rest of one try, or one flight's result
+  or unfinished drops, so long as the list of those is still JSON. A saved dead end that has a way
+  home is left out. Damage that spells another allowed run can't be told from a try.
+- A browser has no lock on its storage, so if two tabs save one flight within a few milliseconds,
+  one's latest try is only saved at its next move. If the browser won't save tries at all, they
+  last until the flight is left, and the chart says so.
 
 **Marks.** A position is everyone's squares and bags, whatever drops led there. One that the player
 has reached is a known dead end if it isn't home, and a hint showed that it has no way home, or
@@ -83,7 +87,8 @@ Each allowed drop's button has the first of these that applies:
 3. "Tried", if it leads to a reached position.
 
 **The chart** (Tries, or T) shows each drop of the flight's tries once, with its mark. Branches are
-in the order of the balloons' buttons. Choosing a drop puts the flight just after it, at once.
+in the order of the balloons' buttons, and can be folded. Choosing a drop puts the flight just after
+it, at once.
 
 - "Forget these tries" asks first, and keeps only the present run. It ends a hint too, since what
   that showed is forgotten. The chart stays open, and the offer to undo a Restart stays.
@@ -118,8 +123,24 @@ These hold for every fleet and every set of winds.
   it up makes those drops again, in order, stopping only at one that the rules refuse. That the page
   saves after every change, and that the browser keeps it, are only tested.
 - **The solver** always ends. Its route leads home and no shorter one does, and it only finds none
-  when there is none. So a hint starts a shortest way home, and never takes back more drops than it
-  has to. It's never left over from another position. Putting a hint into words is only tested.
+  when there is none.
+- **A hint** is true of the position that it's shown in. It's right about whether home and par are
+  in reach, and counts back to the latest position where they were. The first press never names a
+  drop, and a later one starts a shortest way home whenever there is one. A drop, Undo, Restart or
+  chosen try ends it. Putting a hint into words is only tested.
+- **The tries** kept with a flight are all chains of allowed drops from its own start, and include
+  the present run. A drop adds only that run, and loses no other but the oldest of 300. Going back
+  and choosing a try change none. A hint adds just the dead ends that it shows, and no position is
+  ever held as one if it has a way home, whatever text was saved. Forgetting leaves only the present
+  run. Writing tries as text and reading them back, keeping them under the right title, adding up
+  two tabs', and which flights' tries make room for others, are only tested.
+- **A mark** is the first that applies by the rules above, given just the reached positions and the
+  hinted ones. A "Dead end" has no way home, and "Home in N" has one of N drops. The proof applies
+  the third rule for dead ends only below a hint's, since below any other it finds nothing new. That
+  step, and giving the right tries and mark to each button, are only tested.
+- **The chart** has each drop of each try once, with its mark, and no others. Choosing one gives the
+  flight that those drops make from the start, and ends the offer to undo a Restart. Drawing the
+  chart, and that a row chooses its own drop, are only tested. Tries are only forgotten after a yes.
 - **A daily or wild flight** can be flown at its par, and nobody can come home in fewer drops. That
   making one up always finishes isn't proved. The tests try samples, and a native build was run once
   on all 99,999 wild numbers and every date from 0000 to 9999. The tour's pars are written by hand,
@@ -148,10 +169,10 @@ These hold for every fleet and every set of winds.
   right time, are only tested.
 
 The compiler also checks that only an attempt calls `Logbook.record`, and that only
-`progress.record` and the sound's switch write to the browser's storage. It doesn't check what those
-two write, so only tests stop them from wiping the results. Only the solver is claimed to end. The
-proofs are about calls that return, and don't rule out a panic: indexes, sums and `require` lines
-that the compiler can't prove safe are checked at run time.
+`progress.record`, `progress.keep_tries` and the sound's switch write to the browser's storage. It
+doesn't check what those write, so only tests stop them from wiping the results. Only the solver is
+claimed to end. The proofs are about calls that return, and don't rule out a panic: indexes, sums
+and `require` lines that the compiler can't prove safe are checked at run time.
 
 ## What's only tested
 
@@ -169,15 +190,17 @@ No proof says what a view draws, so page tests read it back.
 - **The two pictures' agreement.** Their places are compared after every move of the whole tour, and
   in each frame of moves on five flights, including ones that are undone or cut short.
 - **The game as a whole.** Every flight of the tour and some wild ones are played at random beside a
-  plain model of the rules, which checks the buttons, both pictures, the tracks, the stacks and the
-  sketches. Four flights are also left and taken up again, by a reload, by Back and in a new tab.
+  plain model of the rules, which checks the buttons, their marks, both pictures, the tracks, the
+  stacks and the sketches. Four flights are also left and taken up again, by a reload, by Back and
+  in a new tab. On three, the model checks the hints and the chart too, through choosing and
+  forgetting.
 - **Shared addresses.** The titles, winds, starts, bags, fields and pars are pinned for the whole
   tour, 200 wild flights, every day of 2027 and a day in each century. Eight addresses are also read
   back from the page. See links.tests.
 
-Tests also cover hints, stars, saving, two tabs, the keyboard, a resting pointer, mistyped addresses
-and random presses. The colors and the confetti were only looked at, and nobody has listened to the
-sounds.
+Tests also cover hints, stars, saving, damaged saves, the limits on tries, two tabs, the keyboard, a
+resting pointer, mistyped addresses and random presses. The colors and the confetti were only looked
+at, and nobody has listened to the sounds.
 
 ## The code
 
@@ -185,11 +208,14 @@ It's all in site/src.
 
 - rules/ has the game, with no vars or views. Start with fleet.stet.
 - scene/ turns a fleet or a move into poses, and poses into points in each picture.
-- attempt.stet keeps a puzzle, its flight, its hint and what a Restart took together.
+- attempt.stet keeps a puzzle, its flight, its hint, its tries and what a Restart took together.
+- progress.stet saves. Each flight's tries are a text of their own, as rules/notation.stet spells
+  it.
 - game.stet has the state. Both pictures are drawn from its one `scene`.
 - aim.stet knows which balloon the pointer or the keyboard is on.
 - views/ has the drawings and the controls, with their styles beside them.
 
-The page uses Stet's look, icons, dialog, shortcuts and tooltips. It leaves extra/undo, because a
-flight already keeps its moves for the tracks, the hints and the proofs. It leaves tabs, because
-both pictures have to be seen at once, and toasts, because a hint has to stay until the next move.
+The page uses Stet's look, icons, dialog, shortcuts and tooltips, and extra/tree_view for the chart.
+It leaves extra/undo, because a flight already keeps its moves for the tracks, the hints and the
+proofs. It leaves tabs, because both pictures have to be seen at once, and toasts, because a hint
+has to stay until the next move.
