@@ -5,9 +5,10 @@ a sandbag. The giver rises, a balloon that catches the bag sinks, and then every
 them all over their own fields at the same time, in as few drops as you can.
 
 Press a balloon or its button to drop a bag, or use the keys 1 to 4. Point at one to see its drop
-first. Undo, Restart and Hint are free. There's a tour of 18 flights, a flight for each day, and
-99,999 wild ones, and each has an address to share. Your best results stay in your browser, and so
-do your tries, and the drops of any flight that you leave unfinished.
+first. Undo and Restart are free, and so is asking Hint how the flight stands, but being told a drop
+costs a star. There's a tour of 18 flights, a flight for each day, and 99,999 wild ones, and each
+has an address to share. Your best results stay in your browser, and so do your tries, and the drops
+of any flight that you leave unfinished.
 
 It's written in Stet, whose pages are experimental, and has only been tried in Chromium.
 
@@ -32,7 +33,7 @@ Where SPEC.md is silent, the page decides:
 - A drop is refused if its catcher already has four bags, since a fifth would ground it.
 - Balloons may share a square and a layer. If two such are below, the earlier in the fleet catches.
 - Par is the fewest drops possible. It earns three stars, one or two more earn two, and any other
-  way home earns one.
+  way home earns one. A helped flight earns one fewer, as told below.
 - An address always gives the same puzzle, to everyone.
 - An address that has `flight`, `wild` or `day`, and names no flight by any of them, opens the tour
   and says so. That stays until the next drop, Undo, Restart, hint, chosen try or change of flight.
@@ -91,13 +92,31 @@ in the order of the balloons' buttons, and can be folded. Choosing a drop puts t
 it, at once.
 
 - "Forget these tries" asks first, and keeps only the present run. It ends a hint too, since what
-  that showed is forgotten. The chart stays open, and the offer to undo a Restart stays.
+  that showed is forgotten. The chart stays open, and the offer to undo a Restart stays. A helped
+  flight has the button even with no tries.
 - Forgetting reaches other tabs, but each keeps its own present run and the hint that it's showing,
   and saves those again when it's next played.
 
 **Hint** says at once if there's no way home, and how far back there was one. Otherwise the first
 press says only whether par is in reach, or how far back it was, and the second names the drop. Any
 change to the drops returns it to the first step.
+
+**A flight is helped** once Hint has named a drop on it, taken or not. No other hint counts. It
+stays helped, in every tab, until its tries are forgotten. That's saved with the tries, within the
+same limits, and a helped flight counts as flown even before its first drop.
+
+- **The cost.** Coming home on a helped flight earns one star fewer, and never fewer than one. Where
+  that cost a star, the result ends "A hint cost one star."
+- The drop or chosen try that comes home settles it. Forgetting or a hint after that changes nothing
+  about that result, even when undoing a Restart brings it back.
+- The Flights list and the total give each flight the most stars that it has ever earned, so help
+  never takes away a star that was already won. "Your best" is the fewest drops, helped or not.
+  Results from before hints had a cost count as unhelped, as does one whose record of help is
+  damaged.
+- **The price.** The Hint button shows "−★", and its name ends "costs a star", just while its next
+  press would make the flight helped. That's so even if the run is too long to lose a star.
+- Forgetting ends the help in every tab. If another is still showing a named drop, its Hint button
+  has the price again, and only pressing that makes the flight helped.
 
 ## What's proved
 
