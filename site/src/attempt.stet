@@ -137,15 +137,20 @@ pub fn Attempt.ask_for_hint(edit self) {
         or (@hint is some(:no_way_home(keep)) and @flight.positions[keep + 1..].has(position)))
   }
 
+  // Only a named drop makes the flight helped, and no hint ends that.
+  claim @tries.is_helped == (old @tries.is_helped or @hint is some(:next_drop(_)))
+
   if @flight.status() == :home { return }
   @hint = hint_for(@flight, @puzzle.par, @hint is none)
   if @hint is some(said) { @tries.add_dead_ends(said.dead_ends(@flight)) }
+  if @hint is some(:next_drop(_)) { @tries.note_help() }
 }
 
 // Keeps only the present run. A hint goes too, since what it showed is forgotten.
 pub fn Attempt.forget_tries(edit self) {
   claim identical(self, Attempt { ..old self, hint: none, tries: @tries })
   claim @tries.hinted.is_empty() and every run in @tries.runs { run == @flight }
+  claim not @tries.is_helped
 
   @hint = none
   @tries = Tries(@puzzle.winds, @puzzle.start)
@@ -153,9 +158,10 @@ pub fn Attempt.forget_tries(edit self) {
 }
 
 // Takes the saved tries in place of its own, since another tab may have added to them or forgotten
-// them. What's on the screen is kept as well.
+// them. What's on the screen is kept as well, but doesn't make the flight helped again.
 pub fn Attempt.take_up_tries(edit self, saved: Str) {
   claim identical(self, Attempt { ..old self, tries: @tries })
+  claim @tries.is_helped == saved.starts_with("helped")
 
   var tries = read_tries(@puzzle.winds, @puzzle.start, saved)
   tries.add(@flight)

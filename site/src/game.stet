@@ -172,8 +172,10 @@ pub fn forget_tries() {
 }
 
 pub fn ask_for_hint() {
+  // Catching up afterward would take the saved tries in place of this hint's help.
+  catch_up()
   @attempt.ask_for_hint()
-  add_to_saved_tries()
+  save_tries()
   @was_address_mistyped = false
 }
 

@@ -94,3 +94,10 @@ pub fn chart_rows(tab: BrowserTab) -> List<Text> {
 
 // The chart's row at this place, counting from 1.
 pub fn chart_row(place: Int) -> Text { css(".line:nth-child({place} of .line)") }
+
+// It leaves the chart open.
+pub fn forget(tab: BrowserTab) {
+  tab.press("t")
+  tab.click("Forget these tries")
+  tab.click("Forget")
+}

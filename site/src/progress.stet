@@ -55,7 +55,7 @@ pub fn saved_tries(title: Str) -> Text { Storage.get(:local, tries_prefix + titl
 // Returns false if the browser wouldn't take them.
 pub fn keep_tries(attempt: Attempt) -> Bool {
   title = attempt.puzzle.title
-  if attempt.tries.runs.is_empty() { return set_tries(title, none) }
+  if attempt.tries.is_empty() { return set_tries(title, none) }
 
   titles =
     Storage.keys(:local).filter_map(key => key.strip_prefix(tries_prefix).map(it => Text(it)))

@@ -1,7 +1,7 @@
 // How the browser keeps each flight's tries.
 import json
 import test_tabs { BrowserTab, css, open_blank_tab, open_tab }
-import ./helpers { marks, open_quietly, press_all }
+import ./helpers { forget, marks, open_quietly, press_all }
 import ./rules/flown { Flown }
 
 with test_tabs
@@ -140,4 +140,47 @@ test "damage to the list of flights flown loses no tries" {
   tab.visit("/?flight=2")
   tab.press("1")
   expect tab.stored_keys(:local).count(it => it.starts_with("sandbags.tries/")) == 120
+}
+
+test "only a named drop is saved as help, at once, and it stays" {
+  (keys, saved) = each(
+    ("h h", "helped"),
+    ("h h 1 h r u u", "helped>1!"),
+    ("2 h h h 1 2 r", "helped>212"),
+    ("h 2 h 2 h", ">22"),
+    ("1 h h", ">1!"),
+  )
+  tab = open_quietly("/?flight=2")
+  press_all(tab, keys)
+  expect tab.stored(:local, key) == saved
+  tab.reload()
+  tab.press("r")
+  expect tab.stored(:local, key) == saved
+}
+
+test "a tab that slept loses neither its own help nor another's" {
+  (theirs, keys) = each((">1", "h"), ("helped>1", "r"))
+  tab = open_quietly("/?flight=2")
+  tab.press("h")
+  tab.store(:local, key, theirs, is_heard: false)
+  press_all(tab, keys)
+  expect tab.stored(:local, key) == "helped>1"
+}
+
+test "help can be forgotten before any drop is made" {
+  tab = open_quietly("/?flight=2")
+  press_all(tab, "h t")
+  expect not tab.is_visible("Forget these tries")
+  press_all(tab, "escape h")
+  forget(tab)
+  expect tab.stored(:local, key) is none and not tab.is_visible("Forget these tries")
+}
+
+test "a helped flight is one of the 120, even with no drops, and its help goes with its tries" {
+  tab = with_wild_flights(120)
+  tab.store(:local, "sandbags.tries/Wild Sky 1", "helped")
+  tab.visit("/?flight=2")
+  press_all(tab, "h h")
+  kept = tab.stored_keys(:local).filter(it => it.starts_with("sandbags.tries/"))
+  expect kept.size == 120 and kept.has(key) and not kept.has("sandbags.tries/Wild Sky 1")
 }

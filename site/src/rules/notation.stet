@@ -1,13 +1,17 @@
 // A flight's tries as the text that's saved, such as ">212 >1!1!". Each try begins with ">", a
 // digit is a drop by the balloon with that key, and "!" says that a hint showed a dead end there.
 // Each try can be read without the others, so damage costs only the rest of the one that it's in.
+// A helped flight's text begins "helped", which is a whole word so that damage won't spell it.
 import ./fleet { Fleet, Winds }
 import ./flight { Flight }
 import ./solver { without_way_home }
 import ./tries { Tries }
 
+const helped = "helped"
+
 pub fn write_tries(tries: Tries) -> Text {
-  tries.runs.map(run => write_run(run, tries.hinted)).join(" ")
+  runs = tries.runs.map(run => write_run(run, tries.hinted)).join(" ")
+  if tries.is_helped { helped + runs } else { runs }
 }
 
 fn write_run(run: Flight, hinted: Set<Fleet>) -> Text {
@@ -23,6 +27,7 @@ fn write_run(run: Flight, hinted: Set<Fleet>) -> Text {
 // The text isn't trusted: each drop is made again, and the solver checks each dead end.
 pub fn read_tries(winds: Winds, start: Fleet, text: Str) -> Tries {
   claim result.winds == winds and result.start == start
+  claim result.is_helped == text.starts_with("helped")
 
   var tries = Tries(winds, start), hinted = List<Fleet>()
   for written in text.split('>').list()[1..] {
@@ -39,5 +44,6 @@ pub fn read_tries(winds: Winds, start: Fleet, text: Str) -> Tries {
   }
 
   tries.add_dead_ends(without_way_home(winds, hinted))
+  if text.starts_with(helped) { tries.note_help() }
   tries
 }

@@ -1,4 +1,4 @@
-// What the player has seen of one puzzle: each run of drops, and the dead ends that hints showed.
+// What the player has seen of one puzzle: each run of drops, and what hints gave away.
 import ./fleet { Fleet, Winds }
 import ./flight { Flight }
 import ./solver { has_way_home }
@@ -10,6 +10,7 @@ pub type Tries {
   pub readonly start: Fleet,
   pub readonly runs: List<Flight>,  // The oldest is first, and none is the beginning of another.
   pub readonly hinted: Set<Fleet>,
+  pub readonly is_helped: Bool,  // Whether Hint has named a drop.
 }
   claim every run in @runs { run.winds == @winds and run.positions[0] == @start }
   claim every position in @hinted { not has_way_home(@winds, position) }
@@ -17,9 +18,9 @@ pub type Tries {
 
 pub fn Tries.new(winds: Winds, start: Fleet) -> Tries {
   claim result.winds == winds and result.start == start
-  claim result.runs.is_empty() and result.hinted.is_empty()
+  claim result.runs.is_empty() and result.hinted.is_empty() and not result.is_helped
 
-  Tries { winds, start, runs: [], hinted: Set() }
+  Tries { winds, start, runs: [], hinted: Set(), is_helped: false }
 }
 
 // Whether some try begins with these drops.
@@ -33,6 +34,7 @@ pub spec fn Tries.is_with(self, earlier: Tries, flight: Flight) -> Bool {
   is_crowded_out = earlier.runs.size == 300 and not earlier.has(flight.givers)
   @has(flight.givers)
     and identical(@hinted, earlier.hinted)
+    and @is_helped == earlier.is_helped
     and (every run in @runs { run == flight or earlier.runs.has(run) })
     and every age, run in earlier.runs { @has(run.givers) or (age == 0 and is_crowded_out) }
 }
@@ -61,6 +63,15 @@ pub fn Tries.add_dead_ends(edit self, positions: [Fleet]) {
 
   @hinted.extend(positions)
 }
+
+pub fn Tries.note_help(edit self) {
+  claim identical(self, Tries { ..old self, is_helped: true })
+
+  @is_helped = true
+}
+
+// Whether there's nothing to save, or to forget.
+pub fn Tries.is_empty(self) -> Bool { @runs.is_empty() and not @is_helped }
 
 pub fn Tries.reached(self) -> Set<Fleet> {
   claim every position: Fleet {

@@ -41,6 +41,9 @@ pub view TriesChart(on.close) {
   <Panel title="Tries" on.close={on.close()}>
     if @chart.is_empty() {
       <p class="empty">"There are no tries yet. Each drop that you make will show here."</p>
+      if game.tries.is_helped {
+        <p>"Hint has named a drop, and that can be forgotten too."</p>
+      }
     } else {
       <p class="muted">"Choose a drop, and fly on from there."</p>
       <tree_view.Rows tree={@tree} label="Tries, from the start" class="chart" autofocus>
@@ -50,6 +53,8 @@ pub view TriesChart(on.close) {
           </tree_view.TreeRow>
         }
       </tree_view.Rows>
+    }
+    if not game.tries.is_empty() {
       <footer>
         if not game.are_tries_saved { <p class="danger">"This browser couldn't save these."</p> }
         <button on.click={ask_to_forget()}>"Forget these tries"</button>

@@ -1,6 +1,6 @@
 import test_tabs { BrowserTab, css, open_blank_tab, open_tab, role, wait }
 import ../crew { Crew }
-import ../helpers { chart_row, chart_rows, marks, open_quietly, press_all, square_on_map }
+import ../helpers { chart_row, chart_rows, forget, marks, open_quietly, press_all, square_on_map }
 import ../rules/tries { runs_of }
 
 with test_tabs
@@ -123,12 +123,6 @@ test "a full chart opens at the present drop, and still has the oldest try" {
   press_all(tab, "home down down down down down down enter")
   kept = runs[0].map(giver => "{giver}").join(",")
   expect tab.stored(:local, "sandbags.unfinished") == `{"givers":{"Last Light":[` + kept + "]\}\}"
-}
-
-fn forget(tab: BrowserTab) {
-  tab.press("t")
-  tab.click("Forget these tries")
-  tab.click("Forget")
 }
 
 test "forgetting keeps only the present run, and leaves results and other flights alone" {
