@@ -16,6 +16,9 @@ pub type Attempt {
   pub readonly hint: Hint?,
   pub readonly before_restart: Flight?,  // What Undo would bring back.
   pub readonly tries: Tries,
+
+  // Whether the flight was helped at the latest drop or chosen try, which is what settles a result.
+  pub readonly is_result_helped: Bool,
 }
   // The title and the par that are shown are those of the puzzle that the flight started from.
   claim @puzzle == @trip.puzzle()
@@ -40,12 +43,12 @@ pub type Attempt {
 
 pub fn Attempt.new(trip: Trip) -> Attempt {
   claim result.trip == trip and result.flight.drops() == 0 and result.hint is none
-  claim result.before_restart is none
+  claim result.before_restart is none and not result.tries.is_helped and not result.is_result_helped
 
   puzzle = trip.puzzle()
   flight = Flight(puzzle.winds, puzzle.start)
   tries = Tries(puzzle.winds, puzzle.start)
-  Attempt { trip, puzzle, flight, hint: none, before_restart: none, tries }
+  Attempt { trip, puzzle, flight, hint: none, before_restart: none, tries, is_result_helped: false }
 }
 
 // Returns false, and changes nothing, if the drop isn't allowed.
@@ -58,9 +61,11 @@ pub fn Attempt.drop(edit self, giver: Int) -> Bool {
   }
 
   claim @tries.is_with(old @tries, @flight)
+  claim if result { @is_result_helped == @tries.is_helped }
 
   if not @flight.drop(giver) { return false }
   @tries.add(@flight)
+  @is_result_helped = @tries.is_helped
   @hint = none
   @before_restart = none
   true
@@ -69,7 +74,7 @@ pub fn Attempt.drop(edit self, giver: Int) -> Bool {
 pub fn Attempt.rewind_to(edit self, drops: Size) {
   require drops <= @flight.drops()
   claim @trip == old @trip and @flight.givers == (old @flight.givers)[..drops] and @hint is none
-  claim identical(@tries, old @tries)
+  claim identical(@tries, old @tries) and @is_result_helped == old @is_result_helped
 
   @hint = none
   @flight.rewind_to(drops)
@@ -80,7 +85,7 @@ pub fn Attempt.restart(edit self) {
   claim @trip == old @trip and @flight.drops() == 0 and @hint is none
   claim @before_restart
     == if old @flight.drops() > 0 { some(old @flight) } else { old @before_restart }
-  claim identical(@tries, old @tries)
+  claim identical(@tries, old @tries) and @is_result_helped == old @is_result_helped
 
   if @flight.drops() > 0 { @before_restart = @flight }
   @flight.rewind_to(0)
@@ -96,7 +101,7 @@ pub fn Attempt.undo_restart(edit self) -> Bool {
     identical(self, old self)
   }
 
-  claim @tries.is_with(old @tries, @flight)
+  claim @tries.is_with(old @tries, @flight) and @is_result_helped == old @is_result_helped
 
   @flight = @before_restart else return false
   @tries.add(@flight)
@@ -115,11 +120,13 @@ pub fn Attempt.choose(edit self, givers: [Int]) -> Bool {
   }
 
   claim identical(@tries, old @tries)
+  claim if result { @is_result_helped == @tries.is_helped }
 
   if givers.is_empty() { return false }
   var run = @tries.runs.first_where(it => it.givers.starts_with(givers)) else return false
   run.rewind_to(givers.size)
   @flight = run
+  @is_result_helped = @tries.is_helped
   @hint = none
   @before_restart = none
   true
@@ -210,6 +217,7 @@ pub fn Attempt.keep_in(self, edit unfinished: Unfinished) {
 pub fn Attempt.resume(trip: Trip, unfinished: Unfinished) -> Attempt {
   spec kept = unfinished.givers.get(trip.puzzle().title) else []
   claim result.trip == trip and result.hint is none and result.before_restart is none
+  claim not result.tries.is_helped and not result.is_result_helped
   claim result.flight.givers == kept[..result.flight.drops()]
   claim result.flight.givers == kept or not result.flight.can_drop(kept[result.flight.drops()])
 

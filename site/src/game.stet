@@ -16,6 +16,7 @@ var attempt = progress.resume(requested_trip())
 pub live trip = @attempt.trip
 pub live puzzle = @attempt.puzzle
 pub live flight = @attempt.flight
+pub live is_result_helped = @attempt.is_result_helped
 
 pub live tries = @attempt.tries
 pub live marks = Marks(@tries)
@@ -120,6 +121,8 @@ task forget_removed_aim {
 }
 
 pub fn drop(giver: Int) {
+  // This drop may settle the result, and another tab's help or Forget counts toward that.
+  catch_up()
   if not @attempt.drop(giver) { return }
   note_change()
   move = latest_move(@flight)
@@ -162,6 +165,11 @@ pub fn go_back_to(drops: Size) {
 
 pub fn choose_try(givers: [Int]) {
   if not @attempt.choose(givers) { return }
+
+  // Catching up first could lose the try that was pressed. Choosing it again afterward settles any
+  // result by what other tabs have done.
+  catch_up()
+  _ = @attempt.choose(givers)
   stop_playing()
   note_change()
 }

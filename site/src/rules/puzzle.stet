@@ -37,3 +37,19 @@ test stars {
   6, 4 => 2
   7, 4 => 1
 }
+
+// A helped flight earns one star fewer, but coming home is always worth one.
+pub fn stars_earned(drops: Size, par: Size, is_helped: Bool) -> Int {
+  claim result
+    == if is_helped and drops - par <= 2 { stars(drops, par) - 1 } else { stars(drops, par) }
+  claim result >= 1
+
+  max(1, stars(drops, par) - if is_helped { 1 } else { 0 })
+}
+
+test stars_earned {
+  4, 4, false => 3
+  4, 4, true  => 2
+  6, 4, true  => 1
+  7, 4, true  => 1
+}

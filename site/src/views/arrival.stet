@@ -2,7 +2,7 @@
 import icons { Icon }
 import ../game
 import ../progress
-import ../rules/puzzle { stars }
+import ../rules/puzzle { stars, stars_earned }
 import ../trip { random_trip }
 import ./art { Stars }
 
@@ -10,14 +10,16 @@ pub view Arrival() {
   live drops = game.flight.drops()
   live par = game.puzzle.par
   live best = progress.logbook.best.get(game.puzzle.title) else @drops
+  live earned = stars_earned(@drops, @par, game.is_result_helped)
 
   <section class="arrival" aria-label="Result">
-    <Stars count={stars(@drops, @par)}/>
+    <Stars count={@earned}/>
     <hgroup>
       <h3>"Home in {@drops.with_noun("drop", "drops")}"</h3>
       <p>
         if @drops == @par { "It can't be done in fewer." } else { "It can be done in {@par}." }
         if @best < @drops { " Your best is {@best}." }
+        if @earned < stars(@drops, @par) { " A hint cost one star." }
       </p>
     </hgroup>
     <div class="row">

@@ -1,0 +1,117 @@
+// What being told a drop costs.
+import test_tabs { BrowserTab, css, open_tab, wait }
+import ./helpers { chart_row, forget, open_quietly, press_all }
+
+with test_tabs
+
+const at_par = "It can't be done in fewer."
+const at_par_with_help = "It can't be done in fewer. A hint cost one star."
+
+// The result's stars and its message, once the last move has played.
+fn outcome(tab: BrowserTab) -> (Int, Text) {
+  wait(2s)
+  (tab.count(css(".arrival .earned")), tab.texts(css(".arrival p")).join(""))
+}
+
+test "a named drop costs one star, however many are named and whether or not they're taken" {
+  (keys, stars, message) = each(
+    ("h h 2 1 2", 2, at_par_with_help),
+    ("h h 2 h h 1 h h 2", 2, at_par_with_help),
+    ("2 2 h h u 1 2", 2, at_par_with_help),
+    ("h h 2 2 1 2", 1, "It can be done in 3. A hint cost one star."),
+    ("2 1 2 r h h 2 2 1 2", 1, "It can be done in 3. Your best is 3. A hint cost one star."),
+  )
+  tab = open_quietly("/?flight=2")
+  press_all(tab, keys)
+  expect outcome(tab) == (stars, message)
+}
+
+test "no other hint costs anything" {
+  tab = open_quietly("/?flight=2")
+  press_all(tab, each("h 2 h 1 h 2", "1 h h u 2 1 2", "2 2 h u 1 2", "2 1 2 h h r 2 1 2"))
+  expect outcome(tab) == (3, at_par)
+}
+
+test "help never takes the last star, and then says nothing" {
+  tab = open_quietly("/?flight=4")
+  press_all(tab, "h h 1 1 2 2 2 1 2")
+  expect outcome(tab) == (1, "It can be done in 4.")
+}
+
+test "a flight stays helped through a reload or a change of flight, and in another tab" {
+  tab = open_quietly("/?flight=2")
+  match each(0..4) {
+    0 => {
+      press_all(tab, "h h")
+      tab.reload()
+    }
+    1 => {
+      press_all(tab, "h h f")
+      tab.click(css(".ticket", showing: "Rendezvous"))
+      press_all(tab, "1 2 1")
+      expect outcome(tab) == (3, at_par)
+      tab.back()
+    }
+    2 => press_all(open_tab("/?flight=2"), "h h")
+    else => tab.store(:local, "sandbags.tries/Taking Turns", "helped", is_heard: false)
+  }
+
+  press_all(tab, "1 r 2 2 1 2")
+  expect outcome(tab) == (1, "It can be done in 3. A hint cost one star.")
+}
+
+fn choose_way_home(tab: BrowserTab) {
+  tab.press("t")
+  tab.click(chart_row(3))
+}
+
+test "a chosen try that comes home settles the result afresh" {
+  tab = open_quietly("/?flight=2")
+  press_all(tab, "2 1 2 r h h")
+  choose_way_home(tab)
+  expect outcome(tab) == (2, at_par_with_help)
+  forget(tab)
+  tab.press("escape")
+  expect outcome(tab) == (2, at_par_with_help)
+  choose_way_home(tab)
+  expect outcome(tab) == (3, at_par)
+}
+
+test "forgetting ends the help in the middle of a run, in every tab" {
+  (first, second) = (open_quietly("/?flight=2"), open_tab("/?flight=2"))
+  press_all(first, "2 1 h h")
+  forgetter = if each(true, false) { first } else { second }
+  forget(forgetter)
+  forgetter.press("escape")
+  first.press("2")
+  expect outcome(first) == (3, at_par)
+}
+
+test "what a sleeping tab missed counts for the drop or the chosen try that comes home" {
+  (keys, theirs, expected) = each(("", "helped", (2, at_par_with_help)), ("h h", ">1", (3, at_par)))
+  tab = open_quietly("/?flight=2")
+  press_all(tab, "2 1 2 u {keys}")
+  tab.store(:local, "sandbags.tries/Taking Turns", theirs, is_heard: false)
+  if each(true, false) { tab.press("2") } else { choose_way_home(tab) }
+  expect outcome(tab) == expected
+}
+
+test "a result stays as it was settled, through later help, and when Undo brings it back" {
+  tab = open_quietly("/?flight=2")
+  press_all(tab, "2 1 2")
+  press_all(open_tab("/?flight=2"), "h h")
+  expect outcome(tab) == (3, at_par)
+  press_all(tab, "r h h u")
+  expect outcome(tab) == (3, at_par)
+  press_all(tab, "u 2 r")
+  forget(tab)
+  press_all(tab, "escape u")
+  expect outcome(tab) == (2, at_par_with_help)
+}
+
+test "help counts even if the browser won't save it" {
+  tab = open_quietly("/?flight=2")
+  tab.set_storage_full(true)
+  press_all(tab, "h h 2 1 2")
+  expect outcome(tab) == (2, at_par_with_help)
+}
