@@ -4,7 +4,7 @@ import ./rules/flight { Flight, rest_leads_home }
 import ./rules/hint { Hint, hint_for }
 import ./rules/logbook { Logbook }
 import ./rules/notation { read_tries }
-import ./rules/puzzle { Puzzle, has_true_par }
+import ./rules/puzzle { Puzzle, has_true_par, stars_earned }
 import ./rules/tries { Tries }
 import ./rules/unfinished { Unfinished }
 import ./trip { Trip }
@@ -180,17 +180,19 @@ pub fn Attempt.take_up_tries(edit self, saved: Str) {
 pub fn Attempt.enter_in(self, edit logbook: Logbook) {
   spec title = @puzzle.title
   spec drops = @flight.drops()
+  spec earned = stars_earned(drops, @puzzle.par, @is_result_helped)
   claim if is_home(@flight.now()) {
     logbook.best.get(title) == min(drops, (old logbook.best).get(title) else drops)
+      and logbook.stars(@puzzle) == max((old logbook).stars(@puzzle), earned)
   } else {
     identical(logbook, old logbook)
   }
 
   claim every name: Text {
-    name == title or logbook.best.get(name) == (old logbook.best).get(name)
+    name == title or (logbook.best.get(name) == (old logbook.best).get(name) and logbook.docked.has(name) == (old logbook.docked).has(name))
   }
 
-  if @flight.status() == :home { logbook.record(@puzzle.title, @flight.drops()) }
+  if @flight.status() == :home { logbook.record(@puzzle, @flight.drops(), @is_result_helped) }
 }
 
 // Keeps the drops so far, unless there are none or the fleet is home.

@@ -1,6 +1,6 @@
 // What being told a drop costs.
-import test_tabs { BrowserTab, css, open_tab, wait }
-import ./helpers { chart_row, forget, open_quietly, press_all }
+import test_tabs { BrowserTab, css, open_blank_tab, open_tab, wait }
+import ./helpers { chart_row, follow_hints, forget, open_quietly, press_all }
 
 with test_tabs
 
@@ -11,6 +11,16 @@ const at_par_with_help = "It can't be done in fewer. A hint cost one star."
 fn outcome(tab: BrowserTab) -> (Int, Text) {
   wait(2s)
   (tab.count(css(".arrival .earned")), tab.texts(css(".arrival p")).join(""))
+}
+
+fn total(tab: BrowserTab) -> Text { tab.texts(css("#tour-stars")).join("") }
+
+// The stars that the Flights list gives a flight of the tour.
+fn listed(tab: BrowserTab, number: Int) -> Int {
+  tab.press("f")
+  stars = tab.count(css(".at-dawn .ticket:nth-child({number}) .earned"))
+  tab.press("escape")
+  stars
 }
 
 test "a named drop costs one star, however many are named and whether or not they're taken" {
@@ -109,9 +119,88 @@ test "a result stays as it was settled, through later help, and when Undo brings
   expect outcome(tab) == (2, at_par_with_help)
 }
 
+test "forgetting and then undoing a Restart doesn't win the star back" {
+  tab = open_quietly("/?flight=2")
+  press_all(tab, "h h 2 1 2 r")
+  forget(tab)
+  press_all(tab, "escape u")
+  expect total(tab) == "★ 2 of 54"
+}
+
 test "help counts even if the browser won't save it" {
   tab = open_quietly("/?flight=2")
   tab.set_storage_full(true)
   press_all(tab, "h h 2 1 2")
   expect outcome(tab) == (2, at_par_with_help)
+}
+
+test "the list and the total have the reduced stars, and the next flight isn't helped" {
+  tab = open_quietly("/?flight=2")
+  press_all(tab, "h h 2 h h 1 2")
+  for _ in 0..2 {
+    expect listed(tab, 2) == 2 and total(tab) == "★ 2 of 54"
+    tab.reload()
+  }
+
+  tab.visit("/?flight=3")
+  press_all(tab, "1 2 1")
+  expect outcome(tab) == (3, at_par) and total(tab) == "★ 5 of 54"
+}
+
+test "forgetting leaves the reduced stars, until the flight is flown again" {
+  tab = open_quietly("/?flight=2")
+  press_all(tab, "h h 2 1 2 r")
+  forget(tab)
+  tab.press("escape")
+  expect listed(tab, 2) == 2
+  press_all(tab, "2 1 2")
+  expect outcome(tab) == (3, at_par) and listed(tab, 2) == 3
+}
+
+test "help doesn't take away a star that was already won" {
+  tab = open_quietly("/?flight=2")
+  press_all(tab, "2 1 2 r h h 2 1 2")
+  expect outcome(tab) == (2, at_par_with_help) and listed(tab, 2) == 3
+}
+
+test "daily and wild flights can be helped too" {
+  tab = open_quietly(each("/?wild=7", "/?day=2027-01-08"))
+  follow_hints(tab)
+  expect outcome(tab) == (2, at_par_with_help)
+}
+
+// This is all that the page had saved after those two flights, before hints had a cost.
+test "results and tries from before count as unhelped" {
+  tab = open_blank_tab()
+  for (key, text) in [
+    ("flown", `{"titles":["Taking Turns","Against the Mountains"]}`),
+    ("logbook", `{"best":{"Taking Turns":3,"Against the Mountains":5}}`),
+    ("tries/Against the Mountains", ">21222"),
+    ("tries/Taking Turns", ">212"),
+    ("unfinished", `{"givers":{}}`),
+  ] {
+    tab.store(:local, "sandbags.{key}", text)
+  }
+
+  tab.visit("/?flight=2")
+  expect listed(tab, 2) == 3 and listed(tab, 4) == 2 and total(tab) == "★ 5 of 54"
+  press_all(tab, "2 1 2")
+  expect outcome(tab) == (3, at_par)
+}
+
+test "damage to the logbook takes no star, and leaves the other flights' costs" {
+  (saved, expected) = each(
+    (`{"best":{"First Light":2,"Taking Turns":3},"docked":[7,"Taking Turns"]}`, (3, 2)),
+    (
+      `{"best":{"First Light":-2,"Taking Turns":3},"docked":["First Light","Taking Turns"]}`,
+      (0, 2),
+    ),
+    (`{"best":{"First Light":2,"Taking Turns":3},"docked":"Taking Turns"}`, (3, 3)),
+  )
+  tab = open_blank_tab()
+  tab.store(:local, "sandbags.logbook", saved)
+  tab.visit("/?flight=1")
+  expect (listed(tab, 1), listed(tab, 2)) == expected
+  press_all(tab, "1 1")
+  expect (listed(tab, 1), listed(tab, 2)) == (3, expected.1)
 }

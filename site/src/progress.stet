@@ -13,7 +13,7 @@ live unfinished = storage.slot("sandbags.unfinished", Unfinished {}, from_text: 
 live flown = storage.slot("sandbags.flown", Flown {})
 
 fn read_logbook(text: Str) -> Logbook? {
-  json.try_decode<Logbook>(text) else Logbook { best: try intact_entries<Size>(text, "best") }
+  json.try_decode<Logbook>(text) else Logbook { best: try intact_entries<Size>(text, "best"), docked: intact_titles(text, "docked") else Set() }
 }
 
 fn read_unfinished(text: Str) -> Unfinished? {
@@ -29,6 +29,13 @@ fn intact_entries<T: Json + Owned>(text: Str, field: Str) -> Map<Text, T>? {
     intact[entry.name] = entry.value.decode<T>() catch _ { continue }
   }
 
+  intact
+}
+
+fn intact_titles(text: Str, field: Str) -> Set<Text>? {
+  document = json.parse(text) catch _ { return none }
+  var intact = Set<Text>()
+  for item in try document.at(field).as_list() { intact.add(item.as_text() else continue) }
   intact
 }
 

@@ -35,7 +35,7 @@ test "a daily flight can be flown at par, and leads on to a wild one" {
   set_time_limit(120s)
   tab = open_tab("/?day=" + each("2027-01-08", "0000-01-01", "9999-12-31"))
   follow_hints(tab)
-  expect tab.is_visible("It can't be done in fewer.")
+  expect tab.is_visible("It can't be done in fewer. A hint cost one star.")
   expect tab.texts(css("#tour-stars")) == ["★ 0 of 54"]
   tab.click("A wild flight")
   expect tab.address().starts_with("/?wild=") and tab.texts(css("#drops")) == ["0"]

@@ -1,27 +1,52 @@
 // The player's best result for each puzzle, which is saved in the browser.
 import json { Json }
-import ./puzzle { Puzzle, stars }
+import ./puzzle { Puzzle, stars, stars_earned }
 import ./tour { tour }
 
-// The fewest drops so far, by the puzzle's title.
-pub data Logbook { best: Map<Text, Size> = Map() }
-Logbook is Json
+// Both go by the puzzle's title.
+pub data Logbook {
+  best: Map<Text, Size> = Map(),  // The fewest drops so far, helped or not.
+  docked: Set<Text> = Set(),      // Those that have a star fewer than their best drops would earn.
+}
 
-pub fn Logbook.record(edit self, title: Str, drops: Size) {
+Logbook is Json { omits_defaults = true }
+
+pub fn Logbook.record(edit self, puzzle: Puzzle, drops: Size, is_helped: Bool) {
+  spec title = puzzle.title
   claim @best.get(title) == min(drops, (old @best).get(title) else drops)
+  claim @stars(puzzle) == max(old @stars(puzzle), stars_earned(drops, puzzle.par, is_helped))
 
   // No result is ever lost or made worse, and no other puzzle's is touched.
   claim every name, before in old @best { @best.get(name) is some(after) and after <= before }
   claim every name, after in @best { name == title or (old @best).get(name) == after }
+  claim every name: Text {
+    name == title or @docked.has(name) == (old @docked).has(name)
+  }
 
-  @best[title] = min(drops, @best.get(title) else drops)
+  // Nobody who came home unhelped is short of a star.
+  claim is_helped or @stars(puzzle) >= stars(drops, puzzle.par)
+
+  most = max(@stars(puzzle), stars_earned(drops, puzzle.par, is_helped))
+  fewest = min(drops, @best.get(puzzle.title) else drops)
+  @best[puzzle.title] = fewest
+  if most < stars(fewest, puzzle.par) {
+    @docked.add(puzzle.title)
+  } else {
+    _ = @docked.swap_remove(puzzle.title)
+  }
 }
 
+// The most that the puzzle has ever earned.
 pub fn Logbook.stars(self, puzzle: Puzzle) -> Int {
-  claim result == if @best.get(puzzle.title) is some(best) { stars(best, puzzle.par) } else { 0 }
+  claim result
+    == if @best.get(puzzle.title) is some(best) {
+      stars_earned(best, puzzle.par, @docked.has(puzzle.title))
+    } else {
+      0
+    }
 
   drops = @best.get(puzzle.title) else return 0
-  stars(drops, puzzle.par)
+  stars_earned(drops, puzzle.par, @docked.has(puzzle.title))
 }
 
 pub fn Logbook.tour_stars(self) -> Int { tour.sum(puzzle => @stars(puzzle)) }
@@ -33,7 +58,17 @@ pub fn Logbook.first_unflown(self) -> Int? {
 
 test "the logbook keeps the best of several results" {
   var logbook = Logbook {}
-  for drops in [7, 4, 5] { logbook.record("Taking Turns", drops) }
+  for drops in [7, 4, 5] { logbook.record(tour[1], drops, false) }
   expect logbook.best.get("Taking Turns") == 4
   expect logbook.tour_stars() == 2 and logbook.first_unflown() == 0
+}
+
+test "the most stars and the fewest drops can come from different results" {
+  var logbook = Logbook {}
+  for (drops, is_helped, expected) in [(4, true, 1), (5, false, 2), (3, true, 2), (9, false, 2)] {
+    logbook.record(tour[1], drops, is_helped)
+    expect logbook.tour_stars() == expected
+  }
+
+  expect logbook.best.get("Taking Turns") == 3
 }

@@ -77,7 +77,7 @@ test "each result is saved under its own flight's title, and an unfinished fligh
   follow_hints(tab)
   tab.click("A wild flight")
   expect tab.stored(:local, "sandbags.logbook")
-    == `{"best":{"Taking Turns":4,"Winds of 2027-01-08":7}}`
+    == `{"best":{"Taking Turns":4,"Winds of 2027-01-08":7},"docked":["Winds of 2027-01-08"]}`
 }
 
 test "a flight still ends with its stars when the result can't be saved" {
