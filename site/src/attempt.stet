@@ -132,6 +132,11 @@ pub fn Attempt.choose(edit self, givers: [Int]) -> Bool {
   true
 }
 
+// Whether the next press of Hint would make the flight helped.
+pub fn Attempt.is_hint_priced(self) -> Bool {
+  not @tries.is_helped and @hint is some(said) and said is not :no_way_home(_)
+}
+
 pub fn Attempt.ask_for_hint(edit self) {
   claim identical(self, Attempt { ..old self, hint: @hint, tries: @tries })
   claim if @flight.status() != :home { @hint == hint_for(@flight, @puzzle.par, old @hint is none) }
@@ -146,6 +151,9 @@ pub fn Attempt.ask_for_hint(edit self) {
 
   // Only a named drop makes the flight helped, and no hint ends that.
   claim @tries.is_helped == (old @tries.is_helped or @hint is some(:next_drop(_)))
+
+  // Nobody pays a price that wasn't shown, or is shown one that they wouldn't pay.
+  claim (old self).is_hint_priced() == (@tries.is_helped and not old @tries.is_helped)
 
   if @flight.status() == :home { return }
   @hint = hint_for(@flight, @puzzle.par, @hint is none)
@@ -189,7 +197,9 @@ pub fn Attempt.enter_in(self, edit logbook: Logbook) {
   }
 
   claim every name: Text {
-    name == title or (logbook.best.get(name) == (old logbook.best).get(name) and logbook.docked.has(name) == (old logbook.docked).has(name))
+    name == title
+      or (logbook.best.get(name) == (old logbook.best).get(name)
+        and logbook.docked.has(name) == (old logbook.docked).has(name))
   }
 
   if @flight.status() == :home { logbook.record(@puzzle, @flight.drops(), @is_result_helped) }

@@ -1,6 +1,6 @@
 // Whether a whole flight can be seen at once, as Chromium lays it out in windows of many sizes.
 import test_tabs { BoundingBox, BrowserTab, css, open_blank_tab, wait }
-import ./helpers { marks, open_quietly }
+import ./helpers { marks, open_quietly, press_all }
 
 with test_tabs
 
@@ -24,6 +24,20 @@ fn expect_all_in_sight(tab: BrowserTab, width: Int, height: Int) {
   boxes = tab.bounding_boxes(css("{always_shown}, button, .button"))
   for i, box in boxes {
     expect is_inside(box, screen) and not boxes[..i].any(other => other.overlaps(box))
+  }
+
+  // The price may hang over the edge of its own button, but touches nothing else.
+  if tab.count(css(".price")) > 0 {
+    price = tab.bounding_box(css(".price"))
+    expect is_inside(price, screen)
+    expect boxes.filter(other => other.overlaps(price)) == [tab.bounding_box(css(".hint"))]
+  }
+
+  if tab.count(css(".arrival")) > 0 {
+    for part in tab.bounding_boxes(css(".arrival hgroup > *, .arrival .stars")) {
+      expect is_inside(part, screen) and is_inside(part, tab.bounding_box(css(".arrival")))
+      expect not boxes.any(other => other.overlaps(part))
+    }
   }
 
   if tab.count(css(".basket")) == 0 { return }
@@ -52,6 +66,39 @@ test "a phone shows all of flight 18 at once, held either way" {
   expect_all_in_sight(tab, width, height)
 }
 
+test "on a phone, the price moves no button, and the result that it cost a star fits" {
+  (width, height) = each((320, 568), (390, 664), (844, 390))
+  tab = open_blank_tab()
+  tab.add_touch_screen()
+  tab.set_reduced_motion(true)
+  tab.resize(width, height)
+  tab.visit("/?flight=18")
+  buttons = tab.bounding_boxes(css("button"))
+  tab.tap("Hint")
+  expect tab.is_visible("−★") and tab.bounding_boxes(css("button")) == buttons
+  expect_all_in_sight(tab, width, height)
+
+  // A tap only reaches what's uncovered.
+  tab.tap(css(".price"))
+  press_all(tab, "2 3 1 4 1 4 4 2 4")
+  expect tab.count(css(".arrival .earned")) == 2
+  expect tab.is_visible("It can't be done in fewer. A hint cost one star.")
+  expect_all_in_sight(tab, width, height)
+}
+
+test "the price moves no button in any other window either" {
+  set_time_limit(120s)
+  tab = open_quietly("/?flight=18")
+  for (width, height) in windows {
+    tab.resize(width, height)
+    buttons = tab.bounding_boxes(css("button"))
+    tab.press("h")
+    expect tab.is_visible("−★") and tab.bounding_boxes(css("button")) == buttons
+    expect_all_in_sight(tab, width, height)
+    tab.press("r")
+  }
+}
+
 // A line of type is about a tenth taller than its size, and a digit is about half as wide.
 fn expect_legible_labels(tab: BrowserTab) {
   labels = tab.bounding_boxes(css("#map text, #side .name, #side .load"))
@@ -78,6 +125,7 @@ const wordiest: List<(Text, Text)> = [
   ("flight=4", "1 1 1 1 2 2 2 2"),
   ("flight=17", ""),
   ("day=2027-01-08", "1 h"),
+  ("day=2027-01-14", "1 1 1 2 3 3 2 r h h 3 1 1 1 2 3 3 2 2"),
 ]
 
 test "in any window from a small phone's up, all of a flight is in sight and can be read" {

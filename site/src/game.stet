@@ -23,6 +23,7 @@ pub live marks = Marks(@tries)
 
 // A hint lasts until the flight next changes.
 pub live hint = @attempt.hint
+pub live is_hint_priced = @attempt.is_hint_priced()
 
 pub live hinted_giver = if @hint is some(:next_drop(route)) { route.first() } else { none }
 

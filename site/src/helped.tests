@@ -1,6 +1,6 @@
 // What being told a drop costs.
 import test_tabs { BrowserTab, css, open_blank_tab, open_tab, wait }
-import ./helpers { chart_row, follow_hints, forget, open_quietly, press_all }
+import ./helpers { chart_row, follow_hints, forget, has_price, open_quietly, press_all }
 
 with test_tabs
 
@@ -203,4 +203,55 @@ test "damage to the logbook takes no star, and leaves the other flights' costs" 
   expect (listed(tab, 1), listed(tab, 2)) == expected
   press_all(tab, "1 1")
   expect (listed(tab, 1), listed(tab, 2)) == (3, expected.1)
+}
+
+fn notice(tab: BrowserTab) -> Text { tab.texts(css(".notice p")).join("") }
+
+test "the price shows after the free hint, and goes with a drop that leaves it unpaid" {
+  tab = open_quietly("/?flight=2")
+  expect not has_price(tab)
+  tab.press("h")
+  expect notice(tab) == "Par is still in reach." and has_price(tab)
+  tab.press("2")
+  expect not has_price(tab)
+  press_all(tab, "1 2")
+  expect outcome(tab) == (3, at_par)
+}
+
+test "the price shows when par is lost too" {
+  tab = open_quietly("/?flight=2")
+  press_all(tab, "2 2 h")
+  expect has_price(tab)
+}
+
+test "the price is only asked once" {
+  tab = open_quietly("/?flight=2")
+  press_all(tab, "h h")
+  expect notice(tab) == "Try a drop from Sol. Home is 3 drops away." and not has_price(tab)
+  press_all(tab, "2 h")
+  expect not has_price(tab)
+  press_all(tab, "h 1 2")
+  expect outcome(tab) == (2, at_par_with_help)
+}
+
+test "with no way home there's no price" {
+  tab = open_quietly("/?flight=2")
+  tab.press("1")
+  for _ in 0..2 {
+    tab.press("h")
+    expect notice(tab) == "There's no way home from here. There was one 1 drop ago."
+    expect not has_price(tab)
+  }
+}
+
+test "the price follows another tab's help, and its Forget" {
+  (first, second) = (open_quietly("/?flight=2"), open_tab("/?flight=2"))
+  first.press("h")
+  press_all(second, "h h")
+  expect not has_price(first)
+  first.press("h")
+  forget(second)
+  expect has_price(first)
+  press_all(first, "h 2 1 2")
+  expect outcome(first) == (2, at_par_with_help)
 }

@@ -101,3 +101,10 @@ pub fn forget(tab: BrowserTab) {
   tab.click("Forget these tries")
   tab.click("Forget")
 }
+
+// Whether the Hint button has its price, which the eye and a screen reader have to agree on.
+pub fn has_price(tab: BrowserTab) -> Bool {
+  is_shown = tab.texts(css(".hint .price")) == ["−★"]
+  expect tab.name_of(css(".hint")) == if is_shown { "Hint, costs a star" } else { "Hint" }
+  is_shown
+}

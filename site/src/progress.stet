@@ -13,7 +13,10 @@ live unfinished = storage.slot("sandbags.unfinished", Unfinished {}, from_text: 
 live flown = storage.slot("sandbags.flown", Flown {})
 
 fn read_logbook(text: Str) -> Logbook? {
-  json.try_decode<Logbook>(text) else Logbook { best: try intact_entries<Size>(text, "best"), docked: intact_titles(text, "docked") else Set() }
+  json.try_decode<Logbook>(text) else Logbook {
+    best: try intact_entries<Size>(text, "best"),
+    docked: intact_titles(text, "docked") else Set(),
+  }
 }
 
 fn read_unfinished(text: Str) -> Unfinished? {

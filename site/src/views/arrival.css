@@ -37,4 +37,8 @@ h3 { font-size: 1.6rem }
   .arrival { justify-self: stretch; justify-content: space-between }
   .row { display: grid }
   .row > * { height: 26px }
+
+  /* With three lines of message, the words are no taller than the buttons, so the pictures lose nothing. */
+  h3 { line-height: 1 }
+  hgroup p { line-height: 1.05 }
 }

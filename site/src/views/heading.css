@@ -13,6 +13,22 @@ dd.over { color: var(--primary-text) }
 .tools button { border: 1px solid var(--border); background: var(--panel) }
 .tools button:hover:enabled { border-color: var(--primary) }
 
+/* The price takes no room of its own, so nothing moves between the two presses. */
+.hint { position: relative }
+.price {
+  position: absolute;
+  inset: -7px -4px auto auto;
+  padding: 0 5px;
+  border-radius: 8px;
+  background: #f5c451;
+  color: var(--ink);
+  font-size: 0.8rem;
+  font-weight: 700;
+  letter-spacing: 1px;
+  line-height: 16px;
+  white-space: nowrap;
+}
+
 @media (max-width: 720px), (max-height: 620px) {
   header { display: grid; grid-template-columns: 1fr auto auto; gap: 2px 8px }
   hgroup { display: contents }
@@ -25,6 +41,8 @@ dd.over { color: var(--primary-text) }
   .tools { gap: 3px }
   .tools button { width: clamp(32px, 10vw, 40px); height: 32px; min-width: 0; min-height: 0; padding: 0 }
   .label { position: absolute; width: 1px; height: 1px; overflow: hidden; clip-path: inset(50%) }
+  .price { inset: auto 0 0; padding: 0; border-radius: 0 0 9px 9px; font-size: 0.72rem; line-height: 13px }
+  .tools .hint:has(.price) { padding-bottom: 12px }
 }
 
 /* The note folds away into the help. */

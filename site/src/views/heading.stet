@@ -24,8 +24,14 @@ pub view Heading(on.show_tries) {
       <button disabled={game.flight.drops() == 0} on.click={game.restart()}>
         <Icon name={icons.rotate_ccw}/><span class="label">"Restart"</span>
       </button>
-      <button disabled={game.flight.status() == :home} on.click={game.ask_for_hint()}>
+      <button
+        class="hint"
+        aria-label={if game.is_hint_priced { "Hint, costs a star" }}
+        disabled={game.flight.status() == :home}
+        on.click={game.ask_for_hint()}
+      >
         <Icon name={icons.lightbulb}/><span class="label">"Hint"</span>
+        if game.is_hint_priced { <span class="price">"−★"</span> }
       </button>
       <button on.click={on.show_tries()}>
         <Icon name={icons.git_branch}/><span class="label">"Tries"</span>
