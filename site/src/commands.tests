@@ -54,3 +54,10 @@ test "the help explains the marks, the chart and the two hints" {
   expect tab.is_visible("Chart of tries") and tab.has_text(role(:dialog), "Tries opens a chart")
   expect tab.has_text(role(:dialog), "Press it again to be told the next drop.")
 }
+
+test "the help explains what a hint costs" {
+  tab = open_tab("/")
+  tab.press("?")
+  expect tab.has_text(role(:dialog), "Being told a drop costs a star, and Hint shows −★")
+  expect tab.has_text(role(:dialog), "That lasts until you forget its tries.")
+}

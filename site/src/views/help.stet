@@ -49,7 +49,12 @@ view TriesAndHints() {
     <li>
       <strong>"Hint "</strong>
       "first says whether par, or home, is still in reach, and if not, when it was. "
-      "Press it again to be told the next drop."
+      "That's free. Press it again to be told the next drop."
+    </li>
+    <li>
+      <strong>"Being told a drop costs a star, "</strong>
+      "and Hint shows −★ before you pay. The flight then earns one star fewer, however many drops "
+      "you're told, and never fewer than one. That lasts until you forget its tries."
     </li>
   </ul>
 }
