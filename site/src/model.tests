@@ -3,8 +3,8 @@
 import random { Rng }
 import test_tabs { BrowserTab, css, open_tab, wait }
 import ./helpers {
-  chart_row, chart_rows, layer_of, marked_stacks, marks, open_quietly, square_on_ground,
-  square_on_map,
+  chart_row, chart_rows, forget, has_price, layer_of, marked_stacks, marks, open_quietly,
+  square_on_ground, square_on_map,
 }
 
 with test_tabs
@@ -14,7 +14,7 @@ data Flyer { name: Text, square: Text, bags: Int, field: Text }
 // The winds are words such as "to northeast", by the bags that put a balloon in them.
 // `restarted` is the history that a Restart took away, for as long as Undo can bring it back.
 // `tried` has every history that there has been, and `hints` counts the presses since the last
-// change.
+// change. `arrival` is the latest result's stars, and whether a hint cost it one.
 data Model {
   winds: List<Text>,
   history: List<Position>,
@@ -22,6 +22,9 @@ data Model {
   tried: Set<List<Position>> = Set(),
   hinted: Set<Position> = Set(),
   hints: Int = 0,
+  is_helped: Bool = false,
+  arrival: (Int, Bool) = (0, false),
+  most_stars: Int = 0,
 }
 
 type Position = List<Flyer>
@@ -97,10 +100,25 @@ fn Model.press(edit self, key: Str) {
     else => {
       @history.push(@after((key.to_int() else panic("that's no key")) - 1) else return)
       @restarted = none
+      @settle()
     }
   }
 
   @note_change()
+}
+
+fn Model.settle(edit self) {
+  if not @is_home() { return }
+  over_par = @history.size - 1 - (@drops_home(@history[0]) else panic("there's no par"))
+  @arrival = match (over_par, @is_helped) {
+    (0, false) => (3, false)
+    (0, true) => (2, true)
+    (1 | 2, false) => (2, false)
+    (1 | 2, true) => (1, true)
+    else => (1, false)
+  }
+
+  @most_stars = max(@most_stars, @arrival.0)
 }
 
 fn Model.note_change(edit self) {
@@ -127,8 +145,11 @@ fn Model.drops_home(self, from: Position, within: Set<Position>? = none) -> Int?
   none
 }
 
+fn Model.would_name_drop(self) -> Bool { @hints > 0 and @drops_home(@now()) is not none }
+
 fn Model.ask_for_hint(edit self) {
   if @is_home() { return }
+  if @would_name_drop() { @is_helped = true }
   @hints += 1
   lost = @history.filter(it => @drops_home(it) is none)
   @hinted.extend(lost)
@@ -182,6 +203,13 @@ fn Model.chart(self, so_far: List<Position>) -> List<(Text, List<Position>)> {
   rows
 }
 
+fn Model.forget(edit self) {
+  @tried.clear()
+  @hinted.clear()
+  @is_helped = false
+  @note_change()
+}
+
 fn Model.reopen(edit self) {
   if @is_home() { @history.truncate(1) }
   @restarted = none
@@ -191,6 +219,7 @@ fn Model.reopen(edit self) {
 fn expect_buttons(tab: BrowserTab, model: Model) {
   expect tab.is_disabled("Undo") == (model.history.size == 1 and model.restarted is none)
   expect tab.texts(css("#drops")) == ["{model.history.size - 1}"]
+  expect has_price(tab) == (model.would_name_drop() and not model.is_helped)
   if model.is_home() { return }
   expect marks(tab) == List.filled_by(model.now().size, id => model.mark(model.now(), id))
   for id, flyer in model.now() {
@@ -388,12 +417,12 @@ fn use_chart(tab: BrowserTab, edit model: Model, edit rng: Rng) {
     tab.click(chart_row(place + 1))
     model.history = rows[place].1
     model.restarted = none
+    model.settle()
   } else {
     tab.click("Forget these tries")
     tab.click("Forget")
     tab.press("escape")
-    model.tried.clear()
-    model.hinted.clear()
+    model.forget()
   }
 
   model.note_change()
@@ -425,4 +454,53 @@ test "the marks, the hints and the chart agree with the model, through choices a
     tab = leave_and_return(tab, rng.below(3))
     model.reopen()
   }
+}
+
+fn expect_stars(tab: BrowserTab, model: Model) {
+  expect tab.texts(css("#tour-stars")) == ["★ {model.most_stars} of 54"]
+  if not model.is_home() { return }
+  message = tab.texts(css(".arrival p"))[0]
+  expect (tab.count(css(".arrival .earned")), message.ends_with(" A hint cost one star."))
+    == model.arrival
+}
+
+// Most drops keep a way home, so that there are many results to compare.
+fn Model.homeward_key(self, edit rng: Rng) -> Text {
+  givers = [0, 1].filter(giver => @after(giver) is some(next) and @drops_home(next) is not none)
+  if givers.is_empty() { "r" } else { "{givers[rng.below(givers.size)] + 1}" }
+}
+
+test "the price and the stars agree with the model, through forgetting, choices and reloads" {
+  set_time_limit(120s)
+  seed = each(0..6)
+  var rng = random.new(seed), arrivals = 0
+  tab = open_quietly(["/?flight=2", "/?flight=3", "/?flight=4"][seed % 3])
+  tab.set_reduced_motion(true)
+  tab.resize(1280, 1600)
+  var model = read_model(tab)
+  for _ in 0..50 {
+    match rng.below(16) {
+      0 => use_chart(tab, edit model, edit rng)
+      1 => {
+        tab.reload()
+        model.reopen()
+      }
+      2 if model.is_helped => {
+        forget(tab)
+        tab.press("escape")
+        model.forget()
+      }
+      else => {
+        key = ["h", "h", "h", "h", "u", "1"].get(rng.below(12)) else model.homeward_key(edit rng)
+        tab.press(key)
+        model.press(key)
+      }
+    }
+
+    expect_buttons(tab, model)
+    expect_stars(tab, model)
+    if model.is_home() { arrivals += 1 }
+  }
+
+  expect arrivals > 0
 }
