@@ -10,8 +10,10 @@ import ./commands
 import ./game
 import ./progress
 import ./rules/logbook { Logbook }
+import ./rules/notation { read_tries }
 import ./rules/puzzle { max_stars }
 import ./rules/tour { tour }
+import ./rules/tries { Tries }
 import ./sound
 import ./views/arrival { Arrival }
 import ./views/baskets { Baskets }
@@ -28,6 +30,9 @@ const config = site.Config { base: "./" }
 // Handlers record a result by way of the attempt that earned it, and save nothing on the side.
 claim never uses Logbook.record except [Attempt.enter_in]
 claim never uses Storage.set except [progress.record, progress.keep_tries, sound.toggle]
+
+// A flight is only helped by a hint, or by reading back that it was.
+claim never uses Tries.note_help except [Attempt.ask_for_hint, read_tries]
 
 // Tries are only forgotten once the player has said yes.
 claim before Attempt.forget_tries() { dialog.confirm returned true }

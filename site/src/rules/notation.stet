@@ -10,11 +10,15 @@ import ./tries { Tries }
 const helped = "helped"
 
 pub fn write_tries(tries: Tries) -> Text {
+  claim result.starts_with("helped") == tries.is_helped
+
   runs = tries.runs.map(run => write_run(run, tries.hinted)).join(" ")
   if tries.is_helped { helped + runs } else { runs }
 }
 
 fn write_run(run: Flight, hinted: Set<Fleet>) -> Text {
+  claim result.starts_with(">")
+
   var text = ">"
   for i, giver in run.givers {
     text.add("{giver + 1}")
