@@ -75,8 +75,8 @@ tries add up. A flight that was left unfinished has its drops as a try.
   or unfinished drops, so long as the list of those is still JSON. A saved dead end that has a way
   home is left out. Damage that spells another allowed run can't be told from a try.
 - A browser has no lock on its storage, so if two tabs save one flight within a few milliseconds,
-  one's latest try is only saved at its next move. If the browser won't save tries at all, they
-  last until the flight is left, and the chart says so.
+  one's latest try is only saved at its next move, and help that it had just been given is lost. If
+  the browser won't save tries at all, they last until the flight is left, and the chart says so.
 
 **Marks.** A position is everyone's squares and bags, whatever drops led there. One that the player
 has reached is a known dead end if it isn't home, and a hint showed that it has no way home, or
@@ -153,6 +153,12 @@ These hold for every fleet and every set of winds.
   ever held as one if it has a way home, whatever text was saved. Forgetting leaves only the present
   run. Writing tries as text and reading them back, keeping them under the right title, adding up
   two tabs', and which flights' tries make room for others, are only tested.
+- **Help.** A press of Hint makes a flight helped exactly when it names a drop, and the price is due
+  beforehand exactly when it will. Drops, Undo, Restart and chosen tries leave that alone, and
+  forgetting ends it. The text written for the tries says helped just if they are, and reads back
+  so. A drop or a chosen try settles whether the result is helped, and nothing else changes that.
+  Keeping that text under the right title, hearing from other tabs, and showing the price, the
+  result's stars and its message, are only tested.
 - **A mark** is the first that applies by the rules above, given just the reached positions and the
   hinted ones. A "Dead end" has no way home, and "Home in N" has one of N drops. The proof applies
   the third rule for dead ends only below a hint's, since below any other it finds nothing new. That
@@ -165,7 +171,9 @@ These hold for every fleet and every set of winds.
   on all 99,999 wild numbers and every date from 0000 to 9999. The tour's pars are written by hand,
   and each is tested against the solver.
 - **Recording a result** takes a fleet that's home, and enters its drops under its own puzzle's
-  title. It never loses an earlier result or makes it worse, and the stars follow the rule above.
+  title. It never loses an earlier result or makes it worse, in drops or in stars. The puzzle then
+  has the stars that it had or those just earned, whichever is more. Those follow the rules above,
+  so a helped result has one fewer but at least one, and an unhelped one is never short.
   That the page records each finished flight, and that the browser keeps it, are only tested.
 - **The places worked out for the two pictures** agree for balloons at rest: two line up in the side
   view exactly when they share a spot on the map, and each is straight above its square, in the
@@ -187,11 +195,12 @@ These hold for every fleet and every set of winds.
   the bag moves along it, that the motion is smooth, and that the page plays the right move at the
   right time, are only tested.
 
-The compiler also checks that only an attempt calls `Logbook.record`, and that only
-`progress.record`, `progress.keep_tries` and the sound's switch write to the browser's storage. It
-doesn't check what those write, so only tests stop them from wiping the results. Only the solver is
-claimed to end. The proofs are about calls that return, and don't rule out a panic: indexes, sums
-and `require` lines that the compiler can't prove safe are checked at run time.
+The compiler also checks that only an attempt calls `Logbook.record`, that only a hint or reading
+saved tries calls `Tries.note_help`, and that only `progress.record`, `progress.keep_tries` and the
+sound's switch write to the browser's storage. It doesn't check what those write, so only tests stop
+them from wiping the results. Only the solver is claimed to end. The proofs are about calls that
+return, and don't rule out a panic: indexes, sums and `require` lines that the compiler can't prove
+safe are checked at run time.
 
 ## What's only tested
 
@@ -204,15 +213,17 @@ No proof says what a view draws, so page tests read it back.
   each basket is over its square and part of each envelope shows, as does each emblem in both
   pictures. So does each field and sketch, in every way that they meet on a square in those drops.
   See layout.tests.
-- **Fitting the window.** Five flights are measured in 22 windows, with a mouse and with a touch
-  screen. That's with this browser's fonts, and not on a real phone. See fit.tests.
+- **Fitting the window.** Six flights are measured in 22 windows, with a mouse and with a touch
+  screen, and one has the longest kind of result. Hint's price is measured in those windows too.
+  That's with this browser's fonts, and not on a real phone. See fit.tests.
 - **The two pictures' agreement.** Their places are compared after every move of the whole tour, and
   in each frame of moves on five flights, including ones that are undone or cut short.
 - **The game as a whole.** Every flight of the tour and some wild ones are played at random beside a
   plain model of the rules, which checks the buttons, their marks, both pictures, the tracks, the
   stacks and the sketches. Four flights are also left and taken up again, by a reload, by Back and
   in a new tab. On three, the model checks the hints and the chart too, through choosing and
-  forgetting.
+  forgetting. It checks Hint's price throughout, and on three flights the stars of each result and
+  the tour's total.
 - **Shared addresses.** The titles, winds, starts, bags, fields and pars are pinned for the whole
   tour, 200 wild flights, every day of 2027 and a day in each century. Eight addresses are also read
   back from the page. See links.tests.
