@@ -120,87 +120,96 @@ same limits, and a helped flight counts as flown even before its first drop.
 
 ## What's proved
 
-These hold for every fleet and every set of winds.
+The proofs are about the game's rules and geometry, for every fleet and every set of winds. **The
+page around them isn't proved,** so these are only tested, for every rule below:
+
+- that each button, key, row of the chart and address does the right thing;
+- what's shown: the words, marks, price, stars, total and drawings;
+- saving and reading back, which includes damaged data, two tabs and the limit of 120 flights.
+
+REVIEWS.md has a known bug in which tab's unfinished drops are kept.
+
+**Playing**
 
 - **A move** follows the rules above: who catches, who rises and sinks, where each balloon drifts,
   and exactly when a drop is refused. No bag comes from nowhere or goes sideways or upward, and only
   an uncaught one is lost. Which way each named wind blows is only tested.
-- **A drop's outcome,** which its button's words come from, comes true. The balloon that it names is
-  the only one to gain a bag, and it's a refusal exactly when the rules refuse, for the right
-  reason. Putting it into words is only tested.
-- **A flight** is always a chain of allowed drops, with none after the fleet is home. Going back
-  restores an earlier position exactly. A fleet is only called stranded when it has no bags left,
-  and no flight can go on for ever.
-- **Undoing a Restart** gives back exactly the flight that the Restart took, which is always one of
-  the same puzzle. Hints, refused drops and further Restarts keep the offer, a drop ends it, and a
-  flight that's just been opened has none. That the buttons and keys call these, and that the drops
-  are saved again, are only tested.
-- **The flight being flown** has the winds and the start of the puzzle that's kept with it. On the
-  tour, that's the puzzle for its number. Which puzzle and title a date or a wild number gives,
-  reading the address, and showing the title and par, are only tested.
-- **An unfinished flight's drops** are kept under its own title, and touch no other flight's. Taking
-  it up makes those drops again, in order, stopping only at one that the rules refuse. That the page
-  saves after every change, and that the browser keeps it, are only tested.
-- **The solver** always ends. Its route leads home and no shorter one does, and it only finds none
-  when there is none.
-- **A hint** is true of the position that it's shown in. It's right about whether home and par are
-  in reach, and counts back to the latest position where they were. The first press never names a
-  drop, and a later one starts a shortest way home whenever there is one. A drop, Undo, Restart or
-  chosen try ends it. Putting a hint into words is only tested.
-- **The tries** kept with a flight are all chains of allowed drops from its own start, and include
-  the present run. A drop adds only that run, and loses no other but the oldest of 300. Going back
-  and choosing a try change none. A hint adds just the dead ends that it shows, and no position is
-  ever held as one if it has a way home, whatever text was saved. Forgetting leaves only the present
-  run. Writing tries as text and reading them back, keeping them under the right title, adding up
-  two tabs', and which flights' tries make room for others, are only tested.
-- **Help.** A press of Hint makes a flight helped exactly when it names a drop, and the price is due
-  beforehand exactly when it will. Drops, Undo, Restart and chosen tries leave that alone, and
-  forgetting ends it. The text written for the tries says helped just if they are, and reads back
-  so. A drop or a chosen try settles whether the result is helped, and nothing else changes that.
-  Keeping that text under the right title, hearing from other tabs, and showing the price, the
-  result's stars and its message, are only tested.
-- **A mark** is the first that applies by the rules above, given just the reached positions and the
-  hinted ones. A "Dead end" has no way home, and "Home in N" has one of N drops. The proof applies
-  the third rule for dead ends only below a hint's, since below any other it finds nothing new. That
-  step, and giving the right tries and mark to each button, are only tested.
-- **The chart** has each drop of each try once, with its mark, and no others. Choosing one gives the
-  flight that those drops make from the start, and ends the offer to undo a Restart. Drawing the
-  chart, and that a row chooses its own drop, are only tested. Tries are only forgotten after a yes.
-- **A daily or wild flight** can be flown at its par, and nobody can come home in fewer drops. That
-  making one up always finishes isn't proved. The tests try samples, and a native build was run once
-  on all 99,999 wild numbers and every date from 0000 to 9999. The tour's pars are written by hand,
-  and each is tested against the solver.
-- **Recording a result** takes a fleet that's home, and enters its drops under its own puzzle's
-  title. It never loses an earlier result or makes it worse, in drops or in stars. The puzzle then
-  has the stars that it had or those just earned, whichever is more. Those follow the rules above,
-  so a helped result has one fewer but at least one, and an unhelped one is never short.
-  That the page records each finished flight, and that the browser keeps it, are only tested.
-- **The places worked out for the two pictures** agree for balloons at rest: two line up in the side
-  view exactly when they share a spot on the map, and each is straight above its square, in the
-  middle of the layer for its bags.
-- **The nudges,** which are added to those places, keep resting balloons apart: on the map in a
-  fleet of up to four, and in each layer of the side view, where they stay in the order of their
-  squares, and no two of the crests that hold their emblems overlap. At rest, one with its square to
-  itself isn't nudged on the map, and only a layer with a crowd has any lean. In a fleet of up to
-  four, a resting balloon doesn't lean unless another in its layer is less than a column's width
-  away. In such a fleet, at rest or moving, a balloon's center keeps to the middle half of its place
-  on the map, and an envelope leans under half a column. That baskets don't move with their
-  envelopes, and that no flight of the tour has more than four, are only tested.
-- **The squares that count as stacks** are exactly those with balloons in different layers. Drawing
-  the marks, round the right balloons and only at rest, is only tested.
-- **Every frame of a move** belongs to a move that the rules allow. Each balloon is between where it
-  was and where it's going, and starts and ends exactly there. Nobody drifts until the bag has
-  landed, or while anyone is between layers, and in the drift every balloon is at the height for its
-  bags. The bag's path runs from the giver to the balloon that gains it, or else to the ground. That
-  the bag moves along it, that the motion is smooth, and that the page plays the right move at the
-  right time, are only tested.
+- **A drop's forecast** comes true. The balloon that it names is the only one to gain a bag. It
+  foretells a refusal exactly when the rules refuse, and for the right reason.
+- **A flight** is always a chain of allowed drops, with none after the fleet is home, and can't go
+  on for ever. Going back restores an earlier position exactly. A fleet is only called stranded when
+  it has no bags left.
+- **A flight starts from its own puzzle,** with that puzzle's winds. On the tour, that's the puzzle
+  for its number. Which puzzle and title a date or a wild number gives is only tested.
+- **Undoing a Restart** gives back exactly the flight that the Restart took, and never another
+  puzzle's. Hints, refused drops and further Restarts keep the offer. A drop or a chosen try ends
+  it, and a flight that's just been opened has none.
+- **An unfinished flight's drops** are kept under its own title, and touch no other flight's.
+  Reopening it makes them again in order, and stops only at one that the rules refuse.
 
-The compiler also checks that only an attempt calls `Logbook.record`, that only a hint or reading
-saved tries calls `Tries.note_help`, and that only `progress.record`, `progress.keep_tries` and the
-sound's switch write to the browser's storage. It doesn't check what those write, so only tests stop
-them from wiping the results. Only the solver is claimed to end. The proofs are about calls that
-return, and don't rule out a panic: indexes, sums and `require` lines that the compiler can't prove
-safe are checked at run time.
+**Pars, hints and stars**
+
+- **The solver** always ends. It finds a shortest way home whenever there's a way at all.
+- **A daily or wild flight's par** can be flown, and can't be beaten. The tour's pars are written by
+  hand, and only tested against the solver. That making up a flight always finishes isn't proved.
+  The tests try samples, and a native build was run once on all 99,999 wild numbers and every date
+  from 0000 to 9999.
+- **A hint** is right about whether home and par are in reach, and how far back they last were. The
+  first press never names a drop. A later one names the first drop of a shortest way home, whenever
+  there's a way. A drop, Undo, Restart or chosen try ends the hint.
+- **A press of Hint makes a flight helped** exactly when it names a drop, and the price is due just
+  before such a press and at no other time. Drops, Undo, Restart and chosen tries leave the help
+  alone, and forgetting ends it. It survives being written as text and read back.
+- **Whether a result is helped** is settled by the drop or chosen try that comes home, and nothing
+  else changes it.
+- **A result** is only recorded for a fleet that's home, and under its own puzzle's title. It earns
+  the stars that the rules above give, so a helped one has one fewer but at least one. The puzzle
+  keeps its fewest drops and its most stars, and no other puzzle's are touched.
+
+**Tries and marks**
+
+- **A flight's tries** are all chains of allowed drops from its own start, and include the present
+  run. A drop adds only that run, and loses no other but the oldest of 300. Going back and choosing
+  a try change none. That the same tries come back after saving is only tested.
+- **A hint adds** just the dead ends that it shows. No position with a way home is ever taken for a
+  dead end, whatever was saved.
+- **"Forget these tries"** only acts after a yes, and leaves only the present run.
+- **A mark is true.** A "Dead end" has no way home, and "Home in N" has one of N drops.
+- **A mark is the first that applies** by the rules above, and comes only from the player's own
+  drops and hints. The proof follows drops onward only from a hint's dead ends. That following them
+  from the other dead ends would find no more is only tested.
+- **The chart** has each drop of each try once, with its mark, and no others. Choosing one gives the
+  flight that those drops make from the start.
+
+**The pictures**
+
+- **The two pictures agree** on where resting balloons belong. Two line up in the side view exactly
+  when they share a square on the map. Each is straight above its square, in the middle of the layer
+  for its bags.
+- **Nudges keep resting balloons apart.** No two are on one spot of the map. In each layer of the
+  side view they stay apart and in the order of their squares, and no two emblems there overlap.
+- **Nudges are small.** At rest or moving, a balloon's center keeps to the middle half of its place
+  on the map, and its envelope leans less than half a column. That its basket stays put is only
+  tested.
+- **A resting balloon is only nudged for a reason.** On the map, it has to share its square. In the
+  side view, two in its layer have to share a square, and it has to have a neighbor in that layer
+  less than a column's width away.
+- Most of that about nudges is proved for up to four balloons. That no flight of the tour has more
+  is only tested.
+- **A square counts as a stack** exactly when it has balloons in different layers.
+- **Every frame of a move** belongs to a move that the rules allow. Each balloon goes from exactly
+  where it was to exactly where it's going, and stays between the two. Nobody drifts until the bag
+  has landed, or while anyone is between layers. In the drift, each is at the height for its bags.
+  The bag's path runs from the giver to the catcher, or else to the ground. That the bag follows it,
+  that the motion is smooth, and that the right move plays at the right time, are only tested.
+
+The compiler also limits who may do three things. Only `Attempt.enter_in` records a result. Only a
+hint, or reading saved tries, makes a flight helped. Only `progress.record`, `progress.keep_tries`
+and the sound's switch write to the browser's storage, though only tests stop them from wiping the
+results.
+
+The proofs don't rule out a panic, or an endless loop outside the solver. Whatever the compiler
+can't prove safe, such as some indexes and sums, is checked as the page runs.
 
 ## What's only tested
 
