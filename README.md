@@ -39,7 +39,8 @@ Where SPEC.md is silent, the page decides:
   and says so. That stays until the next drop, Undo, Restart, hint, chosen try or change of flight.
   A refused drop doesn't end it, nor does U with nothing to undo.
 - An unfinished flight opens where it was left, and a finished one starts afresh. If two tabs fly
-  the same one, the drops of the tab that moved last are the ones kept.
+  the same one, the drops of the tab that moved last are the ones kept. Only a change to a tab's
+  drops is a move, so R with no drops isn't one, and nor is choosing the try that it's already at.
 - After Restart or "Fly it again", Undo brings back all the drops at once, and saves them again.
   That offer lasts through hints, refused drops and further Restarts. A drop, a chosen try, a
   reload or a change of flight ends it. A hint's "Go back there" isn't a Restart, and can't be
@@ -126,8 +127,6 @@ page around them isn't proved,** so these are only tested, for every rule below:
 - that each button, key, row of the chart and address does the right thing;
 - what's shown: the words, marks, price, stars, total and drawings;
 - saving and reading back, which includes damaged data, two tabs and the limit of 120 flights.
-
-REVIEWS.md has a known bug in which tab's unfinished drops are kept.
 
 **Playing**
 
@@ -233,6 +232,8 @@ No proof says what a view draws, so page tests read it back.
   in a new tab. On three, the model checks the hints and the chart too, through choosing and
   forgetting. It checks Hint's price throughout, and on three flights the stars of each result and
   the tour's total.
+- **Two tabs on one flight** do anything at random, and only a change to one's drops may touch the
+  kept ones. See tabs.tests.
 - **Shared addresses.** The titles, winds, starts, bags, fields and pars are pinned for the whole
   tour, 200 wild flights, every day of 2027 and a day in each century. Eight addresses are also read
   back from the page. See links.tests.

@@ -77,14 +77,19 @@ pub fn choose(chosen: Trip) {
 fn open(requested: Trip) {
   stop_playing()
   @attempt = progress.resume(requested)
+  @givers_noted = @flight.givers
   @tries_seen = saved_tries()
   @are_tries_saved = true
   @was_address_mistyped = false
 }
 
-// This follows every change to the flight's drops.
+// This tab's drops when it opened the flight, or last changed them.
+var givers_noted = @flight.givers
+
+// This follows everything that may change the flight's drops.
 fn note_change() {
-  progress.record(@attempt)
+  progress.record(@attempt, has_moved: @flight.givers != @givers_noted)
+  @givers_noted = @flight.givers
   add_to_saved_tries()
   @was_address_mistyped = false
 }

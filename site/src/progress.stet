@@ -44,10 +44,11 @@ fn intact_titles(text: Str, field: Str) -> Set<Text>? {
 
 pub live logbook = @saved.value
 
-// Saves how the attempt stands: its result if it has one, and otherwise its drops so far.
-pub fn record(attempt: Attempt) {
+// Saves how the attempt stands: its result if it has one, and otherwise its drops so far. Unless it
+// has moved, the kept drops are left alone, since they may be another tab's.
+pub fn record(attempt: Attempt, has_moved: Bool) {
   if attempt.flight.status() == :home { @saved.change(it => attempt.enter_in(edit it)) }
-  @unfinished.change(it => attempt.keep_in(edit it))
+  if has_moved { @unfinished.change(it => attempt.keep_in(edit it)) }
 }
 
 pub fn resume(trip: Trip) -> Attempt {

@@ -67,3 +67,18 @@ test "choosing the drop that a tab is already at leaves another tab's drops alon
   first.reload()
   expect first.texts(css("#drops")) == ["2"]
 }
+
+test "whether a tab has moved goes by the flight that it has open now" {
+  tab = open_quietly("/?flight=2")
+  press_all(tab, "1 f")
+  tab.click(css(".ticket", showing: "Rendezvous"))
+  if each(true, false) {
+    tab.press("1")
+  } else {
+    press_all(open_tab("/?flight=3"), "1")
+    tab.press("r")
+  }
+
+  tab.reload()
+  expect tab.texts(css("#drops")) == ["1"]
+}
