@@ -255,3 +255,47 @@ test "the price follows another tab's help, and its Forget" {
   press_all(first, "h 2 1 2")
   expect outcome(first) == (2, at_par_with_help)
 }
+
+const par_in_reach = "Par is still in reach."
+const try_sol = "Try a drop from Sol. Home is 3 drops away."
+
+test "a double click or a quick double tap on Hint shows the price, and doesn't pay it" {
+  tab = open_blank_tab()
+  if each(true, false) {
+    tab.visit("/?flight=2")
+    tab.double_click("Hint")
+  } else {
+    tab.add_touch_screen()
+    tab.resize(390, 664)
+    tab.visit("/?flight=2")
+    tab.tap(css(".hint"))
+    wait(200ms)
+    tab.tap(css(".hint"))
+  }
+
+  expect notice(tab) == par_in_reach and has_price(tab)
+  press_all(tab, "2 1 2")
+  expect outcome(tab) == (3, at_par)
+}
+
+test "a click that's ignored doesn't lengthen the wait, and with no price there's none" {
+  (ignored_at, taken_at) = each((300ms, 600ms), (490ms, 510ms))
+  tab = open_quietly("/?flight=2")
+  tab.click(css(".hint"))
+  wait(ignored_at)
+  tab.click(css(".hint"))
+  expect notice(tab) == par_in_reach
+  wait(taken_at - ignored_at)
+  tab.click(css(".hint"))
+  expect notice(tab) == try_sol
+  tab.press("2")
+  tab.double_click("Hint")
+  expect notice(tab) == "Try a drop from Ruby. Home is 2 drops away."
+}
+
+test "the keyboard never waits for the price, even on the button itself" {
+  tab = open_quietly("/?flight=2")
+  tab.focus("Hint")
+  press_all(tab, each("h h", "enter enter", "space space"))
+  expect notice(tab) == try_sol
+}
