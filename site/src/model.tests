@@ -147,6 +147,8 @@ fn Model.drops_home(self, from: Position, within: Set<Position>? = none) -> Int?
 
 fn Model.would_name_drop(self) -> Bool { @hints > 0 and @drops_home(@now()) is not none }
 
+fn Model.has_price(self) -> Bool { @would_name_drop() and not @is_helped }
+
 fn Model.ask_for_hint(edit self) {
   if @is_home() { return }
   if @would_name_drop() { @is_helped = true }
@@ -219,7 +221,7 @@ fn Model.reopen(edit self) {
 fn expect_buttons(tab: BrowserTab, model: Model) {
   expect tab.is_disabled("Undo") == (model.history.size == 1 and model.restarted is none)
   expect tab.texts(css("#drops")) == ["{model.history.size - 1}"]
-  expect has_price(tab) == (model.would_name_drop() and not model.is_helped)
+  expect has_price(tab) == model.has_price()
   if model.is_home() { return }
   expect marks(tab) == List.filled_by(model.now().size, id => model.mark(model.now(), id))
   for id, flyer in model.now() {
@@ -503,4 +505,51 @@ test "the price and the stars agree with the model, through forgetting, choices 
   }
 
   expect arrivals > 0
+}
+
+// The price comes and goes with this tab's hints and drops, and with another tab's help and Forget.
+// No sum of these waits is just half a second.
+test "however the price came, a click or a tap only pays it once it has shown for half a second" {
+  set_time_limit(120s)
+  var rng = random.new(each(0..4)), shown_for = 0ms, paid = 0, ignored = 0
+  tab = open_quietly("/?flight=2")
+  tries = "sandbags.tries/Taking Turns"
+  var model = read_model(tab)
+  for _ in 0..80 {
+    match rng.below(12) {
+      0..=3 if not model.is_home() => {
+        if rng.below(2) == 0 { tab.click(css(".hint")) } else { tab.tap(css(".hint")) }
+        if model.has_price() and shown_for < 500ms {
+          ignored += 1
+        } else {
+          if model.has_price() { paid += 1 }
+          model.press("h")
+        }
+      }
+      4 if not model.is_home() => {
+        tab.press_in(css(".hint"), ["h", "enter", "space"][rng.below(3)])
+        model.press("h")
+      }
+      5 | 6 => {
+        model.is_helped = not model.is_helped and rng.below(3) == 0
+        tab.store(:local, tries, if model.is_helped { "helped" } else { none })
+      }
+      7 | 8 => {
+        key = ["1", "2", "2", "3", "u", "r", "r"][rng.below(7)]
+        tab.press(key)
+        model.press(key)
+      }
+      else => {
+        time = [120ms, 240ms, 480ms][rng.below(3)]
+        wait(time)
+        shown_for += time
+      }
+    }
+
+    if not model.has_price() { shown_for = 0ms }
+    expect has_price(tab) == model.has_price()
+    expect_hint(tab, model)
+  }
+
+  expect paid > 0 and ignored > 0
 }
