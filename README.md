@@ -116,6 +116,10 @@ same limits, and a helped flight counts as flown even before its first drop.
   damaged.
 - **The price.** The Hint button shows "−★", and its name ends "costs a star", just while its next
   press would make the flight helped. That's so even if the run is too long to lose a star.
+- **A click or tap on Hint does nothing until the price has been showing for half a second,** so a
+  double click can't pay it. One that's ignored doesn't lengthen the wait. With no price showing,
+  and by the keyboard, Hint acts at once. If a tab has slept through another's Forget, a click that
+  would pay shows the price instead.
 - Forgetting ends the help in every tab. If another is still showing a named drop, its Hint button
   has the price again, and only pressing that makes the flight helped.
 
@@ -231,7 +235,7 @@ No proof says what a view draws, so page tests read it back.
   stacks and the sketches. Four flights are also left and taken up again, by a reload, by Back and
   in a new tab. On three, the model checks the hints and the chart too, through choosing and
   forgetting. It checks Hint's price throughout, and on three flights the stars of each result and
-  the tour's total.
+  the tour's total. On one, it checks which clicks and taps have to wait for the price.
 - **Two tabs on one flight** do anything at random, and only a change to one's drops may touch the
   kept ones. See tabs.tests.
 - **Shared addresses.** The titles, winds, starts, bags, fields and pars are pinned for the whole

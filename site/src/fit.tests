@@ -79,6 +79,7 @@ test "on a phone, the price moves no button, and the result that it cost a star 
   expect_all_in_sight(tab, width, height)
 
   // A tap only reaches what's uncovered.
+  wait(600ms)
   tab.tap(css(".price"))
   press_all(tab, "2 3 1 4 1 4 4 2 4")
   expect tab.count(css(".arrival .earned")) == 2

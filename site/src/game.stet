@@ -193,6 +193,25 @@ pub fn ask_for_hint() {
   @was_address_mistyped = false
 }
 
+// A double click is over sooner than this, so it can't pay a price that its first half showed.
+const time_to_see_price = 500ms
+var is_price_seen = false
+
+task wait_for_price_to_be_seen {
+  restart on @is_hint_priced
+
+  @is_price_seen = false
+  if not @is_hint_priced { return }
+  await sleep(time_to_see_price)
+  @is_price_seen = true
+}
+
+pub fn click_or_tap_hint() {
+  // A Forget that this tab slept through brings the price back, and that has to be seen too.
+  catch_up()
+  if @is_price_seen or not @is_hint_priced { ask_for_hint() }
+}
+
 table Direction | end_ms: Int | speed: F64 {
   forward       | move_ms     | 1.0
   backward      | 0           | -3.0

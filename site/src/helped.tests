@@ -299,3 +299,15 @@ test "the keyboard never waits for the price, even on the button itself" {
   press_all(tab, each("h h", "enter enter", "space space"))
   expect notice(tab) == try_sol
 }
+
+test "a click doesn't pay a price that a sleeping tab hadn't yet shown" {
+  tab = open_quietly("/?flight=2")
+  press_all(tab, "h h 2 h")
+  wait(2s)
+  tab.store(:local, "sandbags.tries/Taking Turns", none, is_heard: false)
+  tab.click("Hint")
+  expect notice(tab) == par_in_reach and has_price(tab)
+  wait(600ms)
+  tab.click(css(".hint"))
+  expect notice(tab) == "Try a drop from Ruby. Home is 2 drops away."
+}

@@ -23,11 +23,18 @@ pub fn fly(tab: BrowserTab, givers: Str) {
   }
 }
 
+// The second click waits until the price can be paid.
+pub fn click_hint_twice(tab: BrowserTab) {
+  tab.click(css(".hint"))
+  wait(600ms)
+  tab.click(css(".hint"))
+}
+
 // Asks for the next drop and takes it, as many times as par says should be enough.
 pub fn follow_hints(tab: BrowserTab) {
   par = tab.texts(css("#par"))[0].to_int() else panic("par isn't a number")
   for _ in 0..par {
-    tab.double_click("Hint")
+    click_hint_twice(tab)
     tab.click(css(".hinted"))
   }
 

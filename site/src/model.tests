@@ -515,8 +515,8 @@ test "however the price came, a click or a tap only pays it once it has shown fo
   tab = open_quietly("/?flight=2")
   tries = "sandbags.tries/Taking Turns"
   var model = read_model(tab)
-  for _ in 0..80 {
-    match rng.below(12) {
+  for _ in 0..120 {
+    match rng.below(14) {
       0..=3 if not model.is_home() => {
         if rng.below(2) == 0 { tab.click(css(".hint")) } else { tab.tap(css(".hint")) }
         if model.has_price() and shown_for < 500ms {
@@ -540,7 +540,7 @@ test "however the price came, a click or a tap only pays it once it has shown fo
         model.press(key)
       }
       else => {
-        time = [120ms, 240ms, 480ms][rng.below(3)]
+        time = [120ms, 360ms, 480ms][rng.below(3)]
         wait(time)
         shown_for += time
       }

@@ -28,7 +28,7 @@ pub view Heading(on.show_tries) {
         class="hint"
         aria-label={if game.is_hint_priced { "Hint, costs a star" }}
         disabled={game.flight.status() == :home}
-        on.click={game.ask_for_hint()}
+        on.click={press_hint(event)}
       >
         <Icon name={icons.lightbulb}/><span class="label">"Hint"</span>
         if game.is_hint_priced { <span class="price">"−★"</span> }
@@ -38,4 +38,9 @@ pub view Heading(on.show_tries) {
       </button>
     </div>
   </header>
+}
+
+// Enter and Space send a click too, but with a count of 0.
+fn press_hint(event: PointerEvent) {
+  if event.click_count == 0 { game.ask_for_hint() } else { game.click_or_tap_hint() }
 }

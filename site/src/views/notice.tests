@@ -1,5 +1,5 @@
 import test_tabs { BrowserTab, css, open_tab }
-import ../helpers { fly, open_quietly, press_all }
+import ../helpers { click_hint_twice, fly, open_quietly, press_all }
 
 with test_tabs
 
@@ -19,7 +19,7 @@ test "the notice tells where each bag went, and how many balloons are over their
 
 test "a second hint names the next drop, and goes once any drop is made" {
   tab = open_tab("/")
-  tab.double_click("Hint")
+  click_hint_twice(tab)
   expect notice(tab) == "Try a drop from Ruby. Home is 2 drops away."
   expect tab.texts(css(".hinted .name")) == ["Ruby"]
   fly(tab, "ruby")
