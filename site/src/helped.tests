@@ -1,19 +1,13 @@
 // What being told a drop costs.
 import test_tabs { BrowserTab, css, open_blank_tab, open_tab, wait }
-import ./helpers { chart_row, follow_hints, forget, has_price, open_quietly, press_all }
+import ./helpers {
+  chart_row, follow_hints, forget, has_price, open_quietly, outcome, press_all, total,
+}
 
 with test_tabs
 
 const at_par = "It can't be done in fewer."
 const at_par_with_help = "It can't be done in fewer. A hint cost one star."
-
-// The result's stars and its message, once the last move has played.
-fn outcome(tab: BrowserTab) -> (Int, Text) {
-  wait(2s)
-  (tab.count(css(".arrival .earned")), tab.texts(css(".arrival p")).join(""))
-}
-
-fn total(tab: BrowserTab) -> Text { tab.texts(css("#tour-stars")).join("") }
 
 // The stars that the Flights list gives a flight of the tour.
 fn listed(tab: BrowserTab, number: Int) -> Int {

@@ -115,3 +115,11 @@ pub fn has_price(tab: BrowserTab) -> Bool {
   expect tab.name_of(css(".hint")) == if is_shown { "Hint, costs a star" } else { "Hint" }
   is_shown
 }
+
+// The result's stars and its message, once the last move has played.
+pub fn outcome(tab: BrowserTab) -> (Int, Text) {
+  wait(2s)
+  (tab.count(css(".arrival .earned")), tab.texts(css(".arrival p")).join(""))
+}
+
+pub fn total(tab: BrowserTab) -> Text { tab.texts(css("#tour-stars")).join("") }
