@@ -190,16 +190,14 @@ pub fn Attempt.enter_in(self, edit logbook: Logbook) {
   spec drops = @flight.drops()
   spec earned = stars_earned(drops, @puzzle.par, @is_result_helped)
   claim if is_home(@flight.now()) {
-    logbook.best.get(title) == min(drops, (old logbook.best).get(title) else drops)
+    logbook.fewest_drops(@puzzle) == min(drops, (old logbook).fewest_drops(@puzzle) else drops)
       and logbook.stars(@puzzle) == max((old logbook).stars(@puzzle), earned)
   } else {
     identical(logbook, old logbook)
   }
 
   claim every name: Text {
-    name == title
-      or (logbook.best.get(name) == (old logbook.best).get(name)
-        and logbook.docked.has(name) == (old logbook.docked).has(name))
+    name == title or logbook.entry(name) == (old logbook).entry(name)
   }
 
   if @flight.status() == :home { logbook.record(@puzzle, @flight.drops(), @is_result_helped) }

@@ -8,15 +8,15 @@ import ./rules/notation { write_tries }
 import ./rules/unfinished { Unfinished }
 import ./trip { Trip }
 
-live saved = storage.slot("sandbags.logbook", Logbook {}, from_text: read_logbook)
+live saved = storage.slot("sandbags.logbook", Logbook(), from_text: read_logbook)
 live unfinished = storage.slot("sandbags.unfinished", Unfinished {}, from_text: read_unfinished)
 live flown = storage.slot("sandbags.flown", Flown {})
 
 fn read_logbook(text: Str) -> Logbook? {
-  json.try_decode<Logbook>(text) else Logbook {
+  json.try_decode<Logbook>(text) else Logbook(
     best: try intact_entries<Size>(text, "best"),
     docked: intact_titles(text, "docked") else Set(),
-  }
+  )
 }
 
 fn read_unfinished(text: Str) -> Unfinished? {

@@ -3,17 +3,35 @@ import json { Json }
 import ./puzzle { Puzzle, stars, stars_earned }
 import ./tour { tour }
 
-// Both go by the puzzle's title.
-pub data Logbook {
+// Both go by the puzzle's title. They're private, since what was saved may be damaged.
+pub type Logbook {
   best: Map<Text, Size> = Map(),  // The fewest drops so far, helped or not.
   docked: Set<Text> = Set(),      // Those that have a star fewer than their best drops would earn.
 }
 
-Logbook is Json { omits_defaults = true }
+pub Logbook is Json { omits_defaults = true }
+
+pub fn Logbook.new(take best: Map<Text, Size> = Map(), take docked: Set<Text> = Set()) -> Logbook {
+  Logbook { best, docked }
+}
+
+// The puzzle's best, if it has ever been finished.
+pub fn Logbook.fewest_drops(self, puzzle: Puzzle) -> Size? {
+  // It's never an impossible one, and a possible one is never hidden.
+  claim if result is some(drops) { drops >= puzzle.par and @best.get(puzzle.title) == drops }
+  claim if @best.get(puzzle.title) is some(saved) and saved >= puzzle.par { result == saved }
+
+  @best.get(puzzle.title)
+}
+
+// All that's saved under a title.
+pub spec fn Logbook.entry(self, title: Text) -> (Size?, Bool) {
+  (@best.get(title), @docked.has(title))
+}
 
 pub fn Logbook.record(edit self, puzzle: Puzzle, drops: Size, is_helped: Bool) {
   spec title = puzzle.title
-  claim @best.get(title) == min(drops, (old @best).get(title) else drops)
+  claim @fewest_drops(puzzle) == min(drops, (old self).fewest_drops(puzzle) else drops)
   claim @stars(puzzle) == max(old @stars(puzzle), stars_earned(drops, puzzle.par, is_helped))
 
   // No result is ever lost or made worse, and no other puzzle's is touched.
@@ -39,7 +57,7 @@ pub fn Logbook.record(edit self, puzzle: Puzzle, drops: Size, is_helped: Bool) {
 // The most that the puzzle has ever earned.
 pub fn Logbook.stars(self, puzzle: Puzzle) -> Int {
   claim result
-    == if @best.get(puzzle.title) is some(best) {
+    == if @fewest_drops(puzzle) is some(best) {
       stars_earned(best, puzzle.par, @docked.has(puzzle.title))
     } else {
       0
@@ -53,6 +71,8 @@ pub fn Logbook.tour_stars(self) -> Int { tour.sum(puzzle => @stars(puzzle)) }
 
 // The place in the tour of the first puzzle that has never been finished.
 pub fn Logbook.first_unflown(self) -> Int? {
+  claim result == tour.find_where(puzzle => @fewest_drops(puzzle) is none)
+
   tour.find_where(puzzle => not @best.has(puzzle.title))
 }
 

@@ -9,7 +9,7 @@ import ./art { Stars }
 pub view Arrival() {
   live drops = game.flight.drops()
   live par = game.puzzle.par
-  live best = progress.logbook.best.get(game.puzzle.title) else @drops
+  live best = progress.logbook.fewest_drops(game.puzzle) else @drops
   live earned = stars_earned(@drops, @par, game.is_result_helped)
 
   <section class="arrival" aria-label="Result">
