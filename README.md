@@ -75,6 +75,8 @@ tries add up. A flight that was left unfinished has its drops as a try.
 - Damaged saved data loses only the damaged part. That's the rest of one try, or one flight's result
   or unfinished drops, so long as the list of those is still JSON. A saved dead end that has a way
   home is left out. Damage that spells another allowed run can't be told from a try.
+- A saved best below its flight's par is damage, on daily and wild flights too. That flight counts
+  as never finished, until its next result takes the entry's place.
 - A browser has no lock on its storage, so if two tabs save one flight within a few milliseconds,
   one's latest try is only saved at its next move, and help that it had just been given is lost. If
   the browser won't save tries at all, they last until the flight is left, and the chart says so.
@@ -168,6 +170,9 @@ page around them isn't proved,** so these are only tested, for every rule below:
 - **A result** is only recorded for a fleet that's home, and under its own puzzle's title. It earns
   the stars that the rules above give, so a helped one has one fewer but at least one. The puzzle
   keeps its fewest drops and its most stars, and no other puzzle's are touched.
+- **A best is never below par,** whatever was saved, and one that's at par or above is never hidden.
+  With an impossible one, the flight has no stars and counts as unfinished, and its next result
+  takes that place. That a new result isn't below par is checked each time that one is recorded.
 
 **Tries and marks**
 
@@ -206,10 +211,10 @@ page around them isn't proved,** so these are only tested, for every rule below:
   The bag's path runs from the giver to the catcher, or else to the ground. That the bag follows it,
   that the motion is smooth, and that the right move plays at the right time, are only tested.
 
-The compiler also limits who may do three things. Only `Attempt.enter_in` records a result. Only a
-hint, or reading saved tries, makes a flight helped. Only `progress.record`, `progress.keep_tries`
-and the sound's switch write to the browser's storage, though only tests stop them from wiping the
-results.
+The compiler also limits who may do four things. Only `Attempt.enter_in` records a result, and only
+the logbook's own module can look at a saved best unchecked. Only a hint, or reading saved tries,
+makes a flight helped. Only `progress.record`, `progress.keep_tries` and the sound's switch write to
+the browser's storage, though only tests stop them from wiping the results.
 
 The proofs don't rule out a panic, or an endless loop outside the solver. Whatever the compiler
 can't prove safe, such as some indexes and sums, is checked as the page runs.
