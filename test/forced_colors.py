@@ -7,7 +7,7 @@ import functools, http.server, json, os, shutil, subprocess, sys, tempfile, thre
 
 LEAST_CONTRAST = 3  # What WCAG asks of a control's parts.
 
-# Gives how far the border and each icon and word of a button stand out in a picture of the window.
+# Gives how far the border and each icon and text of a button stand out in a picture of the window.
 MEASURE = """async (png, selector) => {
   const bytes = Uint8Array.from(atob(png), letter => letter.charCodeAt(0))
   const canvas = new OffscreenCanvas(innerWidth, innerHeight).getContext('2d')
@@ -22,15 +22,25 @@ MEASURE = """async (png, selector) => {
     }
     return Math.max(...light) / Math.min(...light)
   }
+  const around = node => {
+    const range = new Range()
+    range.selectNode(node)
+    return range.getBoundingClientRect()
+  }
   return [...document.querySelectorAll(selector)].map(button => {
     const box = button.getBoundingClientRect()
-    const icon = button.querySelector('svg').getBoundingClientRect()
     const edge = { x: Math.round(box.right) - 3, y: box.y + box.height / 2, width: 4, height: 1 }
-    return {
-      name: button.ariaLabel ?? button.innerText,
-      parts: { border: contrast(edge), icon: contrast(icon) },
-      picture: pixels(box).join(),
+    const parts = [['border', contrast(edge)]]
+    for (const icon of button.querySelectorAll(':scope > svg')) {
+      parts.push(['icon', contrast(around(icon))])
     }
+    const texts = document.createTreeWalker(button, NodeFilter.SHOW_TEXT)
+    while (texts.nextNode()) {
+      const text = texts.currentNode
+      const isShown = text.data.trim() && text.parentElement.offsetWidth > 1
+      if (isShown) parts.push([`text "${text.data}"`, contrast(around(text))])
+    }
+    return { name: button.ariaLabel ?? button.textContent, parts, picture: pixels(box).join() }
   })
 }"""
 
@@ -78,6 +88,15 @@ class Browser:
         self.wait_for(selector)
         self.run(f"document.querySelector({selector!r}).click()")
 
+    def press(self, keys):
+        for key in keys:
+            for kind in ["keyDown", "keyUp"]:
+                self.call("Input.dispatchKeyEvent", type=kind, key=key)
+
+    def point_at(self, selector):
+        box = self.run(f"document.querySelector({selector!r}).getBoundingClientRect().toJSON()")
+        self.call("Input.dispatchMouseEvent", type="mouseMoved", x=box["x"] + 9, y=box["y"] + 9)
+
     def open(self, address, scheme, width, height):
         media = {
             "forced-colors": "active",
@@ -107,18 +126,45 @@ class Browser:
 
 def faint_parts(buttons):
     for button in buttons:
-        for part, contrast in button["parts"].items():
+        for part, contrast in button["parts"]:
             if contrast < LEAST_CONTRAST:
                 yield f"{button['name']!r}: its {part} has a contrast of {contrast:.1f}"
 
 
 def check_sound(browser):
-    [on] = browser.measure("[aria-label=Sound][aria-pressed=true]")
-    browser.click("[aria-label=Sound]")
-    [off] = browser.measure("[aria-label=Sound][aria-pressed=false]")
-    yield from faint_parts([{**on, "name": "Sound, on"}, {**off, "name": "Sound, off"}])
-    if on["picture"] == off["picture"]:
-        yield "Sound looks the same on and off"
+    sound = "[aria-label=Sound]"
+    for pointed_at in ["#drops", sound]:
+        browser.point_at(pointed_at)
+        pictures = set()
+        for state in ["true", "false"]:
+            [button] = browser.measure(f"{sound}[aria-pressed={state}]")
+            yield from faint_parts([{**button, "name": f"Sound, {state}, pointer on {pointed_at}"}])
+            pictures.add(button["picture"])
+            browser.click(sound)
+        if len(pictures) == 1:
+            yield "Sound looks the same on and off"
+
+    browser.point_at("#drops")
+
+
+def check_every_button(browser):
+    def check(within):
+        browser.wait_for(within)
+        yield from faint_parts(browser.measure(f"{within} :is(button:enabled, .button)"))
+
+    # Between them, these show the price, "Go back there", marks and a result.
+    for keys, awaited in [("", ".basket"), ("22h", ".price"), ("h", ".hinted"), ("12", ".arrival")]:
+        browser.press(keys)
+        yield from check(f".page:has({awaited})")
+
+    for key in "f?t":
+        browser.press(key)
+        yield from check("dialog")
+        if key != "t":
+            browser.click("[aria-label=Close]")
+
+    browser.click("dialog footer button")
+    yield from check("dialog:not(.panel)")
 
 
 class Site(http.server.SimpleHTTPRequestHandler):
@@ -134,13 +180,16 @@ def main():
     threading.Thread(target=server.serve_forever, daemon=True).start()
     address = f"http://127.0.0.1:{server.server_port}/?flight=2"
     faults = []
+
+    # Both windows are tall enough to show the whole list of flights.
     for scheme in ["light", "dark"]:
-        for width, height in [(1280, 800), (320, 568)]:
+        for width, height in [(1280, 800), (320, 1200)]:
             with tempfile.TemporaryDirectory(ignore_cleanup_errors=True) as profile:
                 browser = Browser(program, profile)
                 try:
                     browser.open(address, scheme, width, height)
-                    faults += [f"{scheme}, {width} wide: {it}" for it in check_sound(browser)]
+                    for fault in [*check_sound(browser), *check_every_button(browser)]:
+                        faults.append(f"{scheme}, {width} wide: {fault}")
                 finally:
                     browser.close()
 
