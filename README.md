@@ -13,7 +13,7 @@ of any flight that you leave unfinished.
 It's written in Stet, whose pages are experimental, and has only been tried in Chromium.
 
     stet run --watch    # serves it at http://127.0.0.1:8080
-    stet test           # needs Node 22.15 or later, and Chromium
+    stet test           # needs Node 22.15 or later, and Chromium. With --scripts, Python 3 too
     stet prove
     stet release        # writes the site to site/dist
 
@@ -233,6 +233,9 @@ No proof says what a view draws, so page tests read it back.
 - **Fitting the window.** Six flights are measured in 22 windows, with a mouse and with a touch
   screen, and one has the longest kind of result. Hint's price is measured in those windows too.
   That's with this browser's fonts, and not on a real phone. See fit.tests.
+- **High contrast.** Test tabs can't force colors, so test/forced_colors.py has Chromium emulate
+  that, in light and in dark. In its pictures of a flight, a result and each dialog, every enabled
+  button's border, icon and words have to stand out. It wasn't tried on Windows itself.
 - **The two pictures' agreement.** Their places are compared after every move of the whole tour, and
   in each frame of moves on five flights, including ones that are undone or cut short.
 - **The game as a whole.** Every flight of the tour and some wild ones are played at random beside a

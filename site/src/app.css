@@ -15,6 +15,11 @@ h1 { flex: 1; margin: 0; font-size: 1.15rem; font-style: italic; line-height: 1.
 header [aria-pressed]:not(:hover) { background: none }
 #tour-stars { margin-inline-end: 10px; color: var(--muted-foreground); font-size: 0.9rem }
 
+/* The look gives a pressed button colors that only show on a fill. Sound's icon tells its state. */
+@media (forced-colors: active) {
+  header [aria-pressed] { forced-color-adjust: auto; border-color: ButtonText; background: none; color: ButtonText }
+}
+
 main { --breathing: 8px; display: flex; flex-direction: column; gap: var(--breathing); min-height: 0; padding-top: var(--breathing) }
 .controls { display: grid; grid-template-columns: minmax(0, 1fr); gap: 6px }
 
