@@ -168,3 +168,39 @@ test "a note that's folded away can be read in the help" {
   tab.click("How to play")
   expect tab.has_text(css("dialog"), "Nine drops from eight bags") == is_folded
 }
+
+fn open_to_measure(address: Str, has_touch_screen: Bool) -> BrowserTab {
+  tab = open_blank_tab()
+  if has_touch_screen { tab.add_touch_screen() }
+  tab.set_reduced_motion(true)
+  tab.visit(address)
+  tab
+}
+
+// A dialog may scroll up and down, so only widths are compared.
+fn expect_dialog_to_fit(tab: BrowserTab, width: Int) {
+  expect not tab.overflows_horizontally(css("dialog, dialog button, .chart"))
+  dialog = tab.bounding_boxes(css("dialog")).last() else panic("no dialog is open")
+  expect dialog.x >= 0.0 and dialog.x + dialog.width <= F64(width)
+  for box in tab.bounding_boxes(css("dialog button")) {
+    expect box.x >= dialog.x and box.x + box.width <= dialog.x + dialog.width
+  }
+}
+
+test "on the smallest phones, each dialog holds its buttons and doesn't scroll sideways" {
+  set_time_limit(120s)
+  width = each(320, 330)
+  tab = open_to_measure("/?flight=18", each(true, false))
+  tab.resize(width, 568)
+  press_all(tab, "2 3 1 4 f")
+  expect tab.count(css(".ticket")) == 18
+  expect tab.texts(css(".beyond button")) == ["Today's flight", "A wild flight"]
+  expect_dialog_to_fit(tab, width)
+  for key in ["?", "t"] {
+    press_all(tab, "escape {key}")
+    expect_dialog_to_fit(tab, width)
+  }
+
+  tab.click("Forget these tries")
+  expect_dialog_to_fit(tab, width)
+}
