@@ -12,6 +12,15 @@ fn is_inside(inner: BoundingBox, outer: BoundingBox) -> Bool {
     and inner.y + inner.height <= outer.y + outer.height + 0.5
 }
 
+// Each of these buttons holds its words and its icon. Hint's price is measured by itself.
+fn expect_whole_labels(tab: BrowserTab, selector: Str) {
+  expect not tab.overflows_horizontally(css(":is({selector}):not(:has(.price))"))
+  buttons = tab.bounding_boxes(css(selector))
+  for part in tab.bounding_boxes(css(":is({selector}) > :is(svg, strong, .stars)")) {
+    expect part.width >= 12.0 and buttons.any(button => is_inside(part, button))
+  }
+}
+
 fn expect_all_in_sight(tab: BrowserTab, width: Int, height: Int) {
   screen = BoundingBox { x: 0.0, y: 0.0, width: F64(width), height: F64(height) }
   expect is_inside(tab.bounding_box(css("html")), screen)
@@ -25,6 +34,8 @@ fn expect_all_in_sight(tab: BrowserTab, width: Int, height: Int) {
   for i, box in boxes {
     expect is_inside(box, screen) and not boxes[..i].any(other => other.overlaps(box))
   }
+
+  expect_whole_labels(tab, "button, .button")
 
   // The price may hang over the edge of its own button, but touches nothing else.
   if tab.count(css(".price")) > 0 {
@@ -132,10 +143,7 @@ const wordiest: List<(Text, Text)> = [
 test "in any window from a small phone's up, all of a flight is in sight and can be read" {
   set_time_limit(120s)
   (query, keys) = wordiest[each(0..wordiest.size)]
-  tab = open_blank_tab()
-  if each(false, true) { tab.add_touch_screen() }
-  tab.set_reduced_motion(true)
-  tab.visit("/?{query}")
+  tab = open_to_measure("/?{query}", each(false, true))
   for key in keys.words() { tab.press(key) }
   for (width, height) in windows {
     tab.resize(width, height)
@@ -179,11 +187,15 @@ fn open_to_measure(address: Str, has_touch_screen: Bool) -> BrowserTab {
 
 // A dialog may scroll up and down, so only widths are compared.
 fn expect_dialog_to_fit(tab: BrowserTab, width: Int) {
-  expect not tab.overflows_horizontally(css("dialog, dialog button, .chart"))
-  dialog = tab.bounding_boxes(css("dialog")).last() else panic("no dialog is open")
-  expect dialog.x >= 0.0 and dialog.x + dialog.width <= F64(width)
-  for box in tab.bounding_boxes(css("dialog button")) {
-    expect box.x >= dialog.x and box.x + box.width <= dialog.x + dialog.width
+  expect not tab.overflows_horizontally(css("dialog, .chart, .line, .drop"))
+  expect_whole_labels(tab, "dialog button")
+  for which in ["dialog.panel", "dialog:not(.panel)"] {
+    if tab.count(css(which)) == 0 { continue }
+    dialog = tab.bounding_box(css(which))
+    expect dialog.x >= 0.0 and dialog.x + dialog.width <= F64(width)
+    for box in tab.bounding_boxes(css("{which} button")) {
+      expect box.x >= dialog.x and box.x + box.width <= dialog.x + dialog.width
+    }
   }
 }
 
@@ -203,4 +215,24 @@ test "on the smallest phones, each dialog holds its buttons and doesn't scroll s
 
   tab.click("Forget these tries")
   expect_dialog_to_fit(tab, width)
+}
+
+// The charts have the tour's longest way home, and the longest run of the first 150 wild flights.
+const dialogs: List<(Text, Text)> = [
+  ("flight=18", "f"),
+  ("flight=18", "?"),
+  ("flight=18", "2 3 1 4 1 4 4 2 4 u t"),
+  ("wild=44", "1 2 1 1 2 1 3 3 2 3 2 3 2 2 2 2 u t"),
+]
+
+test "in any window from a small phone's up, no dialog scrolls sideways or cuts off a button" {
+  set_time_limit(120s)
+  (query, keys) = dialogs[each(0..dialogs.size)]
+  tab = open_to_measure("/?{query}", each(false, true))
+  press_all(tab, keys)
+  if keys.ends_with("t") and each(false, true) { tab.click("Forget these tries") }
+  for (width, height) in windows + [(340, 568), (360, 640), (375, 667)] {
+    tab.resize(width, height)
+    expect_dialog_to_fit(tab, width)
+  }
 }
