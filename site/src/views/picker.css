@@ -21,10 +21,11 @@ h3 { margin-bottom: 6px; font-size: 1.1rem; text-transform: capitalize }
 .numeral { font: 700 1.5rem/1 var(--font-heading) }
 strong { font-size: 0.82rem; line-height: 1.15 }
 
-.beyond { display: grid; grid-template-columns: 1fr 1fr; gap: 8px }
-.beyond button { min-height: 46px; border: 1px solid var(--border); background: var(--paper) }
+.beyond { display: flex; flex-wrap: wrap; gap: 8px }
+.beyond button { flex: 1; min-height: 46px; border: 1px solid var(--border); background: var(--paper) }
 .beyond button:hover { border-color: var(--primary) }
 
 @media (max-width: 720px) {
   .tickets { grid-template-columns: repeat(3, 1fr) }
+  .ticket { padding-inline: 2px }
 }
