@@ -62,6 +62,8 @@ Where SPEC.md is silent, the page decides:
   mark and every button are in sight at once, and the labels of rows, columns and bags have type of
   9 pixels or more. In a small one the flight's note moves to How to play, and a wind shows only its
   arrow. One that's too small for those labels scrolls.
+- In those same windows, each button has its whole label or icon, and no dialog scrolls sideways. So
+  the chart sets its drops in by less when its longest run wouldn't fit.
 
 ## Tries, marks and hints
 
@@ -232,7 +234,8 @@ No proof says what a view draws, so page tests read it back.
   See layout.tests.
 - **Fitting the window.** Six flights are measured in 22 windows, with a mouse and with a touch
   screen, and one has the longest kind of result. Hint's price is measured in those windows too.
-  That's with this browser's fonts, and not on a real phone. See fit.tests.
+  So is each dialog's width, and the chart's with runs of 9 and 16 drops. That's with this browser's
+  fonts, and not on a real phone. See fit.tests.
 - **High contrast.** Test tabs can't force colors, so test/forced_colors.py has Chromium emulate
   that, in light and in dark. In its pictures of a flight, a result and each dialog, every enabled
   button's border, icon and words have to stand out. It wasn't tried on Windows itself.

@@ -204,6 +204,7 @@ test "on the smallest phones, each dialog holds its buttons and doesn't scroll s
   width = each(320, 330)
   tab = open_to_measure("/?flight=18", each(true, false))
   tab.resize(width, 568)
+  tab.set_storage_full(each(false, true))  // The chart then has a warning beside its button.
   press_all(tab, "2 3 1 4 f")
   expect tab.count(css(".ticket")) == 18
   expect tab.texts(css(".beyond button")) == ["Today's flight", "A wild flight"]

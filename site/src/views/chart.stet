@@ -13,6 +13,7 @@ import ./panel { Panel }
 
 pub view TriesChart(on.close) {
   live chart = chart_of(game.tries, game.marks)
+  live longest_run = @chart.keys().map(givers => givers.size).max() else 0
   live outline = outline_of(@chart)
   live tree = tree_view.tree(
     @outline,
@@ -46,7 +47,13 @@ pub view TriesChart(on.close) {
       }
     } else {
       <p class="muted">"Choose a drop, and fly on from there."</p>
-      <tree_view.Rows tree={@tree} label="Tries, from the start" class="chart" autofocus>
+      <tree_view.Rows
+        tree={@tree}
+        label="Tries, from the start"
+        class="chart"
+        style.--longest-run="{@longest_run}"
+        autofocus
+      >
         view row(it) {
           <tree_view.TreeRow tree={@tree} row={it} class="line">
             <Drop chart={@chart} givers={givers_in(it.id)} is_open={it.is_open == true}/>
@@ -82,13 +89,14 @@ fn outline_of(chart: Chart) -> trees.Tree {
   )
 }
 
-// In pixels: a row's height, how far each drop is set in from the last, and an emblem's radius.
+// In pixels: a row's height, how far each drop is set in from the last, and an emblem's radius. The
+// style sheet squeezes the steps if the longest run needs that.
 const row_height = 36
 const step = 18
 const radius = 11
 
 // Where the line that leads to a drop at this depth runs down.
-fn line_x(depth: Int) -> Int { 6 + step * depth }
+fn line_x(depth: Int) -> Int { step * depth }
 
 view Drop(chart: Chart, givers: Route, is_open: Bool) {
   live giver = givers[givers.size - 1]
@@ -96,21 +104,30 @@ view Drop(chart: Chart, givers: Route, is_open: Bool) {
   live is_present = @run.starts_with(givers)
 
   <span class="drop {crew(@giver).style}" class.present={@is_present}>
-    <svg width={line_x(givers.size) + radius + 2} height={row_height} aria-hidden="true">
+    <svg
+      class="indent"
+      style.--depth="{givers.size}"
+      height={row_height}
+      viewBox="0 0 {line_x(givers.size)} {row_height}"
+      preserveAspectRatio="none"
+      aria-hidden="true"
+    >
       <path class="lines" d={lines(givers, is_open, it => chart.has(it))}/>
       <path class="lines run" d={lines(givers, is_open, it => @run.starts_with(it))}/>
-      <g transform="translate({line_x(givers.size)} {row_height / 2})">
-        <circle r={radius}/>
-        <g transform="scale(0.72)"><Emblem id={@giver}/></g>
-      </g>
     </svg>
-    <span class="name">"{crew(@giver).title} "</span>
-    if chart.get(givers) is some(some(mark)) { <MarkTag mark={mark}/> }
-    if @run == givers {
-      <span class="here">" You're here"</span>
-    } else if @is_present {
-      <span class="sr-only">" In this run"</span>
-    }
+    <svg class="seal" viewBox="-13 -13 26 26" aria-hidden="true">
+      <circle r={radius}/>
+      <g transform="scale(0.72)"><Emblem id={@giver}/></g>
+    </svg>
+    <span class="words">
+      <span class="name">"{crew(@giver).title} "</span>
+      if chart.get(givers) is some(some(mark)) { <MarkTag mark={mark}/> }
+      if @run == givers {
+        <span class="here">" You're here"</span>
+      } else if @is_present {
+        <span class="sr-only">" In this run"</span>
+      }
+    </span>
   </span>
 }
 
