@@ -127,13 +127,21 @@ same limits, and a helped flight counts as flown even before its first drop.
 - Forgetting ends the help in every tab. If another is still showing a named drop, its Hint button
   has the price again, and only pressing that makes the flight helped.
 
+## Limits
+
+- A narrow window hides the tour's total.
+- The result's stars aren't announced to a screen reader.
+- Fitting the window assumes the browser's default font size.
+- Shortcuts go by the character typed, and not by the key's place.
+- The notice about saving can cover the drop buttons until it's dismissed.
+
 ## What's proved
 
 The proofs are about the game's rules and geometry, for every fleet and every set of winds. **The
 page around them isn't proved,** so these are only tested, for every rule below:
 
 - that each button, key, row of the chart and address does the right thing;
-- what's shown: the words, marks, price, stars, total and drawings;
+- what's shown: the words, marks, price, stars, total and drawings, and the wait for the price;
 - saving and reading back, which includes damaged data, two tabs and the limit of 120 flights.
 
 **Playing**
@@ -259,7 +267,7 @@ at, and nobody has listened to the sounds.
 
 ## The code
 
-It's all in site/src.
+It's all in site/src, apart from one script in test/.
 
 - rules/ has the game, with no vars or views. Start with fleet.stet.
 - scene/ turns a fleet or a move into poses, and poses into points in each picture.
