@@ -1,20 +1,12 @@
 // A saved best that can't be true.
-import test_tabs { BrowserTab, css, open_blank_tab }
-import ./helpers { outcome, press_all, total }
+import test_tabs { css }
+import ./helpers { open_quietly, outcome, press_all, total }
 
 with test_tabs
 
-fn open_with(logbook: Str, address: Str) -> BrowserTab {
-  tab = open_blank_tab()
-  tab.store(:local, "sandbags.logbook", logbook)
-  tab.store(:local, "sandbags.sound", "false")
-  tab.set_frame_rate(4)
-  tab.visit(address)
-  tab
-}
-
 test "a flight whose best is below par is unfinished, until a real result takes its place" {
-  tab = open_with(`{"best":{"First Light":1,"Taking Turns":0,"Rendezvous":3}}`, "/")
+  logbook = `{"best":{"First Light":1,"Taking Turns":0,"Rendezvous":3}}`
+  tab = open_quietly("/", saved: [("sandbags.logbook", logbook)])
   expect tab.address() == "/?flight=1" and total(tab) == "★ 3 of 54"
   tab.press("f")
   expect tab.texts(css(".ticket:has(.earned) strong")) == ["Rendezvous"]
@@ -32,14 +24,15 @@ test "a wild or daily flight's best can't be below par either" {
     ("/?wild=1", "Wild Sky 1", 6, "1 1 1 2 3 2"),
     ("/?day=2027-01-14", "Winds of 2027-01-14", 7, "1 1 1 2 3 3 2"),
   )
-  tab = open_with(`{"best":{"` + title + `":` + "{par - 1}\}\}", address)
+  logbook = `{"best":{"` + title + `":` + "{par - 1}\}\}"
+  tab = open_quietly(address, saved: [("sandbags.logbook", logbook)])
   press_all(tab, keys)
   expect outcome(tab) == (3, "It can't be done in fewer.")
   expect tab.stored(:local, "sandbags.logbook") == `{"best":{"` + title + `":` + "{par}\}\}"
 }
 
 test "damage that comes while a result is showing isn't taken for a best" {
-  tab = open_with("\{\}", "/?flight=2")
+  tab = open_quietly("/?flight=2", saved: [("sandbags.logbook", "\{\}")])
   press_all(tab, "2 1 2")
   tab.store(:local, "sandbags.logbook", `{"best":{"Taking Turns":0}}`)
   expect outcome(tab) == (3, "It can't be done in fewer.")

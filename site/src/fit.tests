@@ -1,5 +1,5 @@
 // Whether a whole flight can be seen at once, as Chromium lays it out in windows of many sizes.
-import test_tabs { BoundingBox, BrowserTab, css, open_blank_tab, wait }
+import test_tabs { BoundingBox, BrowserTab, css, wait }
 import ./helpers { marks, open_quietly, press_all }
 
 with test_tabs
@@ -79,11 +79,12 @@ test "a phone shows all of flight 18 at once, held either way" {
 
 test "on a phone, the price moves no button, and the result that it cost a star fits" {
   (width, height) = each((320, 568), (390, 664), (844, 390))
-  tab = open_blank_tab()
-  tab.add_touch_screen()
-  tab.set_reduced_motion(true)
-  tab.resize(width, height)
-  tab.visit("/?flight=18")
+  tab = open_quietly(
+    "/?flight=18",
+    window: (width, height),
+    has_touch_screen: true,
+    is_motion_reduced: true,
+  )
   buttons = tab.bounding_boxes(css("button"))
   tab.tap("Hint")
   expect tab.is_visible("−★") and tab.bounding_boxes(css("button")) == buttons
@@ -143,7 +144,7 @@ const wordiest: List<(Text, Text)> = [
 test "in any window from a small phone's up, all of a flight is in sight and can be read" {
   set_time_limit(120s)
   (query, keys) = wordiest[each(0..wordiest.size)]
-  tab = open_to_measure("/?{query}", each(false, true))
+  tab = open_quietly("/?{query}", has_touch_screen: each(false, true), is_motion_reduced: true)
   for key in keys.words() { tab.press(key) }
   for (width, height) in windows {
     tab.resize(width, height)
@@ -177,14 +178,6 @@ test "a note that's folded away can be read in the help" {
   expect tab.has_text(css("dialog"), "Nine drops from eight bags") == is_folded
 }
 
-fn open_to_measure(address: Str, has_touch_screen: Bool) -> BrowserTab {
-  tab = open_blank_tab()
-  if has_touch_screen { tab.add_touch_screen() }
-  tab.set_reduced_motion(true)
-  tab.visit(address)
-  tab
-}
-
 // A dialog may scroll up and down, so only widths are compared.
 fn expect_dialog_to_fit(tab: BrowserTab, width: Int) {
   expect not tab.overflows_horizontally(css("dialog, .chart, .line, .drop"))
@@ -202,7 +195,7 @@ fn expect_dialog_to_fit(tab: BrowserTab, width: Int) {
 test "on the smallest phones, each dialog holds its buttons and doesn't scroll sideways" {
   set_time_limit(120s)
   width = each(320, 330)
-  tab = open_to_measure("/?flight=18", each(true, false))
+  tab = open_quietly("/?flight=18", has_touch_screen: each(true, false), is_motion_reduced: true)
   tab.resize(width, 568)
   tab.set_storage_full(each(false, true))  // The chart then has a warning beside its button.
   press_all(tab, "2 3 1 4 f")
@@ -229,7 +222,7 @@ const dialogs: List<(Text, Text)> = [
 test "in any window from a small phone's up, no dialog scrolls sideways or cuts off a button" {
   set_time_limit(120s)
   (query, keys) = dialogs[each(0..dialogs.size)]
-  tab = open_to_measure("/?{query}", each(false, true))
+  tab = open_quietly("/?{query}", has_touch_screen: each(false, true), is_motion_reduced: true)
   press_all(tab, keys)
   if keys.ends_with("t") and each(false, true) { tab.click("Forget these tries") }
   for (width, height) in windows + [(340, 568), (360, 640), (375, 667)] {

@@ -1,5 +1,5 @@
 // What being told a drop costs.
-import test_tabs { BrowserTab, css, open_blank_tab, open_tab, wait }
+import test_tabs { BrowserTab, css, open_tab, wait }
 import ./helpers {
   chart_row, follow_hints, forget, has_price, open_quietly, outcome, press_all, total,
 }
@@ -165,25 +165,21 @@ test "daily and wild flights can be helped too" {
 
 // This is all that the page had saved after those two flights, before hints had a cost.
 test "results and tries from before count as unhelped" {
-  tab = open_blank_tab()
-  for (key, text) in [
-    ("flown", `{"titles":["Taking Turns","Against the Mountains"]}`),
-    ("logbook", `{"best":{"Taking Turns":3,"Against the Mountains":5}}`),
-    ("tries/Against the Mountains", ">21222"),
-    ("tries/Taking Turns", ">212"),
-    ("unfinished", `{"givers":{}}`),
-  ] {
-    tab.store(:local, "sandbags.{key}", text)
-  }
-
-  tab.visit("/?flight=2")
+  saved: List<(Text, Text)> = [
+    ("sandbags.flown", `{"titles":["Taking Turns","Against the Mountains"]}`),
+    ("sandbags.logbook", `{"best":{"Taking Turns":3,"Against the Mountains":5}}`),
+    ("sandbags.tries/Against the Mountains", ">21222"),
+    ("sandbags.tries/Taking Turns", ">212"),
+    ("sandbags.unfinished", `{"givers":{}}`),
+  ]
+  tab = open_quietly("/?flight=2", saved: saved)
   expect listed(tab, 2) == 3 and listed(tab, 4) == 2 and total(tab) == "★ 5 of 54"
   press_all(tab, "2 1 2")
   expect outcome(tab) == (3, at_par)
 }
 
 test "damage to the logbook takes no star, and leaves the other flights' costs" {
-  (saved, expected) = each(
+  (logbook, expected) = each(
     (`{"best":{"First Light":2,"Taking Turns":3},"docked":[7,"Taking Turns"]}`, (3, 2)),
     (
       `{"best":{"First Light":-2,"Taking Turns":3},"docked":["First Light","Taking Turns"]}`,
@@ -191,9 +187,7 @@ test "damage to the logbook takes no star, and leaves the other flights' costs" 
     ),
     (`{"best":{"First Light":2,"Taking Turns":3},"docked":"Taking Turns"}`, (3, 3)),
   )
-  tab = open_blank_tab()
-  tab.store(:local, "sandbags.logbook", saved)
-  tab.visit("/?flight=1")
+  tab = open_quietly("/?flight=1", saved: [("sandbags.logbook", logbook)])
   expect (listed(tab, 1), listed(tab, 2)) == expected
   press_all(tab, "1 1")
   expect (listed(tab, 1), listed(tab, 2)) == (3, expected.1)
@@ -254,17 +248,15 @@ const par_in_reach = "Par is still in reach."
 const try_sol = "Try a drop from Sol. Home is 3 drops away."
 
 test "a double click or a quick double tap on Hint shows the price, and doesn't pay it" {
-  tab = open_blank_tab()
-  if each(true, false) {
-    tab.visit("/?flight=2")
-    tab.double_click("Hint")
-  } else {
-    tab.add_touch_screen()
-    tab.resize(390, 664)
-    tab.visit("/?flight=2")
+  is_phone = each(false, true)
+  window = if is_phone { some((390, 664)) } else { none }
+  tab = open_quietly("/?flight=2", window: window, has_touch_screen: is_phone)
+  if is_phone {
     tab.tap(css(".hint"))
     wait(200ms)
     tab.tap(css(".hint"))
+  } else {
+    tab.double_click("Hint")
   }
 
   expect notice(tab) == par_in_reach and has_price(tab)

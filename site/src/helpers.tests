@@ -1,12 +1,27 @@
 // Ways for page tests to play the game, and to read the pictures back. The numbers here were worked
 // out by hand from the drawings, so that they don't share the projection's mistakes.
-import test_tabs { BrowserTab, css, open_tab, role, wait }
+import test_tabs { BrowserTab, css, open_blank_tab, role, wait }
 
-// With no sound and few frames, a test is quicker.
-pub fn open_quietly(address: Str, browser: Str = "tab") -> BrowserTab {
-  tab = open_tab(address, browser: browser)
+// Prepares a tab, and then opens the page in it. With no sound and few frames, a test is quicker.
+// `saved` has the keys and texts that the browser's storage starts with.
+pub fn open_quietly(
+  address: Str,
+  saved: [(Text, Text)] = [],
+  window: (Int, Int)? = none,
+  has_touch_screen: Bool = false,
+  is_motion_reduced: Bool = false,
+  time_zone: Str? = none,
+  browser: Str = "tab",
+) -> BrowserTab {
+  tab = open_blank_tab(browser: browser)
   tab.set_frame_rate(4)
-  tab.click("Sound")
+  tab.store(:local, "sandbags.sound", "false")
+  for (key, text) in saved { tab.store(:local, key, text) }
+  if window is some((width, height)) { tab.resize(width, height) }
+  if has_touch_screen { tab.add_touch_screen() }
+  if is_motion_reduced { tab.set_reduced_motion(true) }
+  if time_zone is some(zone) { tab.set_time_zone(zone) }
+  tab.visit(address)
   tab
 }
 

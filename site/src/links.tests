@@ -2,8 +2,9 @@
 // were first given, so if one of these fails, mend the code and leave the pin alone.
 import codec
 import sha256
-import test_tabs { BrowserTab, css, open_blank_tab }
+import test_tabs { BrowserTab, css }
 import time { Date }
+import ./helpers { open_quietly }
 import ./rules/puzzle { Puzzle }
 import ./trip { Trip }
 
@@ -71,9 +72,7 @@ const pinned: List<(Text, Text)> = [
 test "an address shows the puzzle that it always has, on either side of the date line"
     with test_tabs {
   (query, puzzle) = pinned[each(0..pinned.size)]
-  tab = open_blank_tab()
-  tab.set_time_zone(each("Pacific/Kiritimati", "Pacific/Honolulu"))
-  tab.visit("/?{query}")
+  tab = open_quietly("/?{query}", time_zone: each("Pacific/Kiritimati", "Pacific/Honolulu"))
   expect summary_on_page(tab) == puzzle and tab.address() == "/?{query}"
 }
 

@@ -476,9 +476,8 @@ test "the price and the stars agree with the model, through forgetting, choices 
   set_time_limit(120s)
   seed = each(0..6)
   var rng = random.new(seed), arrivals = 0
-  tab = open_quietly(["/?flight=2", "/?flight=3", "/?flight=4"][seed % 3])
-  tab.set_reduced_motion(true)
-  tab.resize(1280, 1600)
+  address = ["/?flight=2", "/?flight=3", "/?flight=4"][seed % 3]
+  tab = open_quietly(address, window: (1280, 1600), is_motion_reduced: true)
   var model = read_model(tab)
   for _ in 0..50 {
     match rng.below(16) {

@@ -1,6 +1,6 @@
 // How the browser keeps each flight's tries.
 import json
-import test_tabs { BrowserTab, css, open_blank_tab, open_tab }
+import test_tabs { css, open_tab }
 import ./helpers { forget, marks, open_quietly, press_all }
 import ./rules/flown { Flown }
 
@@ -77,9 +77,8 @@ test "a tab that slept through another's tries doesn't write over them" {
 }
 
 test "a flight that was left unfinished before there were tries has its drops as one" {
-  tab = open_blank_tab()
-  tab.store(:local, "sandbags.unfinished", `{"givers":{"Taking Turns":[1,1]}}`)
-  tab.visit("/?flight=2")
+  unfinished = `{"givers":{"Taking Turns":[1,1]}}`
+  tab = open_quietly("/?flight=2", saved: [("sandbags.unfinished", unfinished)])
   expect tab.texts(css("#drops")) == ["2"]
   tab.press("u")
   expect marks(tab) == ["", "Tried"]
@@ -88,10 +87,10 @@ test "a flight that was left unfinished before there were tries has its drops as
 }
 
 test "damage to one try leaves the others, and makes no mark false" {
-  tab = open_blank_tab()
-  tab.store(:local, key, ">2!#?2 >1!9 >2212")
-  tab.store(:local, "sandbags.tries/Rendezvous", "nonsense")
-  tab.visit("/?flight=2")
+  tab = open_quietly("/?flight=2", saved: [
+    (key, ">2!#?2 >1!9 >2212"),
+    ("sandbags.tries/Rendezvous", "nonsense"),
+  ])
   expect marks(tab) == ["Dead end", "Home in 4"]
   tab.visit("/?flight=3")
   expect marks(tab) == ["", ""]
@@ -111,19 +110,17 @@ test "tries that can't be saved still give their marks, and are saved once there
   expect tab.stored(:local, key) == ">1! >2"
 }
 
-// Saves a try for each of these wild flights, which were flown in that order.
-fn with_wild_flights(count: Int) -> BrowserTab {
-  tab = open_blank_tab()
+// What's saved after one try at each of this many wild flights, in order.
+fn wild_flights_flown(count: Int) -> List<(Text, Text)> {
   titles = List.filled_by(count, i => "Wild Sky {i + 1}")
-  for title in titles { tab.store(:local, "sandbags.tries/{title}", ">1") }
-  tab.store(:local, "sandbags.flown", json.encode(Flown { titles }))
-  tab
+  var saved = titles.map(title => ("sandbags.tries/{title}", Text(">1")))
+  saved.push(("sandbags.flown", json.encode(Flown { titles })))
+  saved
 }
 
 test "the tries of the 120 flights last flown are kept, and only looking at another costs none" {
-  tab = with_wild_flights(120)
-  tab.store(:local, "sandbags.logbook", `{"best":{"Wild Sky 2":9}}`)
-  tab.visit("/?wild=1")
+  saved = wild_flights_flown(120) + [("sandbags.logbook", `{"best":{"Wild Sky 2":9}}`)]
+  tab = open_quietly("/?wild=1", saved: saved)
   tab.press("1")
   tab.visit("/?flight=2")
   press_all(tab, "h r u")
@@ -135,9 +132,8 @@ test "the tries of the 120 flights last flown are kept, and only looking at anot
 }
 
 test "damage to the list of flights flown loses no tries" {
-  tab = with_wild_flights(119)
-  tab.store(:local, "sandbags.flown", "[nonsense")
-  tab.visit("/?flight=2")
+  saved = wild_flights_flown(119) + [("sandbags.flown", "[nonsense")]
+  tab = open_quietly("/?flight=2", saved: saved)
   tab.press("1")
   expect tab.stored_keys(:local).count(it => it.starts_with("sandbags.tries/")) == 120
 }
@@ -177,9 +173,8 @@ test "help can be forgotten before any drop is made" {
 }
 
 test "a helped flight is one of the 120, even with no drops, and its help goes with its tries" {
-  tab = with_wild_flights(120)
-  tab.store(:local, "sandbags.tries/Wild Sky 1", "helped")
-  tab.visit("/?flight=2")
+  saved = wild_flights_flown(120) + [("sandbags.tries/Wild Sky 1", "helped")]
+  tab = open_quietly("/?flight=2", saved: saved)
   press_all(tab, "h h")
   kept = tab.stored_keys(:local).filter(it => it.starts_with("sandbags.tries/"))
   expect kept.size == 120 and kept.has(key) and not kept.has("sandbags.tries/Wild Sky 1")

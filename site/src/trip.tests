@@ -1,5 +1,5 @@
-import test_tabs { BrowserTab, css, open_blank_tab, open_tab, wait }
-import ./helpers { follow_hints }
+import test_tabs { BrowserTab, css, open_tab, wait }
+import ./helpers { follow_hints, open_quietly }
 
 with test_tabs
 
@@ -23,9 +23,7 @@ test "a link that has been shared goes on giving the same puzzle" {
 // The simulated clock starts at 09:00 UTC on 2027-03-01, when it's still February in Hawaii.
 test "today's flight goes by the player's own date" {
   (zone, day) = each(("Asia/Tokyo", "2027-03-01"), ("Pacific/Honolulu", "2027-02-28"))
-  tab = open_blank_tab()
-  tab.set_time_zone(zone)
-  tab.visit("/")
+  tab = open_quietly("/", time_zone: zone)
   tab.click("Flights")
   tab.click("Today's flight")
   expect tab.address() == "/?day={day}" and tab.has_text(css("h2"), "Winds of {day}")
@@ -64,9 +62,8 @@ test "a flight that came home starts afresh, unless its last drop was taken back
 
 test "saved drops that were tampered with are followed only as far as the rules allow" {
   (givers, drops) = each(("[1,7,1]", "1"), ("[-1]", "0"), ("[1,1,1,1,0]", "3"), ("true", "0"))
-  tab = open_blank_tab()
-  tab.store(:local, "sandbags.unfinished", `{"givers":{"First Light":` + givers + "\}\}")
-  tab.visit("/?flight=1")
+  unfinished = `{"givers":{"First Light":` + givers + "\}\}"
+  tab = open_quietly("/?flight=1", saved: [("sandbags.unfinished", unfinished)])
   expect tab.texts(css("#drops")) == [drops]
 }
 
@@ -126,10 +123,11 @@ test "that message stays until a drop, Undo, Restart, hint or change of flight, 
 }
 
 test "damage to one flight's saved drops or result doesn't cost another flight its own" {
-  tab = open_blank_tab()
-  tab.store(:local, "sandbags.unfinished", `{"givers":{"Rendezvous":true,"First Light":[0]}}`)
-  tab.store(:local, "sandbags.logbook", `{"best":{"Rendezvous":-4,"Taking Turns":3}}`)
-  tab.visit("/?flight=1")
+  saved: List<(Text, Text)> = [
+    ("sandbags.unfinished", `{"givers":{"Rendezvous":true,"First Light":[0]}}`),
+    ("sandbags.logbook", `{"best":{"Rendezvous":-4,"Taking Turns":3}}`),
+  ]
+  tab = open_quietly("/?flight=1", saved: saved)
   expect tab.texts(css("#drops")) == ["1"] and tab.texts(css("#tour-stars")) == ["★ 3 of 54"]
   tab.press("1")
   expect tab.stored(:local, "sandbags.logbook") == `{"best":{"Taking Turns":3,"First Light":2}}`

@@ -1,4 +1,4 @@
-import test_tabs { BrowserTab, css, open_blank_tab, open_tab, role, wait }
+import test_tabs { BrowserTab, css, open_tab, role, wait }
 import ../crew { Crew }
 import ../helpers { chart_row, chart_rows, forget, marks, open_quietly, press_all, square_on_map }
 import ../rules/tries { runs_of }
@@ -93,11 +93,8 @@ test "the chart says when there are no tries, and follows a change of flight" {
 }
 
 test "on a phone, a finger alone can open the chart and choose a drop" {
-  (width, height) = each((320, 568), (390, 664), (844, 390))
-  tab = open_blank_tab()
-  tab.add_touch_screen()
-  tab.resize(width, height)
-  tab.visit("/?flight=18")
+  window = each((320, 568), (390, 664), (844, 390))
+  tab = open_quietly("/?flight=18", window: window, has_touch_screen: true)
   press_all(tab, "2 1 4 h")
   tab.tap("Tries")
   tab.tap(chart_row(1))
@@ -108,11 +105,12 @@ test "a full chart opens at the present drop, and still has the oldest try" {
   set_time_limit(120s)
   (width, height) = each((320, 568), (844, 390))
   runs = runs_of(7)[..300]
-  tab = open_blank_tab()
-  tab.resize(width, height)
-  saved = runs.map(run => ">" + run.map(giver => "{giver + 1}").join(""))
-  tab.store(:local, "sandbags.tries/Last Light", saved.join(" "))
-  tab.visit("/?flight=18")
+  tries = runs.map(run => ">" + run.map(giver => "{giver + 1}").join("")).join(" ")
+  tab = open_quietly(
+    "/?flight=18",
+    saved: [("sandbags.tries/Last Light", tries)],
+    window: (width, height),
+  )
   for giver in runs[250] { tab.press("{giver + 1}") }
   tab.press("t")
   wait(1s)
