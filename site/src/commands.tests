@@ -1,14 +1,15 @@
 import test_tabs { css, open_tab, role, wait }
+import ./helpers { press_all }
 
 with test_tabs
 
 test "a flight can be flown from the keyboard alone" {
   tab = open_tab("/")
-  for key in ["2", "2", "u"] { tab.press(key) }
+  press_all(tab, "2 2 u")
   expect tab.texts(css("#drops")) == ["1"] and tab.count(css(".basket.sol .sandbag")) == 2
-  for key in ["r", "h", "h"] { tab.press(key) }
+  press_all(tab, "r h h")
   expect tab.texts(css(".hinted .name")) == ["Ruby"]
-  for key in ["1", "1"] { tab.press(key) }
+  press_all(tab, "1 1")
   wait(2s)
   tab.press("enter")
   expect tab.is_visible("Taking Turns")
@@ -18,7 +19,7 @@ test "a flight can be flown from the keyboard alone" {
 
 test "a held key drops one bag, and the key of a balloon that isn't flying drops none" {
   tab = open_tab("/")
-  for key in ["u", "3", "4"] { tab.press(key) }
+  press_all(tab, "u 3 4")
   tab.key_down("2")
   tab.key_repeat("2")
   expect tab.texts(css("#drops")) == ["1"]

@@ -71,7 +71,7 @@ test "a phone shows all of flight 18 at once, held either way" {
   tab = open_quietly("/?flight=18")
   tab.resize(width, height)
   expect_all_in_sight(tab, width, height)
-  for key in ["2", "1", "4", "h"] { tab.press(key) }
+  press_all(tab, "2 1 4 h")
   wait(2s)
   expect marks(tab) == ["Dead end", "Dead end", "Dead end", "Dead end"]
   expect_all_in_sight(tab, width, height)
@@ -145,7 +145,7 @@ test "in any window from a small phone's up, all of a flight is in sight and can
   set_time_limit(120s)
   (query, keys) = wordiest[each(0..wordiest.size)]
   tab = open_quietly("/?{query}", has_touch_screen: each(false, true), is_motion_reduced: true)
-  for key in keys.words() { tab.press(key) }
+  press_all(tab, keys)
   for (width, height) in windows {
     tab.resize(width, height)
     expect_all_in_sight(tab, width, height)

@@ -1,7 +1,7 @@
 // How moves play out, and what happens when they're interrupted.
 import random
 import test_tabs { BrowserTab, css, open_tab, wait }
-import ./helpers { crew_names, fly, layer_of, open_quietly, position, square_on_map }
+import ./helpers { crew_names, fly, layer_of, open_quietly, position, press_all, square_on_map }
 
 with test_tabs
 
@@ -180,7 +180,7 @@ test "the keyboard's focus sketches a drop too, unless it can't be made" {
 
 test "a button that's pointed at during the last move leaves no sketch behind when it goes" {
   tab = open_tab("/")
-  for key in ["1", "1"] { tab.press(key) }
+  press_all(tab, "1 1")
   tab.hover(css(".basket.sol"))
   wait(2s)
   tab.hover(css("#drops"))
@@ -191,7 +191,7 @@ test "a button that's pointed at during the last move leaves no sketch behind wh
 test "a button that keeps the focus keeps its sketch, when the last move is taken back at once" {
   tab = open_tab("/")
   tab.focus(css(".basket.ruby"))
-  for key in ["1", "1", "u"] { tab.press(key) }
+  press_all(tab, "1 1 u")
   wait(2s)
   expect tab.is_focused(css(".basket.ruby")) and tab.count(css("#map .ghost-of")) == 2
 }
@@ -204,7 +204,7 @@ test "at rest, there's a sketch exactly when the keyboard is on a drop that can 
   tab.click("Flights")
   tab.press_in(css(".ticket", showing: "First Light"), "enter")
   for _ in 0..4 {
-    for key in ["r", "1", "1", "u"][..rng.below(5)] { tab.press(key) }
+    press_all(tab, ["", "r", "r 1", "r 1 1", "r 1 1 u"][rng.below(5)])
     names = crew_names(tab)
     if rng.below(3) > 0 and names.size > 0 {
       tab.focus(css(".basket.{names[rng.below(names.size)]}"))

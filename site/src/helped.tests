@@ -1,7 +1,8 @@
 // What being told a drop costs.
 import test_tabs { BrowserTab, css, open_tab, wait }
 import ./helpers {
-  chart_row, follow_hints, forget, has_price, open_quietly, outcome, press_all, total,
+  chart_row, choose_flight, follow_hints, forget, has_price, notice, open_quietly, outcome,
+  press_all, total,
 }
 
 with test_tabs
@@ -50,8 +51,8 @@ test "a flight stays helped through a reload or a change of flight, and in anoth
       tab.reload()
     }
     1 => {
-      press_all(tab, "h h f")
-      tab.click(css(".ticket", showing: "Rendezvous"))
+      press_all(tab, "h h")
+      choose_flight(tab, "Rendezvous")
       press_all(tab, "1 2 1")
       expect outcome(tab) == (3, at_par)
       tab.back()
@@ -192,8 +193,6 @@ test "damage to the logbook takes no star, and leaves the other flights' costs" 
   press_all(tab, "1 1")
   expect (listed(tab, 1), listed(tab, 2)) == (3, expected.1)
 }
-
-fn notice(tab: BrowserTab) -> Text { tab.texts(css(".notice p")).join("") }
 
 test "the price shows after the free hint, and goes with a drop that leaves it unpaid" {
   tab = open_quietly("/?flight=2")

@@ -100,6 +100,14 @@ pub fn press_all(tab: BrowserTab, keys: Str) {
   for key in keys.words() { tab.press(key) }
 }
 
+pub fn choose_flight(tab: BrowserTab, title: Str) {
+  tab.press("f")
+  tab.click(css(".ticket", showing: title))
+}
+
+// The message under the pictures.
+pub fn notice(tab: BrowserTab) -> Text { tab.texts(css(".notice p")).join("") }
+
 // The mark on each balloon's button, or "" if it has none.
 pub fn marks(tab: BrowserTab) -> List<Text> {
   crew_names(tab).map(name => tab.texts(css(".basket.{name} .mark")).join(""))

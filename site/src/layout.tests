@@ -1,7 +1,7 @@
 // Where the balloons really are on the screen, as Chromium lays them out. Unlike an attribute, that
 // takes in every transform and style. The numbers were worked out by hand from the drawings.
 import test_tabs { BoundingBox, BrowserTab, css, wait }
-import ./helpers { crew_names, fly, open_quietly, square_on_map }
+import ./helpers { crew_names, fly, open_quietly, press_all, square_on_map }
 import ./rules/fleet { Fleet, after_drop, can_drop, is_home }
 import ./rules/tour { tour }
 import ./scene/projection { Point, in_side_view, on_map, pose_of }
@@ -348,7 +348,7 @@ const crowds = crowded_visits()
 
 fn open_at(visit: Visit) -> BrowserTab {
   tab = open_quietly("/?flight={visit.flight}")
-  for key in visit.keys { tab.press("{key}") }
+  press_all(tab, visit.keys.map(key => "{key}").join(" "))
   wait(2s)
   tab
 }

@@ -3,8 +3,8 @@
 import random { Rng }
 import test_tabs { BrowserTab, css, open_tab, wait }
 import ./helpers {
-  chart_row, chart_rows, forget, has_price, layer_of, marked_stacks, marks, open_quietly,
-  square_on_ground, square_on_map,
+  chart_row, chart_rows, choose_flight, forget, has_price, layer_of, marked_stacks, marks, notice,
+  open_quietly, square_on_ground, square_on_map,
 }
 
 with test_tabs
@@ -327,8 +327,7 @@ fn leave_and_return(tab: BrowserTab, way: Int) -> BrowserTab {
   match way {
     0 => tab.reload()
     1 => {
-      tab.press("f")
-      tab.click(css(".ticket", showing: "First Light"))
+      choose_flight(tab, "First Light")
       tab.press("2")
       tab.back()
     }
@@ -385,7 +384,7 @@ fn expect_hint(tab: BrowserTab, model: Model) {
     return
   }
 
-  message = tab.texts(css(".notice p"))[0]
+  message = notice(tab)
   par = model.drops_home(model.history[0]) else panic("the start has no way home")
   totals =
     List.filled_by(model.history.size, i => model.drops_home(model.history[i]).map(it => it + i))

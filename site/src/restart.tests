@@ -1,6 +1,6 @@
 // Restart, and undoing it.
 import test_tabs { BrowserTab, css, open_tab, wait }
-import ./helpers { fly, open_quietly, press_all, square_on_map }
+import ./helpers { choose_flight, fly, open_quietly, press_all, square_on_map }
 
 with test_tabs
 
@@ -42,8 +42,7 @@ test "a drop, a reload or a change of flight ends the offer to undo a Restart" {
     0 => press_all(tab, "1 u")
     1 => tab.reload()
     way => {
-      tab.press("f")
-      tab.click(css(".ticket", showing: "Rendezvous"))
+      choose_flight(tab, "Rendezvous")
       if way == 3 { tab.back() }
     }
   }

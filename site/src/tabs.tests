@@ -1,7 +1,7 @@
 // Whose unfinished drops are kept, when two tabs fly one flight.
 import random { Rng }
 import test_tabs { BrowserTab, css, open_tab }
-import ./helpers { chart_row, forget, open_quietly, press_all }
+import ./helpers { chart_row, choose_flight, forget, open_quietly, press_all }
 
 with test_tabs
 
@@ -70,8 +70,8 @@ test "choosing the drop that a tab is already at leaves another tab's drops alon
 
 test "whether a tab has moved goes by the flight that it has open now" {
   tab = open_quietly("/?flight=2")
-  press_all(tab, "1 f")
-  tab.click(css(".ticket", showing: "Rendezvous"))
+  tab.press("1")
+  choose_flight(tab, "Rendezvous")
   if each(true, false) {
     tab.press("1")
   } else {

@@ -1,7 +1,7 @@
 // How the browser keeps each flight's tries.
 import json
 import test_tabs { css, open_tab }
-import ./helpers { forget, marks, open_quietly, press_all }
+import ./helpers { choose_flight, forget, marks, open_quietly, press_all }
 import ./rules/flown { Flown }
 
 with test_tabs
@@ -26,8 +26,8 @@ test "a hint's dead ends are saved at once" {
 
 test "every kind of flight keeps its own tries, through a change of flight" {
   tab = open_quietly(each("/?flight=7", "/?wild=7", "/?day=2027-01-08"))
-  press_all(tab, "1 r f")
-  tab.click(css(".ticket", showing: "Market Day"))
+  press_all(tab, "1 r")
+  choose_flight(tab, "Market Day")
   expect marks(tab) == ["", "", ""]
   press_all(tab, "3 r")
   tab.back()

@@ -1,5 +1,5 @@
 import test_tabs { BrowserTab, css, open_tab, wait }
-import ./helpers { follow_hints, open_quietly }
+import ./helpers { choose_flight, follow_hints, open_quietly, press_all }
 
 with test_tabs
 
@@ -46,7 +46,7 @@ test "a date or a number that's out of range opens the tour" {
 
 test "a reload keeps the drops of the flight in progress" {
   tab = open_tab("/?flight=18")
-  for key in ["2", "3", "1"] { tab.press(key) }
+  press_all(tab, "2 3 1")
   before = sky(tab)
   tab.reload()
   expect tab.texts(css("#drops")) == ["3"] and sky(tab) == before
@@ -55,7 +55,7 @@ test "a reload keeps the drops of the flight in progress" {
 test "a flight that came home starts afresh, unless its last drop was taken back" {
   (keys, drops) = each(("1 1", "0"), ("1 1 u", "1"))
   tab = open_tab("/?flight=1")
-  for key in keys.words() { tab.press(key) }
+  press_all(tab, keys)
   tab.reload()
   expect tab.texts(css("#drops")) == [drops] and tab.texts(css("#tour-stars")) == ["★ 3 of 54"]
 }
@@ -108,8 +108,8 @@ test "that message stays until a drop, Undo, Restart, hint or change of flight, 
   tab = open_tab("/?flight=1")
   tab.press("2")
   tab.visit("/?flight=19")
-  for key in ["3", "?", "escape", "f"] { tab.press(key) }
-  tab.click(css(".ticket", showing: "First Light"))
+  press_all(tab, "3 ? escape")
+  choose_flight(tab, "First Light")
   tab.hover(css(".basket.ruby"))
   wait(1m)
   expect tab.texts(css("#drops")) == ["1"] and tab.is_visible(not_a_flight)

@@ -1,15 +1,8 @@
-import ./fleet { Balloon }
-import ./valley { square_named }
+import ./tour { bound }
 
 // The way home is for the upper balloon to drop twice: once to the other, and once to nobody.
 fn pair() -> Flight {
-  Flight(
-    [:west, :south, :calm, :east, :north],
-    [
-      Balloon { square: square_named("C3"), bags: 2, field: square_named("D4") },
-      Balloon { square: square_named("C3"), bags: 3, field: square_named("A3") },
-    ],
-  )
+  Flight([:west, :south, :calm, :east, :north], [bound("C3", 2, "D4"), bound("C3", 3, "A3")])
 }
 
 fn flown(givers: [Int]) -> Flight {

@@ -1,26 +1,21 @@
-import ./fleet { Bags }
-import ./valley { square_named }
+import ./tour { bound }
 
 const winds: Winds = [:west, :south, :calm, :east, :north]
 
-fn flying(from: Str, bags: Bags, to: Str) -> Balloon {
-  Balloon { square: square_named(from), bags, field: square_named(to) }
-}
-
 test "a fleet that's already home needs no drops" {
-  expect shortest_route(winds, [flying("C3", 2, "C3")]) == Route()
+  expect shortest_route(winds, [bound("C3", 2, "C3")]) == Route()
 }
 
 test "a lone balloon rises through one wind after another" {
-  expect shortest_route(winds, [flying("C3", 4, "D3")]) == [0, 0, 0, 0]
+  expect shortest_route(winds, [bound("C3", 4, "D3")]) == [0, 0, 0, 0]
 }
 
 test "a balloon that has to sink gets home by a catch" {
-  expect shortest_route(winds, [flying("C3", 2, "D3"), flying("C3", 3, "B3")]) == [0]
+  expect shortest_route(winds, [bound("C3", 2, "D3"), bound("C3", 3, "B3")]) == [0]
 }
 
 test "there's no route to a field that no wind reaches" {
-  expect shortest_route(winds, [flying("C3", 2, "A1")]) is none
+  expect shortest_route(winds, [bound("C3", 2, "A1")]) is none
 }
 
 // The plain way: try every order of drops, a move at a time, remembering nothing.

@@ -4,6 +4,7 @@ import ./fleet { Bags, Balloon }
 import ./puzzle { Puzzle }
 import ./valley { square_named }
 
+// A balloon that starts over one square, and is bound for another.
 pub fn bound(from: Str, bags: Bags, to: Str) -> Balloon {
   Balloon { square: square_named(from), bags, field: square_named(to) }
 }

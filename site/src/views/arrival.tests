@@ -1,5 +1,5 @@
 import test_tabs { css, open_tab, role, wait }
-import ../helpers { fly, follow_hints }
+import ../helpers { choose_flight, fly, follow_hints, press_all }
 
 with test_tabs
 
@@ -61,7 +61,7 @@ test "flying again doesn't bring back the sketch of the last button that had the
   tab = open_tab("/")
   tab.focus(css(".basket.ruby"))
   expect tab.count(css("#map .ghost-of")) == 2
-  for key in ["1", "1"] { tab.press(key) }
+  press_all(tab, "1 1")
   wait(2s)
   tab.press("r")
   expect tab.count(css("#map .ghost-of")) == 0
@@ -70,8 +70,7 @@ test "flying again doesn't bring back the sketch of the last button that had the
 test "each result is saved under its own flight's title, and an unfinished flight saves nothing" {
   tab = open_tab("/?flight=3")
   fly(tab, "ruby")
-  tab.click("Flights")
-  tab.click(css(".ticket", showing: "Taking Turns"))
+  choose_flight(tab, "Taking Turns")
   fly(tab, "sol sol ruby sol")
   tab.visit("/?day=2027-01-08")
   follow_hints(tab)

@@ -1,6 +1,8 @@
 import test_tabs { BrowserTab, css, open_tab, role, wait }
 import ../crew { Crew }
-import ../helpers { chart_row, chart_rows, forget, marks, open_quietly, press_all, square_on_map }
+import ../helpers {
+  chart_row, chart_rows, choose_flight, forget, marks, open_quietly, press_all, square_on_map,
+}
 import ../rules/tries { runs_of }
 
 with test_tabs
@@ -84,8 +86,8 @@ test "choosing the last drop of a way home arrives, with the same result" {
 
 test "the chart says when there are no tries, and follows a change of flight" {
   tab = open_quietly("/?flight=2")
-  press_all(tab, "1 f")
-  tab.click(css(".ticket", showing: "Rendezvous"))
+  tab.press("1")
+  choose_flight(tab, "Rendezvous")
   tab.press("t")
   expect chart_rows(tab) == [] and tab.has_text(role(:dialog), "There are no tries yet.")
   tab.back()
@@ -111,7 +113,7 @@ test "a full chart opens at the present drop, and still has the oldest try" {
     saved: [("sandbags.tries/Last Light", tries)],
     window: (width, height),
   )
-  for giver in runs[250] { tab.press("{giver + 1}") }
+  press_all(tab, runs[250].map(giver => "{giver + 1}").join(" "))
   tab.press("t")
   wait(1s)
   (chart, here) = (tab.bounding_box(css(".chart")), tab.bounding_box(css("[aria-selected=true]")))

@@ -1,9 +1,7 @@
-import test_tabs { BrowserTab, css, open_tab }
-import ../helpers { click_hint_twice, fly, open_quietly, press_all }
+import test_tabs { css, open_tab }
+import ../helpers { click_hint_twice, fly, notice, open_quietly, press_all }
 
 with test_tabs
-
-fn notice(tab: BrowserTab) -> Text { tab.texts(css(".notice p")).join("") }
 
 test "the notice tells where each bag went, and how many balloons are over their fields" {
   tab = open_tab("/")
