@@ -51,16 +51,3 @@ test "the sound stays off after a reload" {
   tab.reload()
   expect tab.attribute("Sound", "aria-pressed") == "false"
 }
-
-test "both pictures and the buttons fit in the window, on a phone, a tablet and a laptop" {
-  (width, height) = each((390, 800), (820, 1100), (1366, 700))
-  tab = open_tab("/?flight=18")
-  tab.resize(width, height)
-  expect not tab.overflows_horizontally(css("html"))
-  boxes = tab.bounding_boxes(css(".picture, .basket"))
-  expect boxes.size == 6
-  for i, box in boxes {
-    expect box.y + box.height <= F64(height)
-    expect not boxes[..i].any(other => other.overlaps(box))
-  }
-}

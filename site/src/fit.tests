@@ -66,8 +66,8 @@ fn expect_all_in_sight(tab: BrowserTab, width: Int, height: Int) {
   }
 }
 
-test "a phone shows all of flight 18 at once, held either way" {
-  (width, height) = each((390, 664), (320, 568), (844, 390))
+test "all of flight 18 shows at once, on a phone held either way, a tablet and a laptop" {
+  (width, height) = each((320, 568), (390, 664), (390, 800), (844, 390), (820, 1100), (1366, 700))
   tab = open_quietly("/?flight=18")
   tab.resize(width, height)
   expect_all_in_sight(tab, width, height)
@@ -112,19 +112,20 @@ test "the price moves no button in any other window either" {
   }
 }
 
-// A line of type is about a tenth taller than its size, and a digit is about half as wide.
+// A line of type is about a tenth taller than its size, and a digit is about half as wide. Chromium
+// scales a box in single precision, so one that's 10 high can measure 9.99997.
 fn expect_legible_labels(tab: BrowserTab) {
   labels = tab.bounding_boxes(css("#map text, #side .name, #side .load"))
   expect labels.size == 22 + 11 + 5
-  expect labels.all(it => it.height >= 10.0 and it.width >= 4.5)
+  expect labels.all(it => it.height >= 10.0 - 0.001 and it.width >= 4.5)
 
   // The side view's rows are close, so their labels could run together.
   ground = tab.bounding_boxes(css("#side .name"))
   for i, label in ground { expect not ground[..i].any(other => other.overlaps(label)) }
 }
 
-// The ticket's three phones, then either side of each size at which the styles change, and then
-// some windows that are very wide, very tall or simply large.
+// The smallest phone, and a common one held either way. Then either side of each size at which the
+// styles change, and then some windows that are very wide, very tall or simply large.
 const windows: List<(Int, Int)> = [
   (320, 568), (390, 664), (844, 390), (320, 741), (497, 568), (498, 568), (568, 568), (720, 568),
   (720, 741), (721, 568), (721, 620), (721, 621), (721, 824), (844, 621), (1000, 621), (1001, 390),

@@ -39,11 +39,6 @@ test "a daily flight can be flown at par, and leads on to a wild one" {
   expect tab.address().starts_with("/?wild=") and tab.texts(css("#drops")) == ["0"]
 }
 
-test "a date or a number that's out of range opens the tour" {
-  tab = open_tab(each("/?day=2027-02-30", "/?wild=0", "/?wild=100000"))
-  expect tab.address() == "/?flight=1"
-}
-
 test "a reload keeps the drops of the flight in progress" {
   tab = open_tab("/?flight=18")
   press_all(tab, "2 3 1")
@@ -80,7 +75,9 @@ test "two tabs on different flights both keep their drops" {
 const not_a_flight = "That address isn't a flight, so here's the tour."
 
 test "a mistyped address opens the tour and says so, until the first drop" {
-  tab = open_tab(each("/?flight=19", "/?wild=100000", "/?day=2027-02-30"))
+  query = each("flight=0", "flight=19", "flight=two", "wild=0", "wild=100000", "day=2027-02-30")
+  tab = open_tab("/?{query}")
+  expect tab.address() == "/?flight=1"
   expect tab.has_text(css("h2"), "First Light") and tab.texts(css(".notice")) == [not_a_flight]
   tab.press("1")
   expect tab.texts(css(".notice")) == ["Sol caught Ruby's bag. 0 of 2 over their fields."]

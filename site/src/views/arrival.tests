@@ -1,5 +1,5 @@
 import test_tabs { css, open_tab, role, wait }
-import ../helpers { choose_flight, fly, follow_hints, press_all }
+import ../helpers { choose_flight, fly, follow_hints, open_quietly, press_all, total }
 
 with test_tabs
 
@@ -45,16 +45,10 @@ test "a result is saved even if the page is left in the middle of the last move"
   expect tab.is_visible("Taking Turns") and tab.address() == "/?flight=2"
 }
 
-test "an address that names no puzzle opens the tour" {
-  tab = open_tab("/?flight=" + each("0", "19", "two"))
-  expect tab.is_visible("First Light") and tab.address() == "/?flight=1"
-}
-
-test "a logbook that can't be read is treated as empty" {
-  tab = open_tab("/")
-  tab.store(:local, "sandbags.logbook", `{"best":{"First Light":-4}}`)
-  tab.visit("/")
-  expect tab.is_visible("First Light")
+test "a flight has no result if its own is damaged, or if the whole logbook can't be read" {
+  logbook = each(`{"best":{"First Light":-4}}`, `{"best":{"First Light":2`)
+  tab = open_quietly("/", saved: [("sandbags.logbook", logbook)])
+  expect tab.is_visible("First Light") and total(tab) == "★ 0 of 54"
 }
 
 test "flying again doesn't bring back the sketch of the last button that had the focus" {
@@ -67,7 +61,7 @@ test "flying again doesn't bring back the sketch of the last button that had the
   expect tab.count(css("#map .ghost-of")) == 0
 }
 
-test "each result is saved under its own flight's title, and an unfinished flight saves nothing" {
+test "each result is saved under its own flight's title, and an unfinished flight has none" {
   tab = open_tab("/?flight=3")
   fly(tab, "ruby")
   choose_flight(tab, "Taking Turns")

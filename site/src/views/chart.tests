@@ -1,8 +1,6 @@
 import test_tabs { BrowserTab, css, open_tab, role, wait }
 import ../crew { Crew }
-import ../helpers {
-  chart_row, chart_rows, choose_flight, forget, marks, open_quietly, press_all, square_on_map,
-}
+import ../helpers { chart_row, chart_rows, choose_flight, forget, marks, open_quietly, press_all, square_on_map }
 import ../rules/tries { runs_of }
 
 with test_tabs

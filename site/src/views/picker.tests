@@ -1,5 +1,5 @@
 import test_tabs { css, open_tab, role }
-import ../helpers { fly, square_on_map }
+import ../helpers { fly, notice, press_all, square_on_map }
 
 with test_tabs
 
@@ -14,14 +14,19 @@ test "the list shows every flight, and the stars that each has earned" {
   expect tab.texts(css(".ticket[aria-current] strong")) == ["First Light"]
 }
 
+// Nova isn't in the second fleet, so it couldn't be lit there. After "1 4 h h" the hint names Sol.
 test "choosing a flight in the middle of a move opens it fresh, with another size of fleet" {
+  (keys, hinted, away) = each(("1 h h", "Nova", 7), ("1 4 h h", "Sol", 6))
   tab = open_tab("/?flight=17")
-  tab.click(css(".basket.nova"))
-  tab.double_click("Hint")
+  press_all(tab, keys)
+  expect notice(tab) == "Try a drop from {hinted}. Home is {away} drops away."
+  expect tab.texts(css(".hinted .name")) == [hinted] and tab.count(css(".falling")) == 1
   tab.click("Flights")
   tab.click(css(".ticket", showing: "Rendezvous"))
   expect not tab.is_visible(role(:dialog)) and tab.address() == "/?flight=3"
   expect tab.texts(css(".score dd")) == ["0", "3"] and tab.count(css(".hinted")) == 0
+  expect notice(tab)
+    == "Press a balloon to drop a bag. Bring them all over their own fields at once."
   expect tab.count(css("#map .balloon")) == 2 and square_on_map(tab, ".balloon.sol") == "E1"
 }
 
