@@ -1,5 +1,6 @@
+// Coming home: the result, its stars and the best so far.
 import test_tabs { css, open_tab, role, wait }
-import ../helpers { choose_flight, fly, follow_hints, open_quietly, press_all, total }
+import ./helpers { choose_flight, fly, follow_hints, open_quietly, press_all, total }
 
 with test_tabs
 

@@ -2,7 +2,10 @@
 // The model learns its puzzle from what the page says at the start, as a player would.
 import random { Rng }
 import test_tabs { BrowserTab, css, open_tab, wait }
-import ./helpers { chart_row, chart_rows, choose_flight, forget, has_price, layer_of, marked_stacks, marks, notice, open_quietly, square_on_ground, square_on_map }
+import ./helpers {
+  chart_row, chart_rows, choose_flight, forget, has_price, layer_of, marked_stacks, marks, notice,
+  open_quietly, square_on_ground, square_on_map,
+}
 
 with test_tabs
 

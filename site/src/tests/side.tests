@@ -1,5 +1,6 @@
+// What the side view draws.
 import test_tabs { css, open_tab, wait }
-import ../helpers { fly, layer_of, marked_stacks, open_quietly, position, square_on_ground }
+import ./helpers { fly, layer_of, marked_stacks, open_quietly, position, square_on_ground }
 
 with test_tabs
 

@@ -1,5 +1,6 @@
+// The Flights list.
 import test_tabs { css, open_tab, role }
-import ../helpers { fly, notice, press_all, square_on_map }
+import ./helpers { fly, notice, press_all, square_on_map }
 
 with test_tabs
 

@@ -1,3 +1,4 @@
+// Making a drop, and what the buttons and the message say about it.
 import test_tabs { css, open_tab }
 import ./helpers { fly, square_on_map }
 

@@ -1,6 +1,9 @@
+// The chart of tries, choosing from it, and forgetting.
 import test_tabs { BrowserTab, css, open_tab, role, wait }
 import ../crew { Crew }
-import ../helpers { chart_row, chart_rows, choose_flight, forget, marks, open_quietly, press_all, square_on_map }
+import ./helpers {
+  chart_row, chart_rows, choose_flight, forget, marks, open_quietly, press_all, square_on_map,
+}
 import ../rules/tries { runs_of }
 
 with test_tabs

@@ -1,5 +1,6 @@
+// What Hint says.
 import test_tabs { css, open_tab }
-import ../helpers { click_hint_twice, fly, notice, open_quietly, press_all }
+import ./helpers { click_hint_twice, fly, notice, open_quietly, press_all }
 
 with test_tabs
 

@@ -1,5 +1,6 @@
+// What the map draws.
 import test_tabs { css, open_tab, wait }
-import ../helpers { fly, position }
+import ./helpers { fly, position }
 
 with test_tabs
 

@@ -1,3 +1,4 @@
+// Which flight an address opens, and what's said of one that names none.
 import test_tabs { BrowserTab, css, open_tab, wait }
 import ./helpers { choose_flight, follow_hints, open_quietly, press_all }
 

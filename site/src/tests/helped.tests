@@ -1,6 +1,9 @@
 // What being told a drop costs.
 import test_tabs { BrowserTab, css, open_tab, wait }
-import ./helpers { chart_row, choose_flight, follow_hints, forget, has_price, notice, open_quietly, outcome, press_all, total }
+import ./helpers {
+  chart_row, choose_flight, follow_hints, forget, has_price, notice, open_quietly, outcome,
+  press_all, total,
+}
 
 with test_tabs
 

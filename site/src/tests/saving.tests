@@ -2,7 +2,7 @@
 import json
 import test_tabs { css, open_tab }
 import ./helpers { choose_flight, forget, marks, open_quietly, press_all }
-import ./rules/flown { Flown }
+import ../rules/flown { Flown }
 
 with test_tabs
 

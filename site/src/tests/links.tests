@@ -5,8 +5,8 @@ import sha256
 import test_tabs { BrowserTab, css }
 import time { Date }
 import ./helpers { open_quietly }
-import ./rules/puzzle { Puzzle }
-import ./trip { Trip }
+import ../rules/puzzle { Puzzle }
+import ../trip { Trip }
 
 // The title, the winds from the lowest up, each balloon's start, bags and field, and the par.
 fn summary(puzzle: Puzzle) -> Text {

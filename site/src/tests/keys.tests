@@ -1,3 +1,4 @@
+// Playing by the keyboard.
 import test_tabs { css, open_tab, role, wait }
 import ./helpers { press_all }
 

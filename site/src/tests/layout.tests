@@ -2,10 +2,10 @@
 // takes in every transform and style. The numbers were worked out by hand from the drawings.
 import test_tabs { BoundingBox, BrowserTab, css, wait }
 import ./helpers { crew_names, fly, open_quietly, press_all, square_on_map }
-import ./rules/fleet { Fleet, after_drop, can_drop, is_home }
-import ./rules/tour { tour }
-import ./scene/projection { Point, in_side_view, on_map, pose_of }
-import ./scene/scene { at_rest }
+import ../rules/fleet { Fleet, after_drop, can_drop, is_home }
+import ../rules/tour { tour }
+import ../scene/projection { Point, in_side_view, on_map, pose_of }
+import ../scene/scene { at_rest }
 
 with test_tabs
 
