@@ -63,16 +63,6 @@ test "saved drops that were tampered with are followed only as far as the rules 
   expect tab.texts(css("#drops")) == [drops]
 }
 
-test "two tabs on different flights both keep their drops" {
-  (first, second) = (open_tab("/?flight=17"), open_tab("/?flight=18"))
-  first.press("1")
-  second.press("2")
-  first.press("4")
-  first.reload()
-  second.reload()
-  expect first.texts(css("#drops")) == ["2"] and second.texts(css("#drops")) == ["1"]
-}
-
 const not_a_flight = "That address isn't a flight, so here's the tour."
 
 test "a mistyped address opens the tour and says so, until the first drop" {

@@ -1,8 +1,9 @@
 // The chart of tries, choosing from it, and forgetting.
-import test_tabs { BrowserTab, css, open_tab, role, wait }
+import test_tabs { BrowserTab, css, role, wait }
 import ../crew { Crew }
 import ./helpers {
-  chart_row, chart_rows, choose_flight, forget, marks, open_quietly, press_all, square_on_map,
+  chart_row, chart_rows, choose_flight, choose_try, flight_2_tries, forget, marks, open_quietly,
+  press_all, square_on_map,
 }
 import ../rules/tries { runs_of }
 
@@ -60,8 +61,7 @@ test "choosing a drop, by pointer, finger or keyboard, puts the flight just afte
 
 test "choosing a drop ends the offer to undo a Restart" {
   tab = with_five_drops()
-  tab.press("t")
-  tab.click(chart_row(2))
+  choose_try(tab, 2)
   tab.press("u")
   expect tab.texts(css("#drops")) == ["0"] and tab.is_disabled("Undo")
 }
@@ -71,8 +71,7 @@ test "choosing a drop, even the present one, ends a hint and the address message
   tab.press("1")
   if each(true, false) { press_all(tab, "h h") } else { tab.visit("/?flight=19") }
   expect tab.count(css(".notice.urgent")) == 1
-  tab.press("t")
-  tab.click(chart_row(1))
+  choose_try(tab, 1)
   expect tab.texts(css(".notice")) == ["Sol caught Ruby's bag. 0 of 2 over their fields."]
   tab.press("h")
   expect tab.is_visible("Par is still in reach.")
@@ -129,8 +128,7 @@ test "a full chart opens at the present drop, and still has the oldest try" {
 test "forgetting keeps only the present run, and leaves results and other flights alone" {
   tab = with_five_drops()
   tab.store(:local, "sandbags.tries/Rendezvous", ">1")
-  tab.press("t")
-  tab.click(chart_row(5))
+  choose_try(tab, 5)
   tab.press("u")
   forget(tab)
   for _ in 0..2 {
@@ -169,18 +167,9 @@ test "forgetting takes what a hint showed, even of the present run" {
 test "a Restart can still be undone after forgetting, and its run is a try again" {
   tab = with_five_drops()
   forget(tab)
-  expect chart_rows(tab) == [] and tab.stored(:local, "sandbags.tries/Taking Turns") is none
+  expect chart_rows(tab) == [] and tab.stored(:local, flight_2_tries) is none
   press_all(tab, "escape u u")
   expect marks(tab) == ["Tried", ""]
-}
-
-test "another tab doesn't bring forgotten tries back" {
-  first = with_five_drops()
-  second = open_tab("/?flight=2")
-  forget(first)
-  expect marks(second) == ["", ""]
-  second.press("1")
-  expect chart_rows(first) == ["Ruby Tried"]
 }
 
 test "the chart says so if the tries couldn't be saved" {

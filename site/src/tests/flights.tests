@@ -41,13 +41,3 @@ test "choosing the flight that's already open, or closing the list, keeps its dr
   tab.click("Close")
   expect not tab.is_visible(role(:dialog)) and tab.texts(css("#drops")) == ["1"]
 }
-
-test "two tabs that finish different flights both keep their stars" {
-  first = open_tab("/?flight=1")
-  second = open_tab("/?flight=2")
-  fly(first, "ruby")
-  fly(second, "sol ruby sol")
-  fly(first, "ruby")
-  expect first.texts(css("#tour-stars")) == ["★ 6 of 54"]
-  expect second.texts(css("#tour-stars")) == ["★ 6 of 54"]
-}

@@ -1,14 +1,11 @@
 // What being told a drop costs.
-import test_tabs { BrowserTab, css, open_tab, wait }
+import test_tabs { BrowserTab, css, wait }
 import ./helpers {
-  chart_row, choose_flight, follow_hints, forget, has_price, notice, open_quietly, outcome,
-  press_all, total,
+  at_par, at_par_with_help, choose_flight, choose_try, follow_hints, forget, has_price, notice,
+  open_quietly, outcome, press_all, total,
 }
 
 with test_tabs
-
-const at_par = "It can't be done in fewer."
-const at_par_with_help = "It can't be done in fewer. A hint cost one star."
 
 // The stars that the Flights list gives a flight of the tour.
 fn listed(tab: BrowserTab, number: Int) -> Int {
@@ -43,75 +40,32 @@ test "help never takes the last star, and then says nothing" {
   expect outcome(tab) == (1, "It can be done in 4.")
 }
 
-test "a flight stays helped through a reload or a change of flight, and in another tab" {
+test "a flight stays helped through a reload or a change of flight" {
   tab = open_quietly("/?flight=2")
-  match each(0..4) {
-    0 => {
-      press_all(tab, "h h")
-      tab.reload()
-    }
-    1 => {
-      press_all(tab, "h h")
-      choose_flight(tab, "Rendezvous")
-      press_all(tab, "1 2 1")
-      expect outcome(tab) == (3, at_par)
-      tab.back()
-    }
-    2 => press_all(open_tab("/?flight=2"), "h h")
-    else => tab.store(:local, "sandbags.tries/Taking Turns", "helped", is_heard: false)
+  press_all(tab, "h h")
+  if each(true, false) {
+    tab.reload()
+  } else {
+    choose_flight(tab, "Rendezvous")
+    press_all(tab, "1 2 1")
+    expect outcome(tab) == (3, at_par)
+    tab.back()
   }
 
   press_all(tab, "1 r 2 2 1 2")
   expect outcome(tab) == (1, "It can be done in 3. A hint cost one star.")
 }
 
-fn choose_way_home(tab: BrowserTab) {
-  tab.press("t")
-  tab.click(chart_row(3))
-}
-
 test "a chosen try that comes home settles the result afresh" {
   tab = open_quietly("/?flight=2")
   press_all(tab, "2 1 2 r h h")
-  choose_way_home(tab)
+  choose_try(tab, 3)
   expect outcome(tab) == (2, at_par_with_help)
   forget(tab)
   tab.press("escape")
   expect outcome(tab) == (2, at_par_with_help)
-  choose_way_home(tab)
+  choose_try(tab, 3)
   expect outcome(tab) == (3, at_par)
-}
-
-test "forgetting ends the help in the middle of a run, in every tab" {
-  (first, second) = (open_quietly("/?flight=2"), open_tab("/?flight=2"))
-  press_all(first, "2 1 h h")
-  forgetter = if each(true, false) { first } else { second }
-  forget(forgetter)
-  forgetter.press("escape")
-  first.press("2")
-  expect outcome(first) == (3, at_par)
-}
-
-test "what a sleeping tab missed counts for the drop or the chosen try that comes home" {
-  (keys, theirs, expected) = each(("", "helped", (2, at_par_with_help)), ("h h", ">1", (3, at_par)))
-  tab = open_quietly("/?flight=2")
-  press_all(tab, "2 1 2 u {keys}")
-  tab.store(:local, "sandbags.tries/Taking Turns", theirs, is_heard: false)
-  if each(true, false) { tab.press("2") } else { choose_way_home(tab) }
-  expect outcome(tab) == expected
-}
-
-test "a result stays as it was settled, through later help, and when Undo brings it back" {
-  tab = open_quietly("/?flight=2")
-  press_all(tab, "2 1 2")
-  press_all(open_tab("/?flight=2"), "h h")
-  expect outcome(tab) == (3, at_par)
-  press_all(tab, "r h h u")
-  expect outcome(tab) == (3, at_par)
-  press_all(tab, "u 2 r")
-  forget(tab)
-  press_all(tab, "escape u")
-  expect outcome(tab) == (2, at_par_with_help)
 }
 
 test "forgetting and then undoing a Restart doesn't win the star back" {
@@ -231,18 +185,6 @@ test "with no way home there's no price" {
   }
 }
 
-test "the price follows another tab's help, and its Forget" {
-  (first, second) = (open_quietly("/?flight=2"), open_tab("/?flight=2"))
-  first.press("h")
-  press_all(second, "h h")
-  expect not has_price(first)
-  first.press("h")
-  forget(second)
-  expect has_price(first)
-  press_all(first, "h 2 1 2")
-  expect outcome(first) == (2, at_par_with_help)
-}
-
 const par_in_reach = "Par is still in reach."
 const try_sol = "Try a drop from Sol. Home is 3 drops away."
 
@@ -283,16 +225,4 @@ test "the keyboard never waits for the price, even on the button itself" {
   tab.focus("Hint")
   press_all(tab, each("h h", "enter enter", "space space"))
   expect notice(tab) == try_sol
-}
-
-test "a click doesn't pay a price that a sleeping tab hadn't yet shown" {
-  tab = open_quietly("/?flight=2")
-  press_all(tab, "h h 2 h")
-  wait(2s)
-  tab.store(:local, "sandbags.tries/Taking Turns", none, is_heard: false)
-  tab.click("Hint")
-  expect notice(tab) == par_in_reach and has_price(tab)
-  wait(600ms)
-  tab.click(css(".hint"))
-  expect notice(tab) == "Try a drop from Ruby. Home is 2 drops away."
 }

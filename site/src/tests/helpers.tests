@@ -2,6 +2,9 @@
 // out by hand from the drawings, so that they don't share the projection's mistakes.
 import test_tabs { BrowserTab, css, open_blank_tab, role, wait }
 
+// The key that flight 2's tries are saved under.
+pub const flight_2_tries = "sandbags.tries/Taking Turns"
+
 // Prepares a tab, and then opens the page in it. With no sound and few frames, a test is quicker.
 // `saved` has the keys and texts that the browser's storage starts with.
 pub fn open_quietly(
@@ -125,6 +128,11 @@ pub fn chart_rows(tab: BrowserTab) -> List<Text> {
 // The chart's row at this place, counting from 1.
 pub fn chart_row(place: Int) -> Text { css(".line:nth-child({place} of .line)") }
 
+pub fn choose_try(tab: BrowserTab, row: Int) {
+  tab.press("t")
+  tab.click(chart_row(row))
+}
+
 // It leaves the chart open.
 pub fn forget(tab: BrowserTab) {
   tab.press("t")
@@ -138,6 +146,9 @@ pub fn has_price(tab: BrowserTab) -> Bool {
   expect tab.name_of(css(".hint")) == if is_shown { "Hint, costs a star" } else { "Hint" }
   is_shown
 }
+
+pub const at_par = "It can't be done in fewer."
+pub const at_par_with_help = "It can't be done in fewer. A hint cost one star."
 
 // The result's stars and its message, once the last move has played.
 pub fn outcome(tab: BrowserTab) -> (Int, Text) {

@@ -2,10 +2,7 @@
 // The model learns its puzzle from what the page says at the start, as a player would.
 import random { Rng }
 import test_tabs { BrowserTab, css, open_tab, wait }
-import ./helpers {
-  chart_row, chart_rows, choose_flight, forget, has_price, layer_of, marked_stacks, marks, notice,
-  open_quietly, square_on_ground, square_on_map,
-}
+import ./helpers { chart_row, chart_rows, choose_flight, flight_2_tries, forget, has_price, layer_of, marked_stacks, marks, notice, open_quietly, square_on_ground, square_on_map }
 
 with test_tabs
 
@@ -511,7 +508,6 @@ test "however the price came, a click or a tap only pays it once it has shown fo
   set_time_limit(120s)
   var rng = random.new(each(0..4)), shown_for = 0ms, paid = 0, ignored = 0
   tab = open_quietly("/?flight=2")
-  tries = "sandbags.tries/Taking Turns"
   var model = read_model(tab)
   for _ in 0..120 {
     match rng.below(14) {
@@ -530,7 +526,7 @@ test "however the price came, a click or a tap only pays it once it has shown fo
       }
       5 | 6 => {
         model.is_helped = not model.is_helped and rng.below(3) == 0
-        tab.store(:local, tries, if model.is_helped { "helped" } else { none })
+        tab.store(:local, flight_2_tries, if model.is_helped { "helped" } else { none })
       }
       7 | 8 => {
         key = ["1", "2", "2", "3", "u", "r", "r"][rng.below(7)]

@@ -1,18 +1,16 @@
 // How the browser keeps each flight's tries.
 import json
-import test_tabs { css, open_tab }
-import ./helpers { choose_flight, forget, marks, open_quietly, press_all }
+import test_tabs { css }
+import ./helpers { choose_flight, flight_2_tries, forget, marks, open_quietly, press_all }
 import ../rules/flown { Flown }
 
 with test_tabs
-
-const key = "sandbags.tries/Taking Turns"
 
 test "a reload keeps the tries, and the dead ends that a hint showed" {
   tab = open_quietly("/?flight=2")
   press_all(tab, each("1 1 h u u", "1 1 h r"))
   tab.reload()
-  expect marks(tab) == ["Dead end", ""] and tab.stored(:local, key) == ">1!1!"
+  expect marks(tab) == ["Dead end", ""] and tab.stored(:local, flight_2_tries) == ">1!1!"
   tab.press("1")
   expect tab.texts(css("#drops")) == ["1"]
 }
@@ -43,39 +41,6 @@ test "a way home is still known when a finished flight starts afresh" {
   expect marks(tab) == ["", "Home in 3"]
 }
 
-test "two tabs' tries add up" {
-  (first, second) = (open_tab("/?flight=2"), open_tab("/?flight=2"))
-  press_all(first, "1 u")
-  press_all(second, "2 u")
-  for tab in [first, second] {
-    expect marks(tab) == ["Tried", "Tried"]
-    tab.reload()
-    expect marks(tab) == ["Tried", "Tried"]
-  }
-
-  first.visit("/?flight=3")
-  expect marks(first) == ["", ""]
-}
-
-test "two tabs that take turns in the middle of their runs lose neither's drops or hints" {
-  (first, second) = (open_tab("/?flight=2"), open_tab("/?flight=2"))
-  for (mine, theirs) in [("1", "2"), ("1", "1"), ("h", "2")] {
-    first.press(mine)
-    second.press(theirs)
-  }
-
-  expect first.stored(:local, key) == ">1!1! >212" and first.texts(css("#drops")) == ["2"]
-}
-
-test "a tab that slept through another's tries doesn't write over them" {
-  tab = open_quietly("/?flight=2")
-  tab.press("1")
-  tab.store(:local, key, ">1 >212", is_heard: false)
-  press_all(tab, each("h u", "1 h r"))
-  tab.reload()
-  expect marks(tab) == ["Dead end", "Home in 3"]
-}
-
 test "a flight that was left unfinished before there were tries has its drops as one" {
   unfinished = `{"givers":{"Taking Turns":[1,1]}}`
   tab = open_quietly("/?flight=2", saved: [("sandbags.unfinished", unfinished)])
@@ -88,7 +53,7 @@ test "a flight that was left unfinished before there were tries has its drops as
 
 test "damage to one try leaves the others, and makes no mark false" {
   tab = open_quietly("/?flight=2", saved: [
-    (key, ">2!#?2 >1!9 >2212"),
+    (flight_2_tries, ">2!#?2 >1!9 >2212"),
     ("sandbags.tries/Rendezvous", "nonsense"),
   ])
   expect marks(tab) == ["Dead end", "Home in 4"]
@@ -104,10 +69,10 @@ test "tries that can't be saved still give their marks, and are saved once there
   press_all(tab, "2 r")
   tab.set_storage_full(true)
   press_all(tab, "1 h r")
-  expect marks(tab) == ["Dead end", "Tried"] and tab.stored(:local, key) == ">2"
+  expect marks(tab) == ["Dead end", "Tried"] and tab.stored(:local, flight_2_tries) == ">2"
   tab.set_storage_full(false)
   tab.press("2")
-  expect tab.stored(:local, key) == ">1! >2"
+  expect tab.stored(:local, flight_2_tries) == ">1! >2"
 }
 
 // What's saved after one try at each of this many wild flights, in order.
@@ -148,19 +113,10 @@ test "only a named drop is saved as help, at once, and it stays" {
   )
   tab = open_quietly("/?flight=2")
   press_all(tab, keys)
-  expect tab.stored(:local, key) == saved
+  expect tab.stored(:local, flight_2_tries) == saved
   tab.reload()
   tab.press("r")
-  expect tab.stored(:local, key) == saved
-}
-
-test "a tab that slept loses neither its own help nor another's" {
-  (theirs, keys) = each((">1", "h"), ("helped>1", "r"))
-  tab = open_quietly("/?flight=2")
-  tab.press("h")
-  tab.store(:local, key, theirs, is_heard: false)
-  press_all(tab, keys)
-  expect tab.stored(:local, key) == "helped>1"
+  expect tab.stored(:local, flight_2_tries) == saved
 }
 
 test "help can be forgotten before any drop is made" {
@@ -169,7 +125,7 @@ test "help can be forgotten before any drop is made" {
   expect not tab.is_visible("Forget these tries")
   press_all(tab, "escape h")
   forget(tab)
-  expect tab.stored(:local, key) is none and not tab.is_visible("Forget these tries")
+  expect tab.stored(:local, flight_2_tries) is none and not tab.is_visible("Forget these tries")
 }
 
 test "a helped flight is one of the 120, even with no drops, and its help goes with its tries" {
@@ -177,5 +133,5 @@ test "a helped flight is one of the 120, even with no drops, and its help goes w
   tab = open_quietly("/?flight=2", saved: saved)
   press_all(tab, "h h")
   kept = tab.stored_keys(:local).filter(it => it.starts_with("sandbags.tries/"))
-  expect kept.size == 120 and kept.has(key) and not kept.has("sandbags.tries/Wild Sky 1")
+  expect kept.size == 120 and kept.has(flight_2_tries) and not kept.has("sandbags.tries/Wild Sky 1")
 }

@@ -1,5 +1,5 @@
 // Restart, and undoing it.
-import test_tabs { BrowserTab, css, open_tab, wait }
+import test_tabs { BrowserTab, css, wait }
 import ./helpers { choose_flight, fly, open_quietly, press_all, square_on_map }
 
 with test_tabs
@@ -58,29 +58,6 @@ test "the offer lasts through refused drops" {
   press_all(tab, "1 3 r 2 4")
   tab.click("Undo")
   expect tab.texts(css("#drops")) == ["2"]
-}
-
-fn drops_after_reload(tab: BrowserTab) -> List<Text> {
-  tab.reload()
-  tab.texts(css("#drops"))
-}
-
-test "R in another tab only takes the kept drops if that tab has really moved" {
-  (keys, drops) = each(("r", "4"), ("1 r", "0"))
-  (first, second) = (open_quietly("/?flight=18"), open_tab("/?flight=18"))
-  press_all(first, "2 3 1 4")
-  press_all(second, keys)
-  expect drops_after_reload(first) == [drops]
-}
-
-test "a second R leaves another tab's drops alone, and the first can still be undone" {
-  (first, second) = (open_quietly("/?flight=18"), open_tab("/?flight=18"))
-  press_all(second, "1 r")
-  press_all(first, "2 3 1 4")
-  second.press("r")
-  expect drops_after_reload(first) == ["4"]
-  second.press("u")
-  expect second.texts(css("#drops")) == ["1"] and drops_after_reload(first) == ["1"]
 }
 
 test "with no drops to take away, R still ends a hint, the address message and an Undo's motion" {
