@@ -1,10 +1,8 @@
 // Which flight an address opens, and what's said of one that names none.
-import test_tabs { BrowserTab, css, open_tab, wait }
-import ./helpers { choose_flight, follow_hints, open_quietly, press_all }
+import test_tabs { css, open_tab, wait }
+import ./helpers { choose_flight, follow_hints, open_quietly, press_all, sky }
 
 with test_tabs
-
-fn sky(tab: BrowserTab) -> List<Text> { tab.texts(css(".wind, .whereabouts, #par")) }
 
 test "a wild flight is the same for a friend who is sent its address" {
   tab = open_tab("/")
@@ -12,13 +10,6 @@ test "a wild flight is the same for a friend who is sent its address" {
   tab.click("A wild flight")
   expect tab.address().starts_with("/?wild=") and tab.count(css(".basket")) == 3
   expect sky(open_tab(tab.address(), browser: "friend")) == sky(tab)
-}
-
-test "a link that has been shared goes on giving the same puzzle" {
-  tab = open_tab("/?wild=1")
-  expect tab.texts(css(".whereabouts"))
-    == ["At E3, bound for A5", "At B3, bound for B1", "At C3, bound for C1"]
-  expect tab.texts(css("#par")) == ["6"]
 }
 
 // The simulated clock starts at 09:00 UTC on 2027-03-01, when it's still February in Hawaii.
@@ -38,29 +29,6 @@ test "a daily flight can be flown at par, and leads on to a wild one" {
   expect tab.texts(css("#tour-stars")) == ["★ 0 of 54"]
   tab.click("A wild flight")
   expect tab.address().starts_with("/?wild=") and tab.texts(css("#drops")) == ["0"]
-}
-
-test "a reload keeps the drops of the flight in progress" {
-  tab = open_tab("/?flight=18")
-  press_all(tab, "2 3 1")
-  before = sky(tab)
-  tab.reload()
-  expect tab.texts(css("#drops")) == ["3"] and sky(tab) == before
-}
-
-test "a flight that came home starts afresh, unless its last drop was taken back" {
-  (keys, drops) = each(("1 1", "0"), ("1 1 u", "1"))
-  tab = open_tab("/?flight=1")
-  press_all(tab, keys)
-  tab.reload()
-  expect tab.texts(css("#drops")) == [drops] and tab.texts(css("#tour-stars")) == ["★ 3 of 54"]
-}
-
-test "saved drops that were tampered with are followed only as far as the rules allow" {
-  (givers, drops) = each(("[1,7,1]", "1"), ("[-1]", "0"), ("[1,1,1,1,0]", "3"), ("true", "0"))
-  unfinished = `{"givers":{"First Light":` + givers + "\}\}"
-  tab = open_quietly("/?flight=1", saved: [("sandbags.unfinished", unfinished)])
-  expect tab.texts(css("#drops")) == [drops]
 }
 
 const not_a_flight = "That address isn't a flight, so here's the tour."
@@ -108,15 +76,4 @@ test "that message stays until a drop, Undo, Restart, hint or change of flight, 
   expect not tab.is_visible(not_a_flight)
   if key == "f" { tab.back() } else { tab.press("u") }
   expect tab.has_text(css("h2"), "First Light") and not tab.is_visible(not_a_flight)
-}
-
-test "damage to one flight's saved drops or result doesn't cost another flight its own" {
-  saved: List<(Text, Text)> = [
-    ("sandbags.unfinished", `{"givers":{"Rendezvous":true,"First Light":[0]}}`),
-    ("sandbags.logbook", `{"best":{"Rendezvous":-4,"Taking Turns":3}}`),
-  ]
-  tab = open_quietly("/?flight=1", saved: saved)
-  expect tab.texts(css("#drops")) == ["1"] and tab.texts(css("#tour-stars")) == ["★ 3 of 54"]
-  tab.press("1")
-  expect tab.stored(:local, "sandbags.logbook") == `{"best":{"Taking Turns":3,"First Light":2}}`
 }

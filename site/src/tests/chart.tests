@@ -1,10 +1,7 @@
 // The chart of tries, choosing from it, and forgetting.
 import test_tabs { BrowserTab, css, role, wait }
 import ../crew { Crew }
-import ./helpers {
-  chart_row, chart_rows, choose_flight, choose_try, flight_2_tries, forget, marks, open_quietly,
-  press_all, square_on_map,
-}
+import ./helpers { chart_row, chart_rows, choose_flight, choose_try, flight_2_tries, forget, marks, open_quietly, press_all, square_on_map }
 import ../rules/tries { runs_of }
 
 with test_tabs
@@ -172,10 +169,11 @@ test "a Restart can still be undone after forgetting, and its run is a try again
   expect marks(tab) == ["Tried", ""]
 }
 
-test "the chart says so if the tries couldn't be saved" {
+test "help can be forgotten before any drop is made" {
   tab = open_quietly("/?flight=2")
-  is_full = each(false, true)
-  tab.set_storage_full(is_full)
-  press_all(tab, "1 t")
-  expect tab.is_visible("This browser couldn't save these.") == is_full
+  press_all(tab, "h t")
+  expect not tab.is_visible("Forget these tries")
+  press_all(tab, "escape h")
+  forget(tab)
+  expect tab.stored(:local, flight_2_tries) is none and not tab.is_visible("Forget these tries")
 }

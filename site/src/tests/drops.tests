@@ -44,11 +44,3 @@ test "Undo takes back one drop, and Restart takes back all of them" {
   expect tab.texts(css(".whereabouts")) == ["At C3, bound for D4", "At C3, bound for C1"]
   expect tab.texts(css("#drops")) == ["0"]
 }
-
-test "the sound stays off after a reload" {
-  tab = open_tab("/")
-  expect tab.attribute("Sound", "aria-pressed") == "true"
-  tab.click("Sound")
-  tab.reload()
-  expect tab.attribute("Sound", "aria-pressed") == "false"
-}

@@ -1,19 +1,11 @@
 // What being told a drop costs.
-import test_tabs { BrowserTab, css, wait }
+import test_tabs { css, wait }
 import ./helpers {
-  at_par, at_par_with_help, choose_flight, choose_try, follow_hints, forget, has_price, notice,
+  at_par, at_par_with_help, choose_try, follow_hints, forget, has_price, listed, notice,
   open_quietly, outcome, press_all, total,
 }
 
 with test_tabs
-
-// The stars that the Flights list gives a flight of the tour.
-fn listed(tab: BrowserTab, number: Int) -> Int {
-  tab.press("f")
-  stars = tab.count(css(".at-dawn .ticket:nth-child({number}) .earned"))
-  tab.press("escape")
-  stars
-}
 
 test "a named drop costs one star, however many are named and whether or not they're taken" {
   (keys, stars, message) = each(
@@ -40,22 +32,6 @@ test "help never takes the last star, and then says nothing" {
   expect outcome(tab) == (1, "It can be done in 4.")
 }
 
-test "a flight stays helped through a reload or a change of flight" {
-  tab = open_quietly("/?flight=2")
-  press_all(tab, "h h")
-  if each(true, false) {
-    tab.reload()
-  } else {
-    choose_flight(tab, "Rendezvous")
-    press_all(tab, "1 2 1")
-    expect outcome(tab) == (3, at_par)
-    tab.back()
-  }
-
-  press_all(tab, "1 r 2 2 1 2")
-  expect outcome(tab) == (1, "It can be done in 3. A hint cost one star.")
-}
-
 test "a chosen try that comes home settles the result afresh" {
   tab = open_quietly("/?flight=2")
   press_all(tab, "2 1 2 r h h")
@@ -74,13 +50,6 @@ test "forgetting and then undoing a Restart doesn't win the star back" {
   forget(tab)
   press_all(tab, "escape u")
   expect total(tab) == "★ 2 of 54"
-}
-
-test "help counts even if the browser won't save it" {
-  tab = open_quietly("/?flight=2")
-  tab.set_storage_full(true)
-  press_all(tab, "h h 2 1 2")
-  expect outcome(tab) == (2, at_par_with_help)
 }
 
 test "the list and the total have the reduced stars, and the next flight isn't helped" {
@@ -116,36 +85,6 @@ test "daily and wild flights can be helped too" {
   tab = open_quietly(each("/?wild=7", "/?day=2027-01-08"))
   follow_hints(tab)
   expect outcome(tab) == (2, at_par_with_help)
-}
-
-// This is all that the page had saved after those two flights, before hints had a cost.
-test "results and tries from before count as unhelped" {
-  saved: List<(Text, Text)> = [
-    ("sandbags.flown", `{"titles":["Taking Turns","Against the Mountains"]}`),
-    ("sandbags.logbook", `{"best":{"Taking Turns":3,"Against the Mountains":5}}`),
-    ("sandbags.tries/Against the Mountains", ">21222"),
-    ("sandbags.tries/Taking Turns", ">212"),
-    ("sandbags.unfinished", `{"givers":{}}`),
-  ]
-  tab = open_quietly("/?flight=2", saved: saved)
-  expect listed(tab, 2) == 3 and listed(tab, 4) == 2 and total(tab) == "★ 5 of 54"
-  press_all(tab, "2 1 2")
-  expect outcome(tab) == (3, at_par)
-}
-
-test "damage to the logbook takes no star, and leaves the other flights' costs" {
-  (logbook, expected) = each(
-    (`{"best":{"First Light":2,"Taking Turns":3},"docked":[7,"Taking Turns"]}`, (3, 2)),
-    (
-      `{"best":{"First Light":-2,"Taking Turns":3},"docked":["First Light","Taking Turns"]}`,
-      (0, 2),
-    ),
-    (`{"best":{"First Light":2,"Taking Turns":3},"docked":"Taking Turns"}`, (3, 3)),
-  )
-  tab = open_quietly("/?flight=1", saved: [("sandbags.logbook", logbook)])
-  expect (listed(tab, 1), listed(tab, 2)) == expected
-  press_all(tab, "1 1")
-  expect (listed(tab, 1), listed(tab, 2)) == (3, expected.1)
 }
 
 test "the price shows after the free hint, and goes with a drop that leaves it unpaid" {

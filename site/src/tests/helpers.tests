@@ -1,6 +1,8 @@
 // Ways for page tests to play the game, and to read the pictures back. The numbers here were worked
 // out by hand from the drawings, so that they don't share the projection's mistakes.
+import json
 import test_tabs { BrowserTab, css, open_blank_tab, role, wait }
+import ../rules/flown { Flown }
 
 // The key that flight 2's tries are saved under.
 pub const flight_2_tries = "sandbags.tries/Taking Turns"
@@ -26,6 +28,14 @@ pub fn open_quietly(
   if time_zone is some(zone) { tab.set_time_zone(zone) }
   tab.visit(address)
   tab
+}
+
+// What's saved after one try at each of this many wild flights, in order.
+pub fn wild_flights_flown(count: Int) -> List<(Text, Text)> {
+  titles = List.filled_by(count, i => "Wild Sky {i + 1}")
+  var saved = titles.map(title => ("sandbags.tries/{title}", Text(">1")))
+  saved.push(("sandbags.flown", json.encode(Flown { titles })))
+  saved
 }
 
 // The balloons that are flying, by the names of their styles.
@@ -157,3 +167,14 @@ pub fn outcome(tab: BrowserTab) -> (Int, Text) {
 }
 
 pub fn total(tab: BrowserTab) -> Text { tab.texts(css("#tour-stars")).join("") }
+
+// The stars that the Flights list gives a flight of the tour.
+pub fn listed(tab: BrowserTab, number: Int) -> Int {
+  tab.press("f")
+  stars = tab.count(css(".at-dawn .ticket:nth-child({number}) .earned"))
+  tab.press("escape")
+  stars
+}
+
+// The winds, the balloons' squares and fields, and the par.
+pub fn sky(tab: BrowserTab) -> List<Text> { tab.texts(css(".wind, .whereabouts, #par")) }

@@ -2,7 +2,7 @@
 // were first given, so if one of these fails, mend the code and leave the pin alone.
 import codec
 import sha256
-import test_tabs { BrowserTab, css }
+import test_tabs { BrowserTab, css, open_tab }
 import time { Date }
 import ./helpers { open_quietly }
 import ../rules/puzzle { Puzzle }
@@ -90,4 +90,11 @@ test "every day of 2027, and one in each century, has the flight that it always 
   set_time_limit(120s)
   expect fingerprint(days_from(2027, 365, 1)) == "cd28d37a11c58cb5"
   expect fingerprint(days_from(0, 100, 36_500)) == "5b4ea5d71eb6edde"
+}
+
+test "a link that has been shared goes on giving the same puzzle" with test_tabs {
+  tab = open_tab("/?wild=1")
+  expect tab.texts(css(".whereabouts"))
+    == ["At E3, bound for A5", "At B3, bound for B1", "At C3, bound for C1"]
+  expect tab.texts(css("#par")) == ["6"]
 }

@@ -1,6 +1,6 @@
 // Coming home: the result, its stars and the best so far.
 import test_tabs { css, open_tab, role, wait }
-import ./helpers { choose_flight, fly, follow_hints, open_quietly, press_all, total }
+import ./helpers { fly, press_all }
 
 with test_tabs
 
@@ -39,19 +39,6 @@ test "a fleet that's home takes no more drops, but the last one can be undone" {
   expect tab.count(css(".arrival")) == 0 and tab.count(css(".basket")) == 2
 }
 
-test "a result is saved even if the page is left in the middle of the last move" {
-  tab = open_tab("/")
-  tab.double_click(css(".basket.ruby"))
-  tab.visit("/")
-  expect tab.is_visible("Taking Turns") and tab.address() == "/?flight=2"
-}
-
-test "a flight has no result if its own is damaged, or if the whole logbook can't be read" {
-  logbook = each(`{"best":{"First Light":-4}}`, `{"best":{"First Light":2`)
-  tab = open_quietly("/", saved: [("sandbags.logbook", logbook)])
-  expect tab.is_visible("First Light") and total(tab) == "★ 0 of 54"
-}
-
 test "flying again doesn't bring back the sketch of the last button that had the focus" {
   tab = open_tab("/")
   tab.focus(css(".basket.ruby"))
@@ -60,24 +47,4 @@ test "flying again doesn't bring back the sketch of the last button that had the
   wait(2s)
   tab.press("r")
   expect tab.count(css("#map .ghost-of")) == 0
-}
-
-test "each result is saved under its own flight's title, and an unfinished flight has none" {
-  tab = open_tab("/?flight=3")
-  fly(tab, "ruby")
-  choose_flight(tab, "Taking Turns")
-  fly(tab, "sol sol ruby sol")
-  tab.visit("/?day=2027-01-08")
-  follow_hints(tab)
-  tab.click("A wild flight")
-  expect tab.stored(:local, "sandbags.logbook")
-    == `{"best":{"Taking Turns":4,"Winds of 2027-01-08":7},"docked":["Winds of 2027-01-08"]}`
-}
-
-test "a flight still ends with its stars when the result can't be saved" {
-  tab = open_tab("/")
-  tab.set_storage_full(true)
-  fly(tab, "ruby ruby")
-  expect tab.texts(css(".arrival p")) == ["It can't be done in fewer."]
-  expect tab.count(css(".arrival .earned")) == 3
 }

@@ -2,10 +2,7 @@
 // stands for that.
 import random { Rng }
 import test_tabs { BrowserTab, css, open_tab, wait }
-import ./helpers {
-  at_par, at_par_with_help, chart_row, chart_rows, choose_flight, choose_try, flight_2_tries, fly,
-  forget, has_price, marks, notice, open_quietly, outcome, press_all,
-}
+import ./helpers { at_par, at_par_with_help, chart_row, chart_rows, choose_flight, choose_try, flight_2_tries, fly, forget, has_price, marks, notice, open_quietly, outcome, press_all }
 
 with test_tabs
 
