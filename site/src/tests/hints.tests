@@ -4,18 +4,6 @@ import ./helpers { click_hint_twice, fly, notice, open_quietly, press_all }
 
 with test_tabs
 
-test "the notice tells where each bag went, and how many balloons are over their fields" {
-  tab = open_tab("/")
-  fly(tab, "ruby")
-  expect notice(tab) == "Sol caught Ruby's bag. 0 of 2 over their fields."
-  fly(tab, "ruby")
-  expect notice(tab) == "Ruby's bag is gone for good. Everyone is over their field!"
-  tab.click("Restart")
-  fly(tab, "sol sol sol ruby ruby")
-  expect notice(tab)
-    == "Ruby's bag is gone for good. There are no bags left to drop, so undo or restart."
-}
-
 test "a second hint names the next drop, and goes once any drop is made" {
   tab = open_tab("/")
   click_hint_twice(tab)

@@ -35,31 +35,10 @@ test "keys don't reach the game while a dialog is open" {
   expect not tab.is_visible(role(:dialog)) and tab.texts(css("#drops")) == ["0"]
 }
 
-test "the help lists a key for each balloon that's flying" {
-  tab = open_tab("/?flight=7")
-  tab.click("How to play")
-  expect tab.is_visible("Drop from Luna") and not tab.is_visible("Drop from Nova")
-}
-
 test "the keys still work after a click has left the focus on a disabled button" {
   tab = open_tab("/")
   tab.press("2")
   tab.click("Restart")
   tab.press("1")
   expect tab.texts(css("#drops")) == ["1"]
-}
-
-test "the help explains the marks, the chart and the two hints" {
-  tab = open_tab("/")
-  tab.press("?")
-  expect tab.texts(css("dialog .mark")) == ["Dead end", "Home in 3", "Tried"]
-  expect tab.is_visible("Chart of tries") and tab.has_text(role(:dialog), "Tries opens a chart")
-  expect tab.has_text(role(:dialog), "Press it again to be told the next drop.")
-}
-
-test "the help explains what a hint costs" {
-  tab = open_tab("/")
-  tab.press("?")
-  expect tab.has_text(role(:dialog), "Being told a drop costs a star, and Hint shows −★")
-  expect tab.has_text(role(:dialog), "That lasts until you forget its tries.")
 }

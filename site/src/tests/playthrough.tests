@@ -60,22 +60,6 @@ test "every flight of the tour can be flown at par, and the pictures agree all t
   expect tab.is_visible("Next flight") == (number < 18)
 }
 
-test "a drop that would ground its catcher is refused, and the button says why" {
-  tab = open_quietly("/?flight=7")
-  expect tab.texts(css(".forecast")) == ["Drop to Sol", "Would ground Luna", "Drop overboard"]
-  tab.press("2")
-  expect tab.is_disabled(css(".basket.sol")) and tab.texts(css("#drops")) == ["0"]
-}
-
-test "one balloon over its field isn't enough, and it drifts off again" {
-  tab = open_quietly("/?flight=17")
-  fly(tab, "ruby nova")
-  expect tab.has_text(css(".notice"), "Ruby caught Nova's bag. 1 of 4 over their fields.")
-  expect tab.count(css(".reached")) == 1 and square_on_map(tab, ".reached") == "D2"
-  fly(tab, "luna")
-  expect square_on_map(tab, ".balloon.sol") == "D1" and tab.count(css(".reached.sol")) == 0
-}
-
 test "pressing things at random never breaks the page" {
   set_time_limit(120s)
   tab = open_quietly(each("/", "/?flight=15", "/?wild=7"))

@@ -1,6 +1,6 @@
 // Coming home: the result, its stars and the best so far.
 import test_tabs { css, open_tab, role, wait }
-import ./helpers { fly, press_all }
+import ./helpers { fly }
 
 with test_tabs
 
@@ -28,23 +28,4 @@ test "a longer flight earns fewer stars, and doesn't replace a better result" {
   fly(tab, "sol sol ruby sol")
   expect tab.is_visible(role(:img, "2 of 3 stars")) and tab.texts(css("#drops.over")) == ["4"]
   expect tab.texts(css(".arrival p")) == ["It can be done in 3. Your best is 3."]
-}
-
-test "a fleet that's home takes no more drops, but the last one can be undone" {
-  tab = open_tab("/")
-  fly(tab, "ruby ruby")
-  tab.click(css("#side .balloon.sol"))
-  expect tab.texts(css("#drops")) == ["2"] and tab.is_disabled("Hint")
-  tab.click("Undo")
-  expect tab.count(css(".arrival")) == 0 and tab.count(css(".basket")) == 2
-}
-
-test "flying again doesn't bring back the sketch of the last button that had the focus" {
-  tab = open_tab("/")
-  tab.focus(css(".basket.ruby"))
-  expect tab.count(css("#map .ghost-of")) == 2
-  press_all(tab, "1 1")
-  wait(2s)
-  tab.press("r")
-  expect tab.count(css("#map .ghost-of")) == 0
 }

@@ -1,9 +1,6 @@
 // What the browser keeps between visits. Damage and a second tab have files of their own.
 import test_tabs { css, open_tab }
-import ./helpers {
-  at_par, at_par_with_help, choose_flight, flight_2_tries, fly, follow_hints, listed, marks,
-  open_quietly, outcome, press_all, sky, total, wild_flights_flown,
-}
+import ./helpers { at_par, at_par_with_help, choose_flight, flight_2_tries, fly, follow_hints, listed, marks, open_quietly, outcome, press_all, sky, total, wild_flights_flown }
 
 with test_tabs
 

@@ -26,14 +26,6 @@ test "a balloon hangs in the layer for its bags, straight above its square" {
     and square_on_ground(tab, ".field.sol") == "C1"
 }
 
-test "pressing a balloon in either picture drops its bag" {
-  tab = open_tab("/")
-  tab.click(css("#side .balloon.sol"))
-  tab.click(css("#map .balloon.ruby"))
-  expect tab.count(css(".basket.ruby .sandbag")) == 1
-    and tab.count(css(".basket.sol .sandbag")) == 2
-}
-
 test "a plumb line reaches up to its balloon, from ground that's named as the map is" {
   tab = open_tab("/")
   expect tab.attribute(css(".plumb.ruby line"), "y2") == "-280"

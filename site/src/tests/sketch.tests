@@ -1,7 +1,7 @@
-// Whose drop is sketched, when the pointer and the keyboard are on different balloons.
+// When a drop is sketched, and whose it is.
 import random
-import test_tabs { BrowserTab, css, wait }
-import ./helpers { crew_names, open_quietly, position, square_on_map }
+import test_tabs { BrowserTab, css, open_tab, wait }
+import ./helpers { crew_names, fly, open_quietly, position, press_all, square_on_map }
 
 with test_tabs
 
@@ -10,6 +10,34 @@ fn sketched(tab: BrowserTab) -> List<Text> {
   if tab.count(css("#map .ghost-of")) == 0 { return [] }
   crew_names(tab).map(name => square_on_map(tab, ".ghost-of.{name}"))
 }
+
+test "pointing at a balloon sketches its drop in both pictures, without making it" {
+  tab = open_tab("/")
+  expect tab.count(css(".ghost-of")) == 0
+  tab.hover(css(".basket.ruby"))
+  expect square_on_map(tab, ".ghost-of.ruby") == "D3"
+    and square_on_map(tab, ".ghost-of.sol") == "C2"
+  expect position(tab, "#side .ghost-of.ruby") == (440, 138)
+  expect position(tab, "#side .ghost-of.sol") == (347, 414)
+  expect tab.attribute(css(".bag-path"), "y2") == "357"
+
+  tab.hover(css("#map .balloon.sol"))
+  expect square_on_map(tab, ".ghost-of.ruby") == "C2"
+  expect tab.attribute(css(".bag-path"), "y2") == "510"
+
+  tab.hover(css("#drops"))
+  expect tab.count(css(".ghost-of")) == 0 and tab.texts(css("#drops")) == ["0"]
+}
+
+test "the keyboard's focus sketches a drop too, unless it can't be made" {
+  tab = open_tab("/")
+  tab.focus(css(".basket.sol"))
+  expect tab.count(css("#map .ghost-of")) == 2
+  fly(tab, "sol sol sol")
+  expect tab.count(css(".ghost-of")) == 0
+}
+
+// The pointer and the keyboard on different balloons
 
 fn tab_to(tab: BrowserTab, name: Str) {
   for _ in 0..20 {
@@ -86,4 +114,61 @@ test "with the keyboard elsewhere, a balloon is sketched for as long as it's und
   tab.press("1")
   wait(2s)
   expect sketched(tab) == []
+}
+
+// Buttons that come and go
+
+test "a button that's pointed at during the last move leaves no sketch behind when it goes" {
+  tab = open_tab("/")
+  press_all(tab, "1 1")
+  tab.hover(css(".basket.sol"))
+  wait(2s)
+  tab.hover(css("#drops"))
+  tab.press("r")
+  expect tab.count(css(".ghost-of")) == 0
+}
+
+test "a button that keeps the focus keeps its sketch, when the last move is taken back at once" {
+  tab = open_tab("/")
+  tab.focus(css(".basket.ruby"))
+  press_all(tab, "1 1 u")
+  wait(2s)
+  expect tab.is_focused(css(".basket.ruby")) and tab.count(css("#map .ghost-of")) == 2
+}
+
+test "flying again doesn't bring back the sketch of the last button that had the focus" {
+  tab = open_tab("/")
+  tab.focus(css(".basket.ruby"))
+  expect tab.count(css("#map .ghost-of")) == 2
+  press_all(tab, "1 1")
+  wait(2s)
+  tab.press("r")
+  expect tab.count(css("#map .ghost-of")) == 0
+}
+
+// Two presses of 1 bring flight 1 home, and Back leads to a flight with more buttons.
+test "at rest, there's a sketch exactly when the keyboard is on a drop that can be made" {
+  set_time_limit(120s)
+  var rng = random.new(each(0..24))
+  tab = open_quietly("/?flight=13")
+  tab.click("Flights")
+  tab.press_in(css(".ticket", showing: "First Light"), "enter")
+  for _ in 0..4 {
+    press_all(tab, ["", "r", "r 1", "r 1 1", "r 1 1 u"][rng.below(5)])
+    names = crew_names(tab)
+    if rng.below(3) > 0 and names.size > 0 {
+      tab.focus(css(".basket.{names[rng.below(names.size)]}"))
+    }
+
+    wait(2s * rng.below(2))
+    match rng.below(3) {
+      0 => tab.press("u")
+      1 => tab.press("r")
+      else => if tab.address() == "/?flight=1" { tab.back() } else { tab.forward() }
+    }
+
+    wait(2s)
+    is_aiming = tab.count(css(`.basket:focus:not([aria-disabled="true"])`)) == 1
+    expect (tab.count(css(".ghost-of")) > 0) == is_aiming
+  }
 }

@@ -1,8 +1,19 @@
-// Restart, and undoing it.
-import test_tabs { BrowserTab, css, wait }
+// Undo, Restart, and undoing a Restart.
+import test_tabs { BrowserTab, css, open_tab, wait }
 import ./helpers { choose_flight, fly, open_quietly, press_all, square_on_map }
 
 with test_tabs
+
+test "Undo takes back one drop, and Restart takes back all of them" {
+  tab = open_tab("/")
+  expect tab.is_disabled("Undo") and tab.is_disabled("Restart")
+  fly(tab, "ruby sol sol")
+  tab.click("Undo")
+  expect tab.texts(css(".whereabouts")) == ["At E3, bound for D4", "At B2, bound for C1"]
+  tab.click("Restart")
+  expect tab.texts(css(".whereabouts")) == ["At C3, bound for D4", "At C3, bound for C1"]
+  expect tab.texts(css("#drops")) == ["0"]
+}
 
 fn fleet_on_cards(tab: BrowserTab) -> List<Text> {
   List.filled_by(tab.count(css(".basket")), i => {
