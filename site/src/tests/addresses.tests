@@ -1,6 +1,9 @@
 // Which flight an address opens, and what's said of one that names none.
 import test_tabs { css, open_tab, wait }
-import ./helpers { choose_flight, follow_hints, open_quietly, press_all, sky }
+import ./helpers {
+  choose_flight, follow_hints, forget, notice, open_quietly, press_all, sky, total,
+}
+import ../rules/tour { tour }
 
 with test_tabs
 
@@ -29,6 +32,22 @@ test "a daily flight can be flown at par, and leads on to a wild one" {
   expect tab.texts(css("#tour-stars")) == ["★ 0 of 54"]
   tab.click("A wild flight")
   expect tab.address().starts_with("/?wild=") and tab.texts(css("#drops")) == ["0"]
+}
+
+test "an address that names several flights opens the tour's, or else the wild one, and stays" {
+  (address, title) = each(
+    ("/?day=2027-01-08&wild=7&flight=3", "Rendezvous"),
+    ("/?day=2027-01-08&wild=7", "Wild Sky 7"),
+  )
+  tab = open_quietly(address)
+  expect tab.has_text(css("h2"), title) and tab.address() == address
+}
+
+test "once the whole tour has been flown, an address that names no flight opens the first" {
+  results = tour.map(puzzle => "\"{puzzle.title}\":{puzzle.par}").join(",")
+  logbook = `{"best":{` + results + "\}\}"
+  tab = open_quietly(each("/", "/?flight=19"), saved: [("sandbags.logbook", logbook)])
+  expect tab.address() == "/?flight=1" and total(tab) == "★ 54 of 54"
 }
 
 const not_a_flight = "That address isn't a flight, so here's the tour."
@@ -76,4 +95,13 @@ test "that message stays until a drop, Undo, Restart, hint or change of flight, 
   expect not tab.is_visible(not_a_flight)
   if key == "f" { tab.back() } else { tab.press("u") }
   expect tab.has_text(css("h2"), "First Light") and not tab.is_visible(not_a_flight)
+}
+
+test "forgetting the tries doesn't end that message" {
+  tab = open_quietly("/?flight=1")
+  tab.press("2")
+  tab.visit("/?flight=19")
+  forget(tab)
+  tab.press("escape")
+  expect tab.texts(css("#drops")) == ["1"] and notice(tab) == not_a_flight
 }

@@ -1,7 +1,10 @@
 // The chart of tries, choosing from it, and forgetting.
 import test_tabs { BrowserTab, css, role, wait }
 import ../crew { Crew }
-import ./helpers { chart_row, chart_rows, choose_flight, choose_try, flight_2_tries, forget, marks, open_quietly, press_all, square_on_map }
+import ./helpers {
+  chart_row, chart_rows, choose_flight, choose_try, flight_2_tries, forget, marks, open_quietly,
+  press_all, square_on_map,
+}
 import ../rules/tries { runs_of }
 
 with test_tabs
@@ -30,6 +33,17 @@ test "the present run stands out, to the eye and to a screen reader" {
   expect tab.texts(css(".present .name")) == ["Sol", "Ruby"]
   expect chart_rows(tab)[1..4]
     == ["Sol Home in 3 In this run", "-Ruby Home in 2 You're here", "--Sol Home in 1"]
+}
+
+test "a row's arrow folds and unfolds its branch, and chooses nothing" {
+  tab = with_five_drops()
+  tab.press("t")
+  all_five = chart_rows(tab)
+  arrow = css(".line:nth-child(2 of .line) .tree-arrow")
+  tab.click(arrow)
+  expect chart_rows(tab) == ["Ruby Tried", "Sol Home in 3"] and tab.texts(css("#drops")) == ["0"]
+  tab.click(arrow)
+  expect chart_rows(tab) == all_five and all_five.size == 5
 }
 
 test "choosing a drop, by pointer, finger or keyboard, puts the flight just after it" {

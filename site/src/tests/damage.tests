@@ -1,6 +1,8 @@
 // Saved data that's damaged, or can't be true.
 import test_tabs { css }
-import ./helpers { flight_2_tries, listed, marks, open_quietly, outcome, press_all, total, wild_flights_flown }
+import ./helpers {
+  flight_2_tries, listed, marks, open_quietly, outcome, press_all, total, wild_flights_flown,
+}
 
 with test_tabs
 

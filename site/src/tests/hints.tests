@@ -1,6 +1,6 @@
 // What Hint says.
 import test_tabs { css, open_tab }
-import ./helpers { click_hint_twice, fly, notice, open_quietly, press_all }
+import ./helpers { click_hint_twice, fly, marks, notice, open_quietly, press_all }
 
 with test_tabs
 
@@ -79,4 +79,15 @@ test "with no way home, more hints say the same" {
   tab = open_quietly("/?flight=2")
   press_all(tab, "1 1 h h")
   expect notice(tab) == "There's no way home from here. There was one 2 drops ago."
+}
+
+test "going back by a hint is saved and leaves a try, and isn't a Restart that Undo could reverse" {
+  tab = open_quietly("/?flight=2")
+  press_all(tab, "2 2 2 h")
+  expect notice(tab) == "Home is in reach, but par isn't. It was 2 drops ago."
+  tab.click("Go back there")
+  expect tab.texts(css("#drops")) == ["1"] and marks(tab) == ["", "Tried"]
+  expect open_tab("/?flight=2").texts(css("#drops")) == ["1"]
+  tab.press("u")
+  expect tab.texts(css("#drops")) == ["0"]
 }

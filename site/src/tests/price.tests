@@ -1,6 +1,8 @@
 // When Hint shows its price, and which presses can pay it.
 import test_tabs { css, wait }
-import ./helpers { at_par, at_par_with_help, has_price, notice, open_quietly, outcome, press_all }
+import ./helpers {
+  at_par, at_par_with_help, choose_flight, has_price, notice, open_quietly, outcome, press_all,
+}
 
 with test_tabs
 
@@ -81,4 +83,16 @@ test "the keyboard never waits for the price, even on the button itself" {
   tab.focus("Hint")
   press_all(tab, each("h h", "enter enter", "space space"))
   expect notice(tab) == try_sol
+}
+
+test "a price that was seen on one flight has to be seen again on the next" {
+  tab = open_quietly("/?flight=2")
+  tab.click("Hint")
+  wait(2s)
+  choose_flight(tab, "Rendezvous")
+  expect not has_price(tab)
+  tab.double_click("Hint")
+  expect notice(tab) == par_in_reach and has_price(tab)
+  press_all(tab, "1 2 1")
+  expect outcome(tab) == (3, at_par)
 }

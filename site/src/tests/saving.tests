@@ -1,6 +1,9 @@
 // What the browser keeps between visits. Damage and a second tab have files of their own.
 import test_tabs { css, open_tab }
-import ./helpers { at_par, at_par_with_help, choose_flight, flight_2_tries, fly, follow_hints, listed, marks, open_quietly, outcome, press_all, sky, total, wild_flights_flown }
+import ./helpers {
+  at_par, at_par_with_help, choose_flight, flight_2_tries, fly, follow_hints, listed, marks,
+  open_quietly, outcome, press_all, sky, total, wild_flights_flown,
+}
 
 with test_tabs
 
@@ -156,12 +159,17 @@ test "tries that can't be saved still give their marks, and are saved once there
   expect tab.stored(:local, flight_2_tries) == ">1! >2"
 }
 
-test "the chart says so if the tries couldn't be saved" {
+test "the chart says so if the tries couldn't be saved, until they are" {
   tab = open_quietly("/?flight=2")
   is_full = each(false, true)
   tab.set_storage_full(is_full)
   press_all(tab, "1 t")
   expect tab.is_visible("This browser couldn't save these.") == is_full
+  tab.press("escape")
+  tab.set_storage_full(false)
+  press_all(tab, "1 t")
+  expect not tab.is_visible("This browser couldn't save these.")
+  expect tab.stored(:local, flight_2_tries) == ">11"
 }
 
 test "help counts even if the browser won't save it" {

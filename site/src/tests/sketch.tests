@@ -29,6 +29,14 @@ test "pointing at a balloon sketches its drop in both pictures, without making i
   expect tab.count(css(".ghost-of")) == 0 and tab.texts(css("#drops")) == ["0"]
 }
 
+test "pointing at a balloon's emblem in the side view sketches its drop too" {
+  tab = open_quietly("/?flight=2")
+  tab.hover(css("#side .insignia.sol"))
+  expect sketched(tab) == ["D5", "D2"]
+  tab.hover(css("#drops"))
+  expect sketched(tab) == []
+}
+
 test "the keyboard's focus sketches a drop too, unless it can't be made" {
   tab = open_tab("/")
   tab.focus(css(".basket.sol"))

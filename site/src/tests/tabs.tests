@@ -2,7 +2,10 @@
 // stands for that.
 import random { Rng }
 import test_tabs { BrowserTab, css, open_tab, wait }
-import ./helpers { at_par, at_par_with_help, chart_row, chart_rows, choose_flight, choose_try, flight_2_tries, fly, forget, has_price, marks, notice, open_quietly, outcome, press_all }
+import ./helpers {
+  at_par, at_par_with_help, chart_row, chart_rows, choose_flight, choose_try, flight_2_tries, fly,
+  forget, has_price, marks, notice, open_quietly, outcome, press_all,
+}
 
 with test_tabs
 
@@ -163,6 +166,30 @@ test "another tab doesn't bring forgotten tries back" {
   expect marks(second) == ["", ""]
   second.press("1")
   expect chart_rows(first) == ["Ruby Tried"]
+}
+
+test "a tab that slept through a Forget saves only the run and the dead ends that it still has" {
+  (keys, saved) = each(
+    ("1", some(">1!1!1")),
+    ("h", some(">1!1!")),
+    ("u", some(">1")),
+    ("r", none),
+    ("t home enter", some(">1")),
+    ("t end enter", some(">2")),
+  )
+  tab = open_quietly("/?flight=2")
+  press_all(tab, "2 r 1 1 h")
+  tab.store(:local, flight_2_tries, none, is_heard: false)
+  press_all(tab, keys)
+  expect tab.stored(:local, flight_2_tries) == saved
+}
+
+test "forgetting takes the tries and the help that this tab slept through too" {
+  tab = open_quietly("/?flight=2")
+  tab.press("1")
+  tab.store(:local, flight_2_tries, "helped>1 >212", is_heard: false)
+  forget(tab)
+  expect tab.stored(:local, flight_2_tries) == ">1"
 }
 
 // Help and its price

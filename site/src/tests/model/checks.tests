@@ -1,6 +1,8 @@
 // Checks of what the page shows against the plain model.
 import test_tabs { BrowserTab, css }
-import ../helpers { has_price, layer_of, marked_stacks, marks, notice, square_on_ground, square_on_map }
+import ../helpers {
+  has_price, layer_of, marked_stacks, marks, notice, square_on_ground, square_on_map,
+}
 import ./model { Flyer, Model }
 
 // The model learns its puzzle from what the page says at the start, as a player would.
