@@ -2,10 +2,11 @@
 import router
 import storage
 import ./aim
+import ./playback
 import ./progress
 import ./rules/fleet { catcher }
 import ./rules/marks { Marks }
-import ./scene/motion { Move, latest_move, move_ms, next_move }
+import ./scene/motion { latest_move, next_move }
 import ./scene/scene { at_rest }
 import ./scene/stacks { stacked_squares }
 import ./sound
@@ -27,27 +28,23 @@ pub live is_hint_priced = @attempt.is_hint_priced()
 
 pub live hinted_giver = if @hint is some(:next_drop(route)) { route.first() } else { none }
 
-// A move is made at once, and the pictures then catch up. So cutting one short loses nothing.
-data Playback { move: Move, ms: Int }
-var playback: Playback? = none
-
 // Both pictures are drawn from this one value.
-pub live scene = match @playback {
+pub live scene = match playback.playing {
   some(playing) => playing.move.scene_at(playing.ms)
   none => at_rest(@flight.now())
 }
 
 // Stacks are only marked while the fleet rests.
-pub live stacks = if @playback is none { stacked_squares(@flight.now()) } else { [] }
+pub live stacks = if playback.playing is none { stacked_squares(@flight.now()) } else { [] }
 
 // The result waits for the pictures, so that the last move is seen first.
-pub live has_arrived = @flight.status() == :home and @playback is none
+pub live has_arrived = @flight.status() == :home and playback.playing is none
 
 // How many moves the pictures show, counting one that's still being played or taken back.
-pub live moves_shown = @playback?.move.number else @flight.drops()
+pub live moves_shown = playback.playing?.move.number else @flight.drops()
 
 // The move that the aimed balloon would make, for the pictures to sketch.
-pub live preview = if aim.giver is some(giver) and @playback is none and @flight.can_drop(giver) {
+pub live preview = if aim.giver is some(giver) and playback.playing is none and @flight.can_drop(giver) {
   some(next_move(@flight, giver))
 } else {
   none
@@ -75,7 +72,7 @@ pub fn choose(chosen: Trip) {
 }
 
 fn open(requested: Trip) {
-  stop_playing()
+  playback.stop()
   @attempt = progress.resume(requested)
   @givers_noted = @flight.givers
   @tries_seen = saved_tries()
@@ -132,7 +129,7 @@ pub fn drop(giver: Int) {
   if not @attempt.drop(giver) { return }
   note_change()
   move = latest_move(@flight)
-  play(move, 0, :forward)
+  playback.play_forward(move)
   sound.falling_bag(catcher(move.before, giver) is not none)
 }
 
@@ -152,19 +149,19 @@ pub fn undo() {
 
   if @flight.drops() == 0 { return }
   move = latest_move(@flight)
-  shown_ms = if @playback is some(playing) and playing.move == move { playing.ms } else { move_ms }
-  go_back_to(@flight.drops() - 1)
-  play(move, shown_ms, :backward)
+  @attempt.rewind_to(@flight.drops() - 1)
+  note_change()
+  playback.play_backward(move)
 }
 
 pub fn restart() {
-  stop_playing()
+  playback.stop()
   @attempt.restart()
   note_change()
 }
 
 pub fn go_back_to(drops: Size) {
-  stop_playing()
+  playback.stop()
   @attempt.rewind_to(drops)
   note_change()
 }
@@ -176,7 +173,7 @@ pub fn choose_try(givers: [Int]) {
   // result by what other tabs have done.
   catch_up()
   _ = @attempt.choose(givers)
-  stop_playing()
+  playback.stop()
   note_change()
 }
 
@@ -210,34 +207,4 @@ pub fn click_or_tap_hint() {
   // A Forget that this tab slept through brings the price back, and that has to be seen too.
   catch_up()
   if @is_price_seen or not @is_hint_priced { ask_for_hint() }
-}
-
-table Direction | end_ms: Int | speed: F64 {
-  forward       | move_ms     | 1.0
-  backward      | 0           | -3.0
-}
-
-action play(move: Move, start_ms: Int, direction: Direction) {
-  restart if running
-
-  if Window.matches_media("(prefers-reduced-motion: reduce)") {
-    @playback = none
-    return
-  }
-
-  @playback = Playback { move, ms: start_ms }
-  began = await Window.next_frame()
-  loop {
-    now = await Window.next_frame()
-    ms = (F64(start_ms) + (now - began) * direction.speed).to_int_clamped(0, move_ms)
-    if ms == direction.end_ms { break }
-    @playback = Playback { move, ms }
-  }
-
-  @playback = none
-}
-
-fn stop_playing() {
-  play.stop()
-  @playback = none
 }
