@@ -1,4 +1,5 @@
 // A puzzle being flown. Its parts are kept in one value, so that they can't get out of step.
+import ./change { Change, when_to_catch_up }
 import ./rules/fleet { Fleet, is_home }
 import ./rules/flight { Flight, rest_leads_home }
 import ./rules/hint { Hint, hint_for }
@@ -51,8 +52,55 @@ pub fn Attempt.new(trip: Trip) -> Attempt {
   Attempt { trip, puzzle, flight, hint: none, before_restart: none, tries, is_result_helped: false }
 }
 
+// Returns false if the change is refused. `newer` is the saved tries, if another tab has changed
+// them.
+pub fn Attempt.make(edit self, change: Change, newer: Str?) -> Bool {
+  require if change is :rewind_to(drops) { drops <= @flight.drops() }
+
+  // A drop or a chosen try settles the result, and nothing else does.
+  claim @is_result_helped
+    == if result and change is :drop(_) | :choose_try(_) {
+      @tries.is_helped
+    } else {
+      old @is_result_helped
+    }
+
+  // Another tab's help or Forget counts toward that.
+  claim if change is not :ask_for_hint | :forget_tries {
+    @tries.is_helped
+      == if newer is some(saved) { saved.starts_with("helped") } else { old @tries.is_helped }
+  }
+
+  // Catching up never loses the try that was pressed or a hint's help, and never undoes a Forget.
+  claim match change {
+    :choose_try(givers) => if givers.size > 0 and (old @tries).has(givers) {
+      result and @flight.givers == givers
+    }
+    :ask_for_hint => if @hint is some(:next_drop(_)) { @tries.is_helped }
+    :forget_tries => not @tries.is_helped and every run in @tries.runs { run == @flight }
+    else => true
+  }
+
+  timing = when_to_catch_up(change)
+  if timing == :beforehand and newer is some(saved) { @take_up_tries(saved) }
+  var is_made = true
+  match change {
+    :drop(giver) => is_made = @drop(giver)
+    :rewind_to(drops) => @rewind_to(drops)
+    :restart => @restart()
+    :undo_restart => is_made = @undo_restart()
+    :choose_try(givers) => is_made = @choose_try(givers)
+    :ask_for_hint => @ask_for_hint()
+    :forget_tries => @forget_tries()
+  }
+
+  if timing == :afterward and newer is some(saved) { @take_up_tries(saved) }
+  if is_made and change is :drop(_) | :choose_try(_) { @is_result_helped = @tries.is_helped }
+  is_made
+}
+
 // Returns false, and changes nothing, if the drop isn't allowed.
-pub fn Attempt.drop(edit self, giver: Int) -> Bool {
+fn Attempt.drop(edit self, giver: Int) -> Bool {
   claim result == (old @flight).can_drop(giver)
   claim if result {
     @trip == old @trip and @flight.givers == old @flight.givers + [giver] and @hint is none
@@ -60,18 +108,16 @@ pub fn Attempt.drop(edit self, giver: Int) -> Bool {
     identical(self, old self)
   }
 
-  claim @tries.is_with(old @tries, @flight)
-  claim if result { @is_result_helped == @tries.is_helped }
+  claim @tries.is_with(old @tries, @flight) and @is_result_helped == old @is_result_helped
 
   if not @flight.drop(giver) { return false }
   @tries.add(@flight)
-  @is_result_helped = @tries.is_helped
   @hint = none
   @before_restart = none
   true
 }
 
-pub fn Attempt.rewind_to(edit self, drops: Size) {
+fn Attempt.rewind_to(edit self, drops: Size) {
   require drops <= @flight.drops()
   claim @trip == old @trip and @flight.givers == (old @flight.givers)[..drops] and @hint is none
   claim identical(@tries, old @tries) and @is_result_helped == old @is_result_helped
@@ -81,7 +127,7 @@ pub fn Attempt.rewind_to(edit self, drops: Size) {
 }
 
 // With no drops to take away, it leaves an earlier Restart to be undone.
-pub fn Attempt.restart(edit self) {
+fn Attempt.restart(edit self) {
   claim @trip == old @trip and @flight.drops() == 0 and @hint is none
   claim @before_restart
     == if old @flight.drops() > 0 { some(old @flight) } else { old @before_restart }
@@ -93,7 +139,7 @@ pub fn Attempt.restart(edit self) {
 }
 
 // Returns false, and changes nothing, if there's no Restart to undo.
-pub fn Attempt.undo_restart(edit self) -> Bool {
+fn Attempt.undo_restart(edit self) -> Bool {
   claim result == (old @before_restart is not none)
   claim if result {
     @trip == old @trip and old @before_restart == @flight and @hint is none
@@ -111,7 +157,7 @@ pub fn Attempt.undo_restart(edit self) -> Bool {
 }
 
 // Goes to just after these drops. Returns false, and changes nothing, if no try begins with them.
-pub fn Attempt.choose(edit self, givers: [Int]) -> Bool {
+fn Attempt.choose_try(edit self, givers: [Int]) -> Bool {
   claim result == (givers.size > 0 and (old @tries).has(givers))
   claim if result {
     @trip == old @trip and @flight.givers == givers and @hint is none and @before_restart is none
@@ -119,14 +165,12 @@ pub fn Attempt.choose(edit self, givers: [Int]) -> Bool {
     identical(self, old self)
   }
 
-  claim identical(@tries, old @tries)
-  claim if result { @is_result_helped == @tries.is_helped }
+  claim identical(@tries, old @tries) and @is_result_helped == old @is_result_helped
 
   if givers.is_empty() { return false }
   var run = @tries.runs.first_where(it => it.givers.starts_with(givers)) else return false
   run.rewind_to(givers.size)
   @flight = run
-  @is_result_helped = @tries.is_helped
   @hint = none
   @before_restart = none
   true

@@ -1,6 +1,7 @@
 // Which puzzle is being flown. It's kept in the address, so that links and Back both work.
 import router
 import time { Date }
+import ./rules/logbook { Logbook }
 import ./rules/puzzle { Puzzle, has_true_par }
 import ./rules/tour { tour }
 import ./rules/wild { wild_puzzle }
@@ -58,6 +59,11 @@ pub fn trip_in_address() -> Trip? {
   if number_in_address("flight", tour.size) is some(number) { return Trip.tour(number) }
   if number_in_address("wild", wild_flights) is some(number) { return Trip.wild(number) }
   Trip.daily(try Date.parse(try router.query("day")))
+}
+
+// An address that names no puzzle opens the tour where the player left off.
+pub fn requested_trip(logbook: Logbook) -> Trip {
+  trip_in_address() else Trip.tour((logbook.first_unflown() else 0) + 1)
 }
 
 // Whether the address asks for a flight, and names none.
