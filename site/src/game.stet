@@ -1,9 +1,9 @@
-// The game in progress, and everything that the player can do to it.
-import router
+// The game as the views see it: what there is to show, and what the player can do.
+import ./address
 import ./aim
 import ./change { Change }
 import ./playback
-import ./progress
+import ./price
 import ./rules/fleet { catcher }
 import ./rules/marks { Marks }
 import ./scene/motion { latest_move, next_move }
@@ -11,7 +11,6 @@ import ./scene/scene { at_rest }
 import ./scene/stacks { stacked_squares }
 import ./session
 import ./sound
-import ./trip { Trip, is_address_mistyped, requested_trip, trip_in_address }
 
 pub live trip = session.attempt.trip
 pub live puzzle = session.attempt.puzzle
@@ -20,12 +19,11 @@ pub live can_undo = @flight.drops() > 0 or session.attempt.before_restart is not
 pub live is_result_helped = session.attempt.is_result_helped
 
 pub live tries = session.attempt.tries
+pub live are_tries_saved = session.are_tries_saved
 pub live marks = Marks(@tries)
 
 // A hint lasts until the flight next changes.
 pub live hint = session.attempt.hint
-pub live is_hint_priced = session.attempt.is_hint_priced()
-
 pub live hinted_giver = if @hint is some(:next_drop(route)) { route.first() } else { none }
 
 // Both pictures are drawn from this one value.
@@ -52,44 +50,10 @@ pub live preview = if aim.giver is some(giver)
   none
 }
 
-// The address is put right at once, so this remembers until the player next does something.
-pub var was_address_mistyped = false
-
-task follow_address {
-  restart on router.url
-
-  requested = requested_trip(progress.logbook)
-  if requested != @trip {
-    playback.stop()
-    session.open(requested)
-    @was_address_mistyped = false
-  }
-
-  if is_address_mistyped() { @was_address_mistyped = true }
-  if trip_in_address() is none { router.replace(requested.address()) }
-}
-
-pub fn choose(chosen: Trip) {
-  if chosen != @trip { router.push(chosen.address()) }
-}
-
-// A button that's removed doesn't hear the pointer or the focus leave it.
-task forget_removed_aim {
-  run while aim.giver is some(giver) and (@has_arrived or giver >= @flight.now().size)
-
-  aim.clear()
-}
-
-task celebrate {
-  run while @has_arrived
-
-  sound.fanfare()
-}
-
 // Returns false if the change is refused. Any other but a Forget ends the address's message.
 fn make(change: Change) -> Bool {
   if not session.make(change) { return false }
-  if change != :forget_tries { @was_address_mistyped = false }
+  if change != :forget_tries { address.dismiss_message() }
   true
 }
 
@@ -125,21 +89,19 @@ pub fn forget_tries() { _ = make(:forget_tries) }
 
 pub fn ask_for_hint() { _ = make(:ask_for_hint) }
 
-// A double click is over sooner than this, so it can't pay a price that its first half showed.
-const time_to_see_price = 500ms
-var is_price_seen = false
-
-task wait_for_price_to_be_seen {
-  restart on @is_hint_priced
-
-  @is_price_seen = false
-  if not @is_hint_priced { return }
-  await sleep(time_to_see_price)
-  @is_price_seen = true
+pub fn click_or_tap_hint() {
+  if not price.would_surprise() { ask_for_hint() }
 }
 
-pub fn click_or_tap_hint() {
-  // A Forget that this tab slept through brings the price back, and that has to be seen too.
-  session.catch_up()
-  if @is_price_seen or not @is_hint_priced { ask_for_hint() }
+// A button that's removed doesn't hear the pointer or the focus leave it.
+task forget_removed_aim {
+  run while aim.giver is some(giver) and (@has_arrived or giver >= @flight.now().size)
+
+  aim.clear()
+}
+
+task celebrate {
+  run while @has_arrived
+
+  sound.fanfare()
 }

@@ -1,5 +1,6 @@
 // Takes the place of the controls once the fleet is home.
 import icons { Icon }
+import ../address
 import ../game
 import ../progress
 import ../rules/puzzle { stars, stars_earned }
@@ -29,7 +30,7 @@ pub view Arrival() {
           "Next flight"<Icon name={icons.arrow_right}/>
         </a>
       } else {
-        <button class="primary" autofocus on.click={game.choose(random_trip())}>
+        <button class="primary" autofocus on.click={address.go_to(random_trip())}>
           "A wild flight"<Icon name={icons.dices}/>
         </button>
       }

@@ -7,7 +7,6 @@ import ../game
 import ../rules/chart { Chart, chart_of }
 import ../rules/fleet { max_balloons }
 import ../rules/solver { Route }
-import ../session
 import ./art { Emblem }
 import ./mark { MarkTag }
 import ./panel { Panel }
@@ -64,7 +63,7 @@ pub view TriesChart(on.close) {
     }
     if not game.tries.is_empty() {
       <footer>
-        if not session.are_tries_saved { <p class="danger">"This browser couldn't save these."</p> }
+        if not game.are_tries_saved { <p class="danger">"This browser couldn't save these."</p> }
         <button on.click={ask_to_forget()}>"Forget these tries"</button>
       </footer>
     }

@@ -1,6 +1,7 @@
 // The puzzle's name and note, the count of drops, and the tools.
 import icons { Icon }
 import ../game
+import ../price
 
 pub view Heading(on.show_tries) {
   <header>
@@ -26,12 +27,12 @@ pub view Heading(on.show_tries) {
       </button>
       <button
         class="hint"
-        aria-label={if game.is_hint_priced { "Hint, costs a star" }}
+        aria-label={if price.is_showing { "Hint, costs a star" }}
         disabled={game.flight.status() == :home}
         on.click={press_hint(event)}
       >
         <Icon name={icons.lightbulb}/><span class="label">"Hint"</span>
-        if game.is_hint_priced { <span class="price">"−★"</span> }
+        if price.is_showing { <span class="price">"−★"</span> }
       </button>
       <button on.click={on.show_tries()}>
         <Icon name={icons.git_branch}/><span class="label">"Tries"</span>

@@ -1,5 +1,6 @@
 // The list of flights to choose from, with the stars that each has earned.
 import icons { Icon }
+import ../address
 import ../game
 import ../progress
 import ../rules/puzzle { Light }
@@ -10,7 +11,7 @@ import ./panel { Panel }
 
 pub view Picker(on.close) {
   fn pick(trip: Trip) {
-    game.choose(trip)
+    address.go_to(trip)
     on.close()
   }
 
