@@ -4,10 +4,19 @@
 // A helped flight's text begins "helped", which is a whole word so that damage won't spell it.
 import ./fleet { Fleet, Winds }
 import ./flight { Flight }
-import ./solver { without_way_home }
+import ./solver { Route, without_way_home }
 import ./tries { Tries }
 
 const helped = "helped"
+
+fn digit_of(giver: Int) -> Text { "{giver + 1}" }
+
+fn giver_of(digit: u8) -> Int { Int(digit) - Int('1') }
+
+// A run's digits alone, such as "212".
+pub fn write_givers(givers: [Int]) -> Text { givers.map(giver => digit_of(giver)).join("") }
+
+pub fn read_givers(digits: Str) -> Route { digits.bytes.map(digit => giver_of(digit)) }
 
 pub fn write_tries(tries: Tries) -> Text {
   claim result.starts_with("helped") == tries.is_helped
@@ -21,7 +30,7 @@ fn write_run(run: Flight, hinted: Set<Fleet>) -> Text {
 
   var text = ">"
   for i, giver in run.givers {
-    text.add("{giver + 1}")
+    text.add(digit_of(giver))
     if hinted.has(run.positions[i + 1]) { text.add("!") }
   }
 
@@ -37,11 +46,7 @@ pub fn read_tries(winds: Winds, start: Fleet, text: Str) -> Tries {
   for written in text.split('>').list()[1..] {
     var run = Flight(winds, start)
     for letter in written.bytes {
-      if letter == '!' {
-        hinted.push(run.now())
-      } else if not run.drop(Int(letter) - Int('1')) {
-        break
-      }
+      if letter == '!' { hinted.push(run.now()) } else if not run.drop(giver_of(letter)) { break }
     }
 
     tries.add(run)

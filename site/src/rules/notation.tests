@@ -20,6 +20,8 @@ test reread {
   ">21helped >1"  => ">21 >1"
 }
 
+expect write_givers([1, 0, 3]) == "214" and read_givers("214") == [1, 0, 3]
+
 type Key = Int where 1 <= it <= 4
 
 test "tries read back just as they were written" (runs: List<List<(Key, Bool)>>, is_helped: Bool) {

@@ -6,10 +6,16 @@ import ../crew { crew }
 import ../game
 import ../rules/chart { Chart, chart_of }
 import ../rules/fleet { max_balloons }
+import ../rules/notation { read_givers, write_givers }
 import ../rules/solver { Route }
 import ./art { Emblem }
 import ./mark { MarkTag }
 import ./panel { Panel }
+
+// A row's measurements in pixels, which the style sheet takes from here.
+const row_height = 36
+const step = 18         // How far a drop is set in from the last, unless it has to be squeezed.
+const seal_radius = 13  // The ring round an emblem is 2 less, to leave room for its stroke.
 
 pub view TriesChart(on.close) {
   live chart = chart_of(game.tries, game.marks)
@@ -23,7 +29,7 @@ pub view TriesChart(on.close) {
   )
 
   fn choose(id: Str) {
-    game.choose_try(givers_in(id))
+    game.choose_try(read_givers(id))
     on.close()
   }
 
@@ -51,12 +57,15 @@ pub view TriesChart(on.close) {
         tree={@tree}
         label="Tries, from the start"
         class="chart"
+        style.--drop-height="{row_height}px"
+        style.--step="{step}px"
+        style.--seal-radius="{seal_radius}px"
         style.--longest-run="{@longest_run}"
         autofocus
       >
         view row(it) {
           <tree_view.TreeRow tree={@tree} row={it} class="line">
-            <Drop chart={@chart} givers={givers_in(it.id)} is_open={it.is_open == true}/>
+            <Drop chart={@chart} givers={read_givers(it.id)} is_open={it.is_open == true}/>
           </tree_view.TreeRow>
         }
       </tree_view.Rows>
@@ -70,30 +79,22 @@ pub view TriesChart(on.close) {
   </Panel>
 }
 
-// A drop's id is the keys that lead to it, such as "212".
+// A row's id is the run that ends with its drop. The start has no row.
 fn id_of(givers: [Int]) -> Text? {
-  if givers.is_empty() { none } else { givers.map(giver => "{giver + 1}").join("") }
+  if givers.is_empty() { none } else { write_givers(givers) }
 }
-
-fn givers_in(id: Str) -> Route { id.bytes.map(key => Int(key) - Int('1')) }
 
 fn outline_of(chart: Chart) -> trees.Tree {
   trees.from_records(
     chart.keys().sorted(),
     givers => trees.Item {
-      id: id_of(givers) else "",
+      id: write_givers(givers),
       label: crew(givers[givers.size - 1]).title,
       starts_open: true,
     },
     givers => id_of(givers[..givers.size - 1]),
   )
 }
-
-// In pixels: a row's height, how far each drop is set in from the last, and an emblem's radius. The
-// style sheet squeezes the steps if the longest run needs that.
-const row_height = 36
-const step = 18
-const radius = 11
 
 // Where the line that leads to a drop at this depth runs down.
 fn line_x(depth: Int) -> Int { step * depth }
@@ -115,8 +116,8 @@ view Drop(chart: Chart, givers: Route, is_open: Bool) {
       <path class="lines" d={lines(givers, is_open, it => chart.has(it))}/>
       <path class="lines run" d={lines(givers, is_open, it => @run.starts_with(it))}/>
     </svg>
-    <svg class="seal" viewBox="-13 -13 26 26" aria-hidden="true">
-      <circle r={radius}/>
+    <svg class="seal" viewBox="{-seal_radius} {-seal_radius} {2 * seal_radius} {2 * seal_radius}" aria-hidden="true">
+      <circle r={seal_radius - 2}/>
       <g transform="scale(0.72)"><Emblem id={@giver}/></g>
     </svg>
     <span class="words">
@@ -141,8 +142,9 @@ fn lines(givers: [Int], is_open: Bool, is_shown: fn([Int]) -> Bool) -> Text {
   }
 
   middle = row_height / 2
+  bend = 6
   if is_shown(givers) {
-    path.add("M{line_x(givers.size - 1)} 0V{middle - 6}q0 6 6 6h{step - 6}")
+    path.add("M{line_x(givers.size - 1)} 0V{middle - bend}q0 {bend} {bend} {bend}h{step - bend}")
   }
 
   for next in 0..max_balloons {
