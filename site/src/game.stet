@@ -32,7 +32,7 @@ pub live scene = match playback.playing {
   none => at_rest(@flight.now())
 }
 
-// Stacks are only marked while the fleet rests.
+// Stacks are only outlined while the fleet rests.
 pub live stacks = if playback.playing is none { stacked_squares(@flight.now()) } else { [] }
 
 // The result waits for the pictures, so that the last move is seen first.
@@ -42,7 +42,7 @@ pub live has_arrived = @flight.status() == :home and playback.playing is none
 pub live moves_shown = playback.playing?.move.number else @flight.drops()
 
 // The move that the aimed balloon would make, for the pictures to sketch.
-pub live preview = if aim.giver is some(giver)
+pub live sketch = if aim.giver is some(giver)
     and playback.playing is none
     and @flight.can_drop(giver) {
   some(next_move(@flight, giver))

@@ -41,7 +41,7 @@ pub fn winds(sky: Winds) -> Text {
   "Winds from the lowest up: {labels.join("; ")}."
 }
 
-// What the side view's marks say. It's empty if there are none, and otherwise starts with a space.
+// The stacks that the side view outlines. If there are any, it starts with a space.
 pub fn stacks(fleet: [Balloon], squares: [Square]) -> Text {
   var said = ""
   for square in squares {

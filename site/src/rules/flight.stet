@@ -1,4 +1,4 @@
-// One attempt at a puzzle: every move so far, so that any of them can be taken back.
+// A run of drops from a puzzle's start, with each position, so that any drop can be taken back.
 import ./fleet { Fleet, Winds, after_drop, can_drop, is_home }
 import ./solver { Route, has_way_home, is_shortest, leads_home, shortest_route }
 import ./valley { Square }

@@ -19,8 +19,8 @@ test "a drop passes a bag down, and both balloons drift with their new winds" {
   expect tab.count(css(".basket.ruby .sandbag")) == 1
     and tab.count(css(".basket.sol .sandbag")) == 4
   expect square_on_map(tab, ".balloon.ruby") == "D3" and square_on_map(tab, ".balloon.sol") == "C2"
-  expect tab.attribute(css(".ruby .heading"), "transform") == "rotate(90)"
-  expect tab.attribute(css(".sol .heading"), "transform") == "rotate(180)"
+  expect tab.attribute(css(".ruby .wind-arrow"), "transform") == "rotate(90)"
+  expect tab.attribute(css(".sol .wind-arrow"), "transform") == "rotate(180)"
   expect tab.attribute(css(".track.ruby"), "points") == "288,292 388,292"
   expect tab.texts(css("#drops")) == ["1"]
 }

@@ -99,11 +99,11 @@ pub fn layer_of(tab: BrowserTab, balloon: Str) -> Text {
   tab.texts(css(`.layer[transform="translate(0 ` + "{y}" + `)"] .load`)).join("")
 }
 
-// Each stack that the side view marks, as in "D3: ruby sol".
-pub fn marked_stacks(tab: BrowserTab) -> List<Text> {
+// Each stack that the side view outlines, as in "D3: ruby sol".
+pub fn outlined_stacks(tab: BrowserTab) -> List<Text> {
   tab.texts(css(".stack-name")).map(square => {
-    mark = `.stack-mark[data-square="` + square + `"]`
-    names = ["ruby", "sol", "luna", "nova"].filter(name => tab.count(css("{mark} .{name}")) > 0)
+    outline = `.stack-outline[data-square="` + square + `"]`
+    names = ["ruby", "sol", "luna", "nova"].filter(name => tab.count(css("{outline} .{name}")) > 0)
     expect names.all(name => tab.count(css(".{name} .stacked")) == 1)
     "{square}: {names.join(" ")}"
   })

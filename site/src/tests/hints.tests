@@ -32,7 +32,7 @@ test "the first hint gives no drop away, the second names one, and more leave th
   tab = open_quietly("/?flight=2")
   tab.press("h")
   expect notice(tab) == "Par is still in reach."
-  expect tab.count(css(".hinted, .ghost-of, .notice button")) == 0
+  expect tab.count(css(".hinted, .sketch, .notice button")) == 0
   for _ in 0..3 {
     tab.press("h")
     expect notice(tab) == "Try a drop from Sol. Home is 3 drops away."

@@ -91,8 +91,8 @@ test "the sketch of a drop is drawn where the balloons then go, even if they cro
   tab = open_quietly("/?flight=7")
   tab.focus(css(".basket.ruby"))
   names = crew_names(tab)
-  from_above = names.map(name => middle_of(tab, "#map", ".ghost-of.{name} circle"))
-  from_side = names.map(name => middle_of(tab, "#side", ".ghost-of.{name} path"))
+  from_above = names.map(name => middle_of(tab, "#map", ".sketch.{name} circle"))
+  from_side = names.map(name => middle_of(tab, "#side", ".sketch.{name} path"))
   fly(tab, "ruby")
   for i, name in names {
     seen = sight(tab, name)
@@ -130,9 +130,9 @@ test "a stack's outline goes round its balloons, and joins them" {
 // At the start of flight 7, Ruby's air is calm, Sol's blows north and Luna's blows west.
 test "each wind's arrow is at the edge of its own balloon, on the side that it blows to" {
   tab = open_quietly("/?flight=7")
-  (sol, north) = (sight(tab, "sol").on_map, middle_of(tab, "#map", ".sol .heading"))
+  (sol, north) = (sight(tab, "sol").on_map, middle_of(tab, "#map", ".sol .wind-arrow"))
   expect north.x == sol.x and 26 < sol.y - north.y < 40
-  (luna, west) = (sight(tab, "luna").on_map, middle_of(tab, "#map", ".luna .heading"))
+  (luna, west) = (sight(tab, "luna").on_map, middle_of(tab, "#map", ".luna .wind-arrow"))
   expect west.y == luna.y and 26 < luna.x - west.x < 40
 }
 
@@ -249,7 +249,7 @@ const emblem_radius = 7.0
 fn expect_emblems_in_sight(tab: BrowserTab) {
   for name in crew_names(tab) {
     expect shows(tab, "#side", ".{name} .crest", ".silk, .crest")
-    expect shows(tab, "#map", ".{name} .crown", ".silk, .heading")
+    expect shows(tab, "#map", ".{name} .crown", ".silk, .wind-arrow")
   }
 }
 
@@ -268,14 +268,14 @@ test "pressing an emblem in a crowd drops that balloon's bag" {
 }
 
 // All that's opaque on the map, besides the land and the fields.
-const map_covers = ".silk, .heading, .ghost-of .disc, .pennant rect"
+const map_covers = ".silk, .wind-arrow, .sketch .disc, .pennant rect"
 
 fn shows_field(tab: BrowserTab, name: Str) -> Bool {
   shows(tab, "#map", ".field.{name} .emblem, .pennant.{name} .emblem", map_covers)
 }
 
 fn shows_sketch(tab: BrowserTab, name: Str) -> Bool {
-  shows(tab, "#map", ".ghost-of.{name} .emblem", map_covers)
+  shows(tab, "#map", ".sketch.{name} .emblem", map_covers)
 }
 
 test "a field's emblem shows when another's balloon is over it" {
@@ -289,10 +289,10 @@ test "a balloon that would stay on its square has a sketch that shows" {
   tab = open_quietly("/?flight=3")
   fly(tab, "sol")
   tab.hover(css(".basket.sol"))
-  expect square_on_map(tab, ".ghost-of.sol") == "E1" and shows_sketch(tab, "sol")
-  expect square_on_map(tab, ".ghost-of.ruby") == "A2" and shows_sketch(tab, "ruby")
-  expect middle_of(tab, "#map", ".course.ruby .disc") == sight(tab, "ruby").on_map
-  expect tab.bounding_box(css(".course.ruby .disc")).width
+  expect square_on_map(tab, ".sketch.sol") == "E1" and shows_sketch(tab, "sol")
+  expect square_on_map(tab, ".sketch.ruby") == "A2" and shows_sketch(tab, "ruby")
+  expect middle_of(tab, "#map", ".sketch-path.ruby .disc") == sight(tab, "ruby").on_map
+  expect tab.bounding_box(css(".sketch-path.ruby .disc")).width
     > 1.3 * tab.bounding_box(css("#map .ruby .silk")).width
 }
 
@@ -395,7 +395,7 @@ const meetings = meeting_visits()
 
 // A sketch in the side view has no emblem, so its outline has to reach out from behind the others.
 fn shows_outline(tab: BrowserTab, name: Str) -> Bool {
-  boxes = tab.bounding_boxes(css("#side, #side .ghost-of.{name} path, #side .silk"))
+  boxes = tab.bounding_boxes(css("#side, #side .sketch.{name} path, #side .silk"))
   outline = middle(boxes[1], boxes[0])
   boxes[2..].all(silk => {
     envelope = middle(silk, boxes[0])

@@ -1,6 +1,6 @@
 // What the side view draws.
 import test_tabs { css, open_tab, wait }
-import ./helpers { fly, layer_of, marked_stacks, open_quietly, position, square_on_ground }
+import ./helpers { fly, layer_of, open_quietly, outlined_stacks, position, square_on_ground }
 
 with test_tabs
 
@@ -33,28 +33,28 @@ test "a plumb line reaches up to its balloon, from ground that's named as the ma
   expect tab.texts(css(`#side .name[y="510"]`)) == ["3"]
 }
 
-test "a true stack is marked while the fleet rests, with no pointing" {
+test "a true stack is outlined while the fleet rests, with no pointing" {
   tab = open_quietly("/?flight=7")
-  expect marked_stacks(tab) == ["D3: ruby sol luna"]
+  expect outlined_stacks(tab) == ["D3: ruby sol luna"]
   expect tab.name_of(css("#side")).ends_with("Stacked over D3: Ruby, Sol, Luna.")
   tab.press("3")
   wait(500ms)
-  expect tab.count(css(".stack-mark, .stack-name")) == 0
+  expect tab.count(css(".stack-outline, .stack-name")) == 0
 }
 
-test "balloons that are a row apart, or only level, aren't marked as a stack" {
+test "balloons that are a row apart, or only level, aren't outlined as a stack" {
   tab = open_quietly("/?flight=18")
-  expect tab.count(css(".stack-mark, .stack-name")) == 0
+  expect tab.count(css(".stack-outline, .stack-name")) == 0
   fly(tab, "sol ruby nova")
-  expect marked_stacks(tab) == ["A2: ruby sol luna"]
+  expect outlined_stacks(tab) == ["A2: ruby sol luna"]
   fly(tab, "sol")
-  expect tab.count(css(".stack-mark, .stack-name")) == 0
+  expect tab.count(css(".stack-outline, .stack-name")) == 0
 }
 
-test "two stacks are marked apart from each other" {
+test "two stacks are outlined apart from each other" {
   tab = open_quietly("/?flight=17")
   fly(tab, "ruby ruby luna ruby ruby sol nova")
-  expect marked_stacks(tab) == ["F4: ruby nova", "D1: sol luna"]
+  expect outlined_stacks(tab) == ["F4: ruby nova", "D1: sol luna"]
   expect tab.texts(css(".second .stack-name")) == ["D1"]
 }
 
@@ -66,7 +66,7 @@ test "the key to the stacks keeps clear of the picture's edges, and of the groun
   picture = tab.bounding_box(css("#side"))
   margin = picture.width / 50.0
   labels = tab.bounding_boxes(css("#side .name"))
-  parts = tab.bounding_boxes(css("#side .title, .marked rect"))
+  parts = tab.bounding_boxes(css("#side .title, .outlined rect"))
   expect parts.size == 3
   for part in parts {
     expect part.x >= picture.x + margin

@@ -7,26 +7,25 @@ with test_tabs
 
 // The square that the map's sketch sends each balloon to.
 fn sketched(tab: BrowserTab) -> List<Text> {
-  if tab.count(css("#map .ghost-of")) == 0 { return [] }
-  crew_names(tab).map(name => square_on_map(tab, ".ghost-of.{name}"))
+  if tab.count(css("#map .sketch")) == 0 { return [] }
+  crew_names(tab).map(name => square_on_map(tab, ".sketch.{name}"))
 }
 
 test "pointing at a balloon sketches its drop in both pictures, without making it" {
   tab = open_tab("/")
-  expect tab.count(css(".ghost-of")) == 0
+  expect tab.count(css(".sketch")) == 0
   tab.hover(css(".basket.ruby"))
-  expect square_on_map(tab, ".ghost-of.ruby") == "D3"
-    and square_on_map(tab, ".ghost-of.sol") == "C2"
-  expect position(tab, "#side .ghost-of.ruby") == (440, 138)
-  expect position(tab, "#side .ghost-of.sol") == (347, 414)
+  expect square_on_map(tab, ".sketch.ruby") == "D3" and square_on_map(tab, ".sketch.sol") == "C2"
+  expect position(tab, "#side .sketch.ruby") == (440, 138)
+  expect position(tab, "#side .sketch.sol") == (347, 414)
   expect tab.attribute(css(".bag-path"), "y2") == "357"
 
   tab.hover(css("#map .balloon.sol"))
-  expect square_on_map(tab, ".ghost-of.ruby") == "C2"
+  expect square_on_map(tab, ".sketch.ruby") == "C2"
   expect tab.attribute(css(".bag-path"), "y2") == "510"
 
   tab.hover(css("#drops"))
-  expect tab.count(css(".ghost-of")) == 0 and tab.texts(css("#drops")) == ["0"]
+  expect tab.count(css(".sketch")) == 0 and tab.texts(css("#drops")) == ["0"]
 }
 
 test "pointing at a balloon's emblem in the side view sketches its drop too" {
@@ -40,9 +39,9 @@ test "pointing at a balloon's emblem in the side view sketches its drop too" {
 test "the keyboard's focus sketches a drop too, unless it can't be made" {
   tab = open_tab("/")
   tab.focus(css(".basket.sol"))
-  expect tab.count(css("#map .ghost-of")) == 2
+  expect tab.count(css("#map .sketch")) == 2
   fly(tab, "sol sol sol")
-  expect tab.count(css(".ghost-of")) == 0
+  expect tab.count(css(".sketch")) == 0
 }
 
 // The pointer and the keyboard on different balloons
@@ -69,8 +68,8 @@ test "a balloon that drifts under a resting pointer leaves the keyboard's sketch
 }
 
 fn sketch_of(tab: BrowserTab) -> List<(Int, Int)> {
-  if tab.count(css("#side .ghost-of")) == 0 { return [] }
-  crew_names(tab).map(name => position(tab, "#side .ghost-of.{name}"))
+  if tab.count(css("#side .sketch")) == 0 { return [] }
+  crew_names(tab).map(name => position(tab, "#side .sketch.{name}"))
 }
 
 // The second tab is given the same keys, and its pointer is well away. Undo and Restart bring the
@@ -133,7 +132,7 @@ test "a button that's pointed at during the last move leaves no sketch behind wh
   wait(2s)
   tab.hover(css("#drops"))
   tab.press("r")
-  expect tab.count(css(".ghost-of")) == 0
+  expect tab.count(css(".sketch")) == 0
 }
 
 test "a button that keeps the focus keeps its sketch, when the last move is taken back at once" {
@@ -141,17 +140,17 @@ test "a button that keeps the focus keeps its sketch, when the last move is take
   tab.focus(css(".basket.ruby"))
   press_all(tab, "1 1 u")
   wait(2s)
-  expect tab.is_focused(css(".basket.ruby")) and tab.count(css("#map .ghost-of")) == 2
+  expect tab.is_focused(css(".basket.ruby")) and tab.count(css("#map .sketch")) == 2
 }
 
 test "flying again doesn't bring back the sketch of the last button that had the focus" {
   tab = open_tab("/")
   tab.focus(css(".basket.ruby"))
-  expect tab.count(css("#map .ghost-of")) == 2
+  expect tab.count(css("#map .sketch")) == 2
   press_all(tab, "1 1")
   wait(2s)
   tab.press("r")
-  expect tab.count(css("#map .ghost-of")) == 0
+  expect tab.count(css("#map .sketch")) == 0
 }
 
 // Two presses of 1 bring flight 1 home, and Back leads to a flight with more buttons.
@@ -177,6 +176,6 @@ test "at rest, there's a sketch exactly when the keyboard is on a drop that can 
 
     wait(2s)
     is_aiming = tab.count(css(`.basket:focus:not([aria-disabled="true"])`)) == 1
-    expect (tab.count(css(".ghost-of")) > 0) == is_aiming
+    expect (tab.count(css(".sketch")) > 0) == is_aiming
   }
 }

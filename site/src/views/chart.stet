@@ -116,7 +116,11 @@ view Drop(chart: Chart, givers: Route, is_open: Bool) {
       <path class="lines" d={lines(givers, is_open, it => chart.has(it))}/>
       <path class="lines run" d={lines(givers, is_open, it => @run.starts_with(it))}/>
     </svg>
-    <svg class="seal" viewBox="{-seal_radius} {-seal_radius} {2 * seal_radius} {2 * seal_radius}" aria-hidden="true">
+    <svg
+      class="seal"
+      viewBox="{-seal_radius} {-seal_radius} {2 * seal_radius} {2 * seal_radius}"
+      aria-hidden="true"
+    >
       <circle r={seal_radius - 2}/>
       <g transform="scale(0.72)"><Emblem id={@giver}/></g>
     </svg>

@@ -23,8 +23,8 @@
 
 .balloon { cursor: pointer }
 .shadow { fill: #27351f40; pointer-events: none }
-.heading { pointer-events: none; fill: var(--tint); stroke: var(--shade); stroke-width: 2; stroke-linejoin: round }
-.heading.tucked { fill: var(--shade); stroke: var(--cream); stroke-width: 1.5 }
+.wind-arrow { pointer-events: none; fill: var(--tint); stroke: var(--shade); stroke-width: 2; stroke-linejoin: round }
+.wind-arrow.tucked { fill: var(--shade); stroke: var(--cream); stroke-width: 1.5 }
 .silk { fill: var(--tint) }
 
 /* A dashed stroke as wide as the balloon makes its wedges. */
@@ -32,8 +32,8 @@
 .rim { fill: none; stroke: var(--shade); stroke-width: 2 }
 .crown { fill: var(--cream); stroke: var(--shade) }
 
-.ghost-of { --emblem: var(--tint); pointer-events: none }
-.course { pointer-events: none }
-.course line { stroke: var(--tint); stroke-width: 6; opacity: 0.8 }
+.sketch { --emblem: var(--tint); pointer-events: none }
+.sketch-path { pointer-events: none }
+.sketch-path line { stroke: var(--tint); stroke-width: 6; opacity: 0.8 }
 .disc { fill: var(--cream); stroke: var(--shade); stroke-width: 2.5; stroke-dasharray: 6 4 }
-.course .disc { fill-opacity: 0.6 }
+.sketch-path .disc { fill-opacity: 0.6 }

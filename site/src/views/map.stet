@@ -23,15 +23,17 @@ pub view MapView() {
     for id in 0..game.flight.now().size {
       <polyline class="track {crew(id).style}" points={track_points(id)}/>
     }
-    if game.preview is some(move) {
-      for to in at_rest(move.after).figures { <Course from={game.scene.figures[to.id]} to={to}/> }
+    if game.sketch is some(move) {
+      for to in at_rest(move.after).figures {
+        <SketchedPath from={game.scene.figures[to.id]} to={to}/>
+      }
     }
 
     // The lowest is drawn first, so that the others pass over it.
     for figure in game.scene.figures.sorted_by(it => it.pose.up) { <Canopy figure={figure}/> }
-    for figure in game.scene.figures { <Pointer figure={figure}/> }
-    if game.preview is some(move) {
-      for to in at_rest(move.after).figures { <Ghost to={to}/> }
+    for figure in game.scene.figures { <WindArrow figure={figure}/> }
+    if game.sketch is some(move) {
+      for to in at_rest(move.after).figures { <SketchedBalloon to={to}/> }
     }
     for id, balloon in game.flight.now() key id { <Pennant id={id} field={balloon.field}/> }
   </svg>
@@ -117,7 +119,7 @@ fn is_arrow_blocked(figure: Figure, wind: Wind) -> Bool {
 // Points the way that the wind blows at a balloon's height. These are drawn over all the balloons,
 // so that one which is partly hidden still shows its wind. One that's blocked is tucked inside its
 // rim.
-view Pointer(figure: Figure) {
+view WindArrow(figure: Figure) {
   live wind = game.flight.winds[max_bags - figure.bags]
   live is_tucked = is_arrow_blocked(figure, @wind)
 
@@ -127,7 +129,7 @@ view Pointer(figure: Figure) {
       transform="{on_map(figure.pose).translation()} {placement(figure)}"
     >
       <path
-        class="heading"
+        class="wind-arrow"
         class.tucked={@is_tucked}
         d={if @is_tucked { "M-8-14 0-24 8-14Z" } else { "M-10-28 0-41 10-28Q0-31-10-28Z" }}
         transform="rotate({bearing(@wind)})"
@@ -143,22 +145,22 @@ fn is_taken(to: Figure) -> Bool {
 
 // The way that a balloon would go in the drop that's being considered. This is under the balloons,
 // so on a square that's taken, it ends in a ring that's wide enough to show round one.
-view Course(from: Figure, to: Figure) {
+view SketchedPath(from: Figure, to: Figure) {
   live start = from.map_spot()
   live end = to.map_spot()
 
-  <g class="course {crew(to.id).style}">
+  <g class="sketch-path {crew(to.id).style}">
     <line x1={@start.x} y1={@start.y} x2={@end.x} y2={@end.y}/>
     if is_taken(to) { <circle class="disc" cx={@end.x} cy={@end.y} r="40"/> }
   </g>
 }
 
 // Where it would end up. This is over the balloons, so on a square that's taken, it stands aside.
-view Ghost(to: Figure) {
+view SketchedBalloon(to: Figure) {
   live is_aside = is_taken(to)
   live spot = if @is_aside { aside(to.map_nudge) } else { to.map_nudge }
 
-  <g class="ghost-of {crew(to.id).style}" transform={on_map(to.pose).translation()}>
+  <g class="sketch {crew(to.id).style}" transform={on_map(to.pose).translation()}>
     <g transform={@spot.translation()}>
       <circle class="disc" r={if @is_aside { 14 } else { 19 }}/>
       <Emblem id={to.id}/>

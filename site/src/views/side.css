@@ -12,10 +12,10 @@
 .crest.stacked { stroke: var(--ink); stroke-width: 4 }
 .wicker { fill: #a9713a; stroke: #5d4020; stroke-width: 1.2 }
 
-.ghost-of { fill: color-mix(in srgb, var(--tint) 30%, white); fill-opacity: 0.6; stroke: var(--shade); stroke-width: 2; stroke-dasharray: 6 4 }
+.sketch { fill: color-mix(in srgb, var(--tint) 30%, white); fill-opacity: 0.6; stroke: var(--shade); stroke-width: 2; stroke-dasharray: 6 4 }
 .bag-path { stroke: #b9803f; stroke-width: 9; stroke-linecap: round; opacity: 0.85 }
 
-.falling, .ghost-of { pointer-events: none }
+.falling, .sketch { pointer-events: none }
 .dust { fill: none; stroke: var(--cream); stroke-width: 6; stroke-dasharray: 0 11; stroke-linecap: round }
 
 .swaying { animation: sway 3s ease-in-out infinite alternate }

@@ -33,7 +33,7 @@ pub view SideView() {
     }
     for figure in game.scene.figures { <PlumbLine figure={figure}/> }
     <Stacks/>
-    if game.preview is some(move) { <Sketch move={move}/> }
+    if game.sketch is some(move) { <Sketch move={move}/> }
 
     // They're drawn from right to left, so that none is covered from both sides.
     for figure in game.scene.figures.sorted_by(it => -it.envelope_x()) { <Aloft figure={figure}/> }
@@ -111,7 +111,7 @@ view Sketch(move: Move) {
     <line class="bag-path" x1={x} x2={x} y1={start_y(bag)} y2={landing_y(bag)}/>
   }
   for figure in at_rest(move.after).figures {
-    <g class="ghost-of {crew(figure.id).style}" transform={in_side_view(figure.pose).translation()}>
+    <g class="sketch {crew(figure.id).style}" transform={in_side_view(figure.pose).translation()}>
       <path d={envelope} transform="translate({figure.side_nudge} 0) {swelling(figure)}"/>
     </g>
   }

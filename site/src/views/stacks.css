@@ -1,8 +1,8 @@
 /* A second stack has the colors the other way round, since two can be tangled together. */
-.marked { --glow: white; --edge: var(--ink) }
-.marked.second { --glow: var(--ink); --edge: white }
+.outlined { --glow: white; --edge: var(--ink) }
+.outlined.second { --glow: var(--ink); --edge: white }
 
-.stack-mark { fill: none; stroke-linecap: round; stroke-linejoin: round }
+.stack-outline { fill: none; stroke-linecap: round; stroke-linejoin: round }
 .edge { stroke: var(--edge); stroke-width: 17 }
 .glow { stroke: var(--glow); stroke-width: 12 }
 

@@ -1,4 +1,5 @@
-// The side view's marks for true stacks, since balloons that are a row apart can look stacked too.
+// The side view's outlines of true stacks, since balloons that are a row apart can look stacked
+// too.
 import ../crew { crew }
 import ../game
 import ../rules/valley { Square }
@@ -7,8 +8,8 @@ import ./art { envelope, leaning }
 
 pub view Stacks() {
   for place, square in game.stacks key square.name() {
-    <g class="marked" class.second={place > 0}>
-      <Mark square={square}/>
+    <g class="outlined" class.second={place > 0}>
+      <Outline square={square}/>
       <Name square={square} place={place}/>
     </g>
   }
@@ -20,11 +21,11 @@ pub view Stacks() {
 }
 
 // One outline goes round all of a stack's balloons, and joins them. A near miss has none.
-view Mark(square: Square) {
+view Outline(square: Square) {
   live members = game.scene.figures.filter(it => game.flight.now()[it.id].square == square)
   live spots = @members.map(it => in_side_view(it.pose))
 
-  <g class="stack-mark" data-square={square.name()}>
+  <g class="stack-outline" data-square={square.name()}>
     for coat in Coat.all {
       <g class={coat.style}>
         <polyline points={@spots.map(it => "{it.x},{it.y}").join(" ")}/>
@@ -44,7 +45,7 @@ table Coat | style: Literal {
   glow     | "glow"
 }
 
-// The key to the marks, in the corner of the ground.
+// The key to the outlines, in the corner of the ground.
 view Name(square: Square, place: Int) {
   <g transform="translate({36 + 46 * place} {horizon + 88})">
     <rect x="-21" y="-15" width="42" height="30" rx="9"/>

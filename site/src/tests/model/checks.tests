@@ -1,7 +1,7 @@
 // Checks of what the page shows against the plain model.
 import test_tabs { BrowserTab, css }
 import ../helpers {
-  has_price, layer_of, marked_stacks, marks, notice, square_on_ground, square_on_map,
+  has_price, layer_of, marks, notice, outlined_stacks, square_on_ground, square_on_map,
 }
 import ./model { Flyer, Model }
 
@@ -38,9 +38,9 @@ const compass: List<Text> = [
 
 pub fn expect_pictures(tab: BrowserTab, model: Model) {
   expect tab.count(css(".arrival")) == if model.is_home() { 1 } else { 0 }
-  expect marked_stacks(tab).sorted() == model.stacks()
-  expect tab.count(css(".stack-mark")) == model.stacks().size
-  expect tab.count(css(".stacked")) == tab.count(css(".stack-mark .glow path"))
+  expect outlined_stacks(tab).sorted() == model.stacks()
+  expect tab.count(css(".stack-outline")) == model.stacks().size
+  expect tab.count(css(".stacked")) == tab.count(css(".stack-outline .glow path"))
   for id, flyer in model.now() {
     style = flyer.name.lower_ascii()
     expect square_on_map(tab, ".balloon.{style}") == flyer.square
@@ -54,9 +54,9 @@ pub fn expect_pictures(tab: BrowserTab, model: Model) {
       == model.history.map(fleet => fleet[id].square)
 
     if compass.find(model.winds[flyer.bags].replace("to ", "")) is some(turns) {
-      expect tab.attribute(css(".{style} .heading"), "transform") == "rotate({45 * turns})"
+      expect tab.attribute(css(".{style} .wind-arrow"), "transform") == "rotate({45 * turns})"
     } else {
-      expect tab.count(css(".{style} .heading")) == 0
+      expect tab.count(css(".{style} .wind-arrow")) == 0
     }
   }
 }
@@ -73,9 +73,9 @@ pub fn expect_sketch(tab: BrowserTab, model: Model, giver: Int) {
   if model.is_home() or giver >= model.now().size { return }
   tab.hover(css(".basket.{model.now()[giver].name.lower_ascii()}"))
   fleet = model.after(giver) else []
-  expect tab.count(css("#map .ghost-of")) == fleet.size
+  expect tab.count(css("#map .sketch")) == fleet.size
   for flyer in fleet {
-    expect square_on_map(tab, ".ghost-of.{flyer.name.lower_ascii()}") == flyer.square
+    expect square_on_map(tab, ".sketch.{flyer.name.lower_ascii()}") == flyer.square
   }
 
   tab.hover(css("#drops"))
