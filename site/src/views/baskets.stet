@@ -13,7 +13,8 @@ pub view Baskets() {
   </div>
 }
 
-// The button is never `disabled`, since that would throw the focus off it with its last bag.
+// The button is never `disabled`, since that would throw the focus off it with its last bag. It
+// has Pressable's handlers again, since that's an SVG group and a view can't change its tag.
 view Basket(id: Int, balloon: Balloon) {
   <button
     class="plain basket {crew(id).style}"

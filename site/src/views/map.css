@@ -21,7 +21,6 @@
   opacity: 0.7;
 }
 
-.balloon { cursor: pointer }
 .shadow { fill: #27351f40; pointer-events: none }
 .wind-arrow { pointer-events: none; fill: var(--tint); stroke: var(--shade); stroke-width: 2; stroke-linejoin: round }
 .wind-arrow.tucked { fill: var(--shade); stroke: var(--cream); stroke-width: 1.5 }

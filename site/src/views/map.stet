@@ -1,5 +1,4 @@
 // The valley from above.
-import ../aim
 import ../crew { crew }
 import ../game
 import ../rules/fleet { Balloon, max_bags }
@@ -9,6 +8,7 @@ import ../scene/scene { Figure, at_rest }
 import ./art { Emblem, bearing }
 import ./confetti { Confetti }
 import ./countryside { Countryside }
+import ./pressable { Pressable }
 
 pub view MapView() {
   <svg
@@ -84,14 +84,10 @@ fn placement(figure: Figure) -> Text {
 view Canopy(figure: Figure) {
   live shadow_offset = 4 + 3 * figure.pose.up / whole
 
-  <g
+  <Pressable
+    giver={figure.id}
     class="balloon {crew(figure.id).style}"
     transform={on_map(figure.pose).translation()}
-    role="presentation"
-    on.click={game.drop(figure.id)}
-    on.pointerenter={aim.pointer_enter(figure.id, event)}
-    on.pointermove={aim.pointer_move(figure.id, event)}
-    on.pointerleave={aim.pointer_leave(figure.id, event)}
   >
     <g transform={placement(figure)}>
       if game.has_arrived { <Confetti/> }
@@ -102,7 +98,7 @@ view Canopy(figure: Figure) {
       <circle class="crown" r="13"/>
       <g transform="scale(0.95)"><Emblem id={figure.id}/></g>
     </g>
-  </g>
+  </Pressable>
 }
 
 // Whether this balloon's arrow would land on another's emblem. It's 34 out from the middle.

@@ -4,7 +4,6 @@
 .plumb line { stroke: var(--shade); stroke-width: 2; stroke-dasharray: 2 6; stroke-linecap: round; opacity: 0.75 }
 .plumb ellipse { fill: var(--shade); stroke: var(--cream); stroke-width: 1.5 }
 
-.balloon, .insignia { cursor: pointer }
 .silk, .stripe { fill: var(--tint) }
 .gores { fill: #ffffff66 }
 .rim, .ropes { fill: none; stroke: var(--shade); stroke-width: 1.6 }

@@ -1,5 +1,4 @@
 // The valley from the south, where the balloons' heights can be seen.
-import ../aim
 import ../crew { crew }
 import ../game
 import ../scene/motion { Move }
@@ -8,6 +7,7 @@ import ../scene/scene { FallingBag, Figure, at_rest }
 import ../words
 import ./art { Emblem, Sandbag, basket_y, crest_y, envelope, leaning }
 import ./confetti { Confetti }
+import ./pressable { Pressable }
 import ./sky { Sky, plot_outline }
 import ./stacks { Stacks }
 
@@ -58,23 +58,12 @@ view PlumbLine(figure: Figure) {
 const hook_y = 35
 const hooks = [-12, 12, -22, 22]
 
-// A part of a balloon, which can be pointed at and pressed.
-view Part(figure: Figure, children: view(), ...g) {
-  <g
-    ...
-    transform={in_side_view(figure.pose).translation()}
-    role="presentation"
-    on.click={game.drop(figure.id)}
-    on.pointerenter={aim.pointer_enter(figure.id, event)}
-    on.pointermove={aim.pointer_move(figure.id, event)}
-    on.pointerleave={aim.pointer_leave(figure.id, event)}
-  >
-    children()
-  </g>
-}
-
 view Aloft(figure: Figure) {
-  <Part figure={figure} class="balloon {crew(figure.id).style}">
+  <Pressable
+    giver={figure.id}
+    class="balloon {crew(figure.id).style}"
+    transform={in_side_view(figure.pose).translation()}
+  >
     if game.has_arrived { <Confetti/> }
     <g class="swaying" style.transform-origin="{figure.side_nudge}px {crest_y}px">
       <g transform={leaning(figure.side_nudge)}>
@@ -89,19 +78,23 @@ view Aloft(figure: Figure) {
         <g transform="translate({hooks[bag]} {hook_y})"><Sandbag/></g>
       }
     </g>
-  </Part>
+  </Pressable>
 }
 
 // In a crowd, a stack's outline can be partly hidden, so its balloons' crests are ringed too.
 view Crest(figure: Figure) {
   live is_stacked = game.stacks.has(game.flight.now()[figure.id].square)
 
-  <Part figure={figure} class="insignia {crew(figure.id).style}">
+  <Pressable
+    giver={figure.id}
+    class="insignia {crew(figure.id).style}"
+    transform={in_side_view(figure.pose).translation()}
+  >
     <g transform="translate({figure.side_nudge} {crest_y + figure.crest_nudge})">
       <circle class="crest" class.stacked={@is_stacked} r="12"/>
       <g transform="scale(0.85)"><Emblem id={figure.id}/></g>
     </g>
-  </Part>
+  </Pressable>
 }
 
 // The drop that's being considered: the bag's path, and where each balloon would end up.
