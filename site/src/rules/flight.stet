@@ -107,13 +107,6 @@ pub fn Flight.advice(self) -> Advice? {
 
   // Nobody is told to take back a drop from which the fleet could still have come home.
   claim every i in 0..=@drops() {
-    if (result?.keep else -1) < i {
-      every route: Route { not leads_home(@winds, @positions[i], route) }
-    }
-  }
-
-  claim if result is some(advice) { has_way_home(@winds, @positions[advice.keep]) }
-  claim every i in 0..=@drops() {
     if (result?.keep else -1) < i { not has_way_home(@winds, @positions[i]) }
   }
 

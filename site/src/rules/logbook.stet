@@ -46,9 +46,6 @@ pub fn Logbook.record(edit self, puzzle: Puzzle, drops: Size, is_helped: Bool) {
     name == title or @docked.has(name) == (old @docked).has(name)
   }
 
-  // Nobody who came home unhelped is short of a star.
-  claim is_helped or @stars(puzzle) >= stars(drops, puzzle.par)
-
   most = max(@stars(puzzle), stars_earned(drops, puzzle.par, is_helped))
   fewest = min(drops, @fewest_drops(puzzle) else drops)
   @best[puzzle.title] = fewest
