@@ -1,6 +1,6 @@
 // Playing by the keyboard.
 import test_tabs { css, open_tab, role, wait }
-import ./helpers { press_all }
+import ./helpers { notice, outcome, press_all }
 
 with test_tabs
 
@@ -41,4 +41,11 @@ test "the keys still work after a click has left the focus on a disabled button"
   tab.click("Restart")
   tab.press("1")
   expect tab.texts(css("#drops")) == ["1"]
+}
+
+test "the README's example goes as it says" {
+  tab = open_tab("/?flight=2")
+  press_all(tab, "2 1 2")
+  expect outcome(tab) == (3, "It can't be done in fewer.") and tab.is_visible("Home in 3 drops")
+  expect notice(tab) == "Sol's bag is gone for good. Everyone is over their field!"
 }
