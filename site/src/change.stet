@@ -1,5 +1,5 @@
 // Everything that a player can do to an attempt. To add to that, add a case here and its row below,
-// say what it does in attempt.stet, and pass it to `session.make`, which does the saving.
+// say what it does in `Attempt.make`, and have game.stet `make` it. session.stet then saves it.
 import ./rules/solver { Route }
 
 pub type Change =
